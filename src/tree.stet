@@ -1,0 +1,89 @@
+// A fault tree, and what happens in it when some parts fail.
+
+// How many of its causes an event needs.
+pub type Rule = any_of | all_of | at_least(Size)
+
+// Each cause is the index of an event in the tree.
+pub data Gate { rule: Rule, causes: List<Size> }
+
+// An event that has no gate is a failure, which is where a fault starts.
+pub data Event { name: Text, gate: Gate? = none }
+
+// Each event is stored once, however many gates it feeds. Causes come before their effects, so the
+// top fault is last.
+pub data Tree { events: List<Event> }
+  where events.size > 0,
+    every index, event in events {
+      if event.gate is some(gate) {
+        every cause in gate.causes { cause < index }
+      }
+    }
+
+pub fn Gate.needed(self) -> Size {
+  match @rule {
+    :any_of => 1
+    :all_of => @causes.size
+    :at_least(count) => count
+  }
+}
+
+// Two gates with equal logic always occur together, however their rules and causes were written.
+pub data Logic { needed: Size, causes: List<Size> }
+
+pub fn Gate.logic(self) -> Logic { Logic { needed: @needed(), causes: @causes.sorted() } }
+
+pub fn Tree.top(self) -> Size { @events.size - 1 }
+
+pub fn Tree.is_failure(self, event: Int) -> Bool {
+  0 <= event < @events.size and @events[event].gate is none
+}
+
+// What a tree means: whether `event` occurs when just the failures in `failed` have happened.
+pub spec fn Tree.occurs(self, event: Int, failed: [Size]) -> Bool {
+  decreases (event, 1, 0)
+
+  if not 0 <= event < @events.size { return false }
+  gate = @events[event].gate else return failed.has(event)
+  count = @count_occurring(gate.causes, event, failed)
+  match gate.rule {
+    :any_of => count >= 1
+    :all_of => count == gate.causes.size
+    :at_least(needed) => count >= needed
+  }
+}
+
+// How many of the causes of `effect` occur.
+pub spec fn Tree.count_occurring(self, causes: [Size], effect: Int, failed: [Size]) -> Int {
+  decreases (effect, 0, causes.size)
+
+  last = causes.last() else return 0
+  rest = causes[..causes.size - 1]
+  if last >= effect { return 0 }  // No tree has such a cause. Saying so shows that this ends.
+  @count_occurring(rest, effect, failed) + Int(@occurs(last, failed))
+}
+
+// Says, for each event, whether it occurs when just the failures in `failed` have happened.
+pub fn Tree.outcome(self, failed: [Size]) -> List<Bool> {
+  claim result.size == @events.size
+  claim every event in 0..@events.size { result[event] == @occurs(event, failed) }
+
+  var occurring = List.filled(@events.size, false)
+  for index, event in @events {
+    invariant every earlier in 0..index { occurring[earlier] == @occurs(earlier, failed) }
+
+    occurring[index] = if event.gate is some(gate) {
+      var count = 0
+      for at, cause in gate.causes {
+        invariant count == @count_occurring(gate.causes[..at], index, failed) and count <= at
+
+        if occurring[cause] { count += 1 }
+      }
+
+      count >= gate.needed()
+    } else {
+      failed.has(index)
+    }
+  }
+
+  occurring
+}
