@@ -1,0 +1,179 @@
+// Reads a tree from an indented outline, in which each event's causes are listed below it:
+//
+//     Tub overflows: all of
+//       Inlet valve sticks open
+//       Level switch fails
+import graph
+import unicode
+import ./tree { Event, Gate, Rule, Tree }
+
+pub data Mistake { line: Int, message: Text }
+
+// One line of the outline. Its causes are indexes of other mentions.
+data Mention { line: Int, name: Text, rule: Rule?, causes: List<Size> = [] }
+
+// An event, with the line that gives its gate or else the first that names it. The gate's causes
+// are indexes of other definitions.
+data Definition { line: Int, event: Event }
+
+pub fn parse(text: Str) -> Tree {
+  definitions = merge_mentions(read_mentions(text))
+  if definitions.is_empty() { fail Mistake { line: 1, message: "there's no top fault" } }
+  in_order(definitions, causes_first(definitions))
+}
+
+// Reads a rule such as "any of" or "2 of". Any other text is part of a name.
+fn parse_rule(text: Str, line: Int) -> Rule? {
+  lower = text.trim().lower_ascii()
+  amount = try lower.strip_suffix(" of")
+  if amount == "any" { return :any_of }
+  if amount == "all" { return :all_of }
+  digits = amount.trim_prefix("at least ")
+  if not digits.bytes.all(byte => byte.is_digit()) { return none }
+  count = digits.parse_digits(10) else fail Mistake { line, message: "{digits} is too many" }
+  if count == 0 {
+    fail Mistake { line, message: "an event needs at least 1 of its causes" }
+  }
+
+  :at_least(Size.of(count) else fail Mistake { line, message: "{digits} is too many" })
+}
+
+fn parse_mention(text: Str, line: Int) -> Mention {
+  tidy = unicode.words(text).join(" ")
+  if tidy.chars.any(c => c.is_unsafe_to_print()) {
+    fail Mistake { line, message: "a name can't hold a control character" }
+  }
+
+  (before, after) = tidy.cut_last(':')
+  rule = if after is some(ending) { parse_rule(ending, line) } else { none }
+  name = if rule is none { tidy[..] } else { before.trim() }
+  if name.is_empty() { fail Mistake { line, message: "this event has no name" } }
+  Mention { line, name, rule }
+}
+
+fn read_mentions(text: Str) -> List<Mention> {
+  var mentions = List<Mention>()
+  var open = List<(Str, Size)>()  // The latest mention at each level, with its indentation.
+  for index, row in text.trim_prefix("\u{feff}").lines() {
+    line = index + 1
+    (indent, content) = unicode.split_prefix_where(row, c => c.is_space())
+    if content.is_empty() or content.starts_with("#") { continue }
+
+    if open.find_where(level => level.0 == indent) is some(depth) {
+      open.truncate(depth)
+    } else if not indent.starts_with(open.last()?.0 else "") or (open.is_empty() and indent != "") {
+      fail Mistake { line, message: "the indentation matches no line above" }
+    }
+
+    if open.last() is some((_, parent)) { mentions[parent].causes.push(mentions.size) }
+    open.push((indent, mentions.size))
+    mentions.push(parse_mention(content, line))
+    if open.size == 1 and mentions[open[0].1].rule is none { fail lacks_rule(mentions[open[0].1]) }
+  }
+
+  mentions
+}
+
+fn lacks_rule(mention: Mention) -> Mistake {
+  message =
+    "\"{mention.name}\" needs a rule after it, such as \": any of\", \": all of\" or \": 2 of\""
+  Mistake { line: mention.line, message }
+}
+
+// Returns the gate that a mention writes out, if any. `event_of` has each mention's event.
+fn written_gate(mention: Mention, mentions: [Mention], event_of: [Size]) -> Gate? {
+  if mention.rule is none and mention.causes.is_empty() { return none }
+  rule = mention.rule else fail lacks_rule(mention)
+  if mention.causes.is_empty() {
+    fail Mistake { line: mention.line, message: "\"{mention.name}\" has no causes below it" }
+  }
+
+  var seen = Set<Size>()
+  for cause in mention.causes {
+    if not seen.add(event_of[cause]) {
+      message = "\"{mentions[cause].name}\" is already a cause of \"{mention.name}\""
+      fail Mistake { line: mentions[cause].line, message }
+    }
+  }
+
+  gate = Gate { rule, causes: mention.causes.map(cause => event_of[cause]) }
+  if gate.needed() > gate.causes.size {
+    message = "\"{mention.name}\" needs {gate.needed()} causes, but has only {gate.causes.size}"
+    fail Mistake { line: mention.line, message }
+  }
+
+  gate
+}
+
+// Makes one event of all the mentions of a name, in the order of their first mentions.
+fn merge_mentions(mentions: [Mention]) -> List<Definition> {
+  var definitions = List<Definition>(), by_name = Map<Text, Size>(), event_of = List<Size>()
+  for mention in mentions {
+    event = by_name.get_or_insert(unicode.name_key(mention.name), definitions.size)
+    if event == definitions.size {
+      definitions.push(Definition { line: mention.line, event: Event { name: mention.name } })
+    }
+
+    event_of.push(event)
+  }
+
+  for index, mention in mentions {
+    gate = written_gate(mention, mentions, event_of) else continue
+    edit known = definitions[event_of[index]]
+    if known.event.gate is some(earlier) {
+      if earlier.logic() == gate.logic() { continue }
+      message = "\"{mention.name}\" has another rule or other causes on line {known.line}"
+      fail Mistake { line: mention.line, message }
+    }
+
+    known.line = mention.line
+    known.event.gate = gate
+  }
+
+  definitions
+}
+
+// Orders the definitions so that the failures come first, as they were written, and each gate comes
+// after its causes. The first definition is the top fault, and all the others have to lead to it.
+fn causes_first(definitions: [Definition]) -> List<Size> {
+  causes = graph.Graph.of(definitions, (edit links, definition) => {
+    if definition.event.gate is some(gate) {
+      for cause in gate.causes { links.add(cause) }
+    }
+  })
+
+  order = causes.reverse_toposort() catch cycle {
+    first = definitions[cycle.nodes[0]]
+    names = cycle.nodes.map(node => definitions[node].event.name).join(" <- ")
+    message = "an event can't be its own cause: {names} <- {first.event.name}"
+    fail Mistake { line: first.line, message }
+  }
+
+  if causes.reached([0]).find(false) is some(unused) {
+    message = "\"{definitions[unused].event.name}\" doesn't lead to the top fault"
+    fail Mistake { line: definitions[unused].line, message }
+  }
+
+  var sorted = List<Size>()
+  for index, definition in definitions {
+    if definition.event.gate is none { sorted.push(index) }
+  }
+
+  for node in order {
+    if definitions[node].event.gate is not none { sorted.push(node) }
+  }
+
+  sorted
+}
+
+fn in_order(definitions: [Definition], order: [Size]) -> Tree {
+  var position = List<Size>.filled(order.size, 0)
+  for at, index in order { position[index] = at }
+
+  var events = order.map(index => definitions[index].event)
+  for edit event in events {
+    if edit event.gate is some(gate) { gate.causes = gate.causes.map(cause => position[cause]) }
+  }
+
+  Tree { events }
+}

@@ -1,0 +1,60 @@
+// Writes each event on a line, with a gate's causes as indexes.
+fn summary(text: Str) -> Text {
+  rows = parse(text).events.map(event => {
+    gate = event.gate else return event.name
+    "{event.name} {gate.needed()} {gate.causes}"
+  })
+
+  rows.join("; ")
+}
+
+fn mistake_in(text: Str) -> Text {
+  _ = parse(text) catch e { return "{e.line}: {e.message}" }
+  "none"
+}
+
+test summary {
+  "T: any of\n a\n b"                          => "a; b; T 1 [0, 1]"
+  "T : ALL  OF\n\ta\n\tb"                      => "a; b; T 2 [0, 1]"
+  "T: 2 of\n a\n b\n c"                        => "a; b; c; T 2 [0, 1, 2]"
+  "T: at least 2 of\n a\n b\n c"               => "a; b; c; T 2 [0, 1, 2]"
+  "\u{feff}# note\r\nT: any of\r\n\r\n  a\r\n" => "a; T 1 [0]"
+  "Code: E4: any of\n Pump: out of"            => "Pump: out of; Code: E4 1 [0]"
+  "T: any of\n G: all of\n   a\n   b\n c"      => "a; b; c; G 2 [0, 1]; T 1 [3, 2]"
+}
+
+test "a name is one event, whatever its case, spacing or way of typing an accent" {
+  text = "T: all of\n Fusé  blows\n G: any of\n  FUSE\u{301} blows\n  b"
+  expect summary(text) == "Fusé blows; b; G 1 [0, 1]; T 2 [0, 2]"
+}
+
+test "a branch can be written out at one use, at each use, or after the tree" {
+  expected = "a; b; G 1 [0, 1]; H 1 [2]; T 2 [2, 3]"
+  expect summary("T: all of\n G: any of\n  a\n  b\n H: any of\n  G") == expected
+  expect summary("T: all of\n G\n H: any of\n  G: any of\n   a\n   b") == expected
+  expect summary("T: all of\n G: any of\n  a\n  b\n H: any of\n  G: 1 of\n   b\n   a") == expected
+  expect summary("T: all of\n G\n H\nG: any of\n a\n b\nH: any of\n G") == expected
+}
+
+test mistake_in {
+  "# nothing\n"                  => "1: there's no top fault"
+  " T: any of\n  a"              => "1: the indentation matches no line above"
+  "T: any of\n    a\n  b"        => "3: the indentation matches no line above"
+  "T: any of\n  a\n\tb"          => "3: the indentation matches no line above"
+  ": any of\n a"                 => "1: this event has no name"
+  "T: any of\n a\u{1b}[2J"       => "2: a name can't hold a control character"
+  "T: any of\n G: all of"        => "2: \"G\" has no causes below it"
+  "T: 0 of\n a"                  => "1: an event needs at least 1 of its causes"
+  "T: 3 of\n a\n b"              => "1: \"T\" needs 3 causes, but has only 2"
+  "T: 99999999999999999999 of"   => "1: 99999999999999999999 is too many"
+  "T: 2 of\n a\n A"              => "3: \"A\" is already a cause of \"T\""
+  "T: any of\n G: any of\n  T"   => "1: an event can't be its own cause: T <- G <- T"
+  "T: any of\n a\nG: any of\n b" => "3: \"G\" doesn't lead to the top fault"
+  "T: any of\n a\nT: any of\n b" => "3: \"T\" has another rule or other causes on line 1"
+}
+
+test "a line with causes, or with no indentation, needs a rule" {
+  advice = "needs a rule after it, such as \": any of\", \": all of\" or \": 2 of\""
+  expect mistake_in("T: any of\n G: some of\n  a") == "2: \"G: some of\" {advice}"
+  expect mistake_in("T: any of\n a\nb") == "3: \"b\" {advice}"
+}
