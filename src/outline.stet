@@ -166,6 +166,7 @@ fn causes_first(definitions: [Definition]) -> List<Size> {
   sorted
 }
 
+// allow(slow-guard): the order of the events is checked once, for each tree that's read.
 fn in_order(definitions: [Definition], order: [Size]) -> Tree {
   var position = List<Size>.filled(order.size, 0)
   for at, index in order { position[index] = at }

@@ -1,0 +1,103 @@
+// Finds the single failures and the pairs that produce the top fault.
+import ./tree { Tree }
+
+// Failures are indexes of events, and the lower one of a pair comes first.
+pub data Findings { singles: List<Size>, pairs: List<(Size, Size)> }
+
+pub spec fn is_single(tree: Tree, failure: Size) -> Bool {
+  tree.is_failure(failure) and tree.occurs(tree.top(), [failure])
+}
+
+pub spec fn is_pair(tree: Tree, first: Size, second: Size) -> Bool {
+  tree.is_failure(first)
+    and tree.is_failure(second)
+    and tree.occurs(tree.top(), [first, second])
+    and not tree.occurs(tree.top(), [first])
+    and not tree.occurs(tree.top(), [second])
+}
+
+// Each failure and each pair is tried on the whole tree, so a cause that several branches share
+// needs no special care.
+pub fn find(tree: Tree) -> Findings {
+  claim every failure: Size { result.singles.has(failure) == is_single(tree, failure) }
+  claim every first: Size, second: Size {
+    result.pairs.has((first, second)) == (first < second and is_pair(tree, first, second))
+  }
+
+  // Nobody is surprised: if two failures are enough, the findings name one of them or both.
+  claim every a: Size, b: Size {
+    if a < b and tree.is_failure(a) and tree.is_failure(b) and tree.occurs(tree.top(), [a, b]) {
+      result.singles.has(a) or result.singles.has(b) or result.pairs.has((a, b))
+    }
+  }
+
+  var singles = List<Size>(), others = List<Size>()
+  for event in 0..tree.events.size {
+    invariant every failure: Size {
+      singles.has(failure) == (failure < event and is_single(tree, failure))
+    }
+
+    invariant every failure: Size {
+      others.has(failure)
+        == (failure < event and tree.is_failure(failure) and not is_single(tree, failure))
+    }
+
+    if not tree.is_failure(event) { continue }
+    if is_enough(tree, [event]) { singles.push(event) } else { others.push(event) }
+  }
+
+  Findings { singles, pairs: pairs_among(tree, others) }
+}
+
+fn pairs_among(tree: Tree, failures: [Size]) -> List<(Size, Size)> {
+  claim every a: Size, b: Size {
+    result.has((a, b)) == (failures.has(a) and failures.has(b) and are_enough(tree, a, b))
+  }
+
+  var pairs = List<(Size, Size)>()
+  for i, first in failures {
+    invariant every a: Size, b: Size {
+      pairs.has((a, b)) == (failures[..i].has(a) and failures.has(b) and are_enough(tree, a, b))
+    }
+
+    for j, second in failures {
+      invariant every a: Size, b: Size {
+        pairs.has((a, b))
+          == (are_enough(tree, a, b)
+            and ((failures[..i].has(a) and failures.has(b))
+              or (a == first and failures[..j].has(b))))
+      }
+
+      if first < second and is_enough(tree, [first, second]) { pairs.push((first, second)) }
+    }
+  }
+
+  pairs
+}
+
+spec fn are_enough(tree: Tree, first: Size, second: Size) -> Bool {
+  first < second and tree.occurs(tree.top(), [first, second])
+}
+
+fn is_enough(tree: Tree, failed: [Size]) -> Bool {
+  claim result == tree.occurs(tree.top(), failed)
+
+  tree.outcome(failed)[tree.top()]
+}
+
+// The failures that are in no finding, and so only matter with at least two more.
+pub fn Findings.unlisted(self, tree: Tree) -> List<Size> {
+  var is_listed = List.filled(tree.events.size, false)
+  for failure in @singles { is_listed[failure] = true }
+  for (first, second) in @pairs {
+    is_listed[first] = true
+    is_listed[second] = true
+  }
+
+  var unlisted = List<Size>()
+  for event in 0..tree.events.size {
+    if tree.is_failure(event) and not is_listed[event] { unlisted.push(event) }
+  }
+
+  unlisted
+}

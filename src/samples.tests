@@ -1,0 +1,77 @@
+// Trees for the tests of several modules.
+pub const washer: Str = embed "../examples/washer.txt"
+
+// A generated gate. Its numbers are reduced to fit the events that come before it.
+pub data Recipe { needed: u8, first: u8, more: List<u8> }
+
+// An outline's meaning, in a form that owes nothing to the code. Events are named e0, e1 and so on.
+// The first are the failures, which have no causes, and the last is the top fault.
+pub data Model { needed: List<Int>, causes: List<List<Int>> }
+
+pub fn Model.of(extra_failures: u8, recipes: [Recipe]) -> Model {
+  failures = 2 + Int(extra_failures) % 14
+  var needed = List.filled(failures, 0), causes = List.filled(failures, List<Int>())
+  for recipe in recipes.first_items(14) {
+    var chosen: List<Int> = [causes.size - 1 - Int(recipe.first) % causes.size]
+    for pick in recipe.more { chosen.push_unique(Int(pick) % causes.size) }
+    needed.push(1 + Int(recipe.needed) % min(chosen.size, 3))
+    causes.push(chosen)
+  }
+
+  // The top fault takes every event that nothing else uses.
+  var unused = List<Int>()
+  for event in 0..causes.size {
+    if not causes.any(list => list.has(event)) { unused.push(event) }
+  }
+
+  needed.push(min(1 + Int(extra_failures) / 14 % 2, unused.size))
+  causes.push(unused)
+  Model { needed, causes }
+}
+
+pub fn Model.top(self) -> Int { @causes.size - 1 }
+
+pub fn Model.failures(self) -> Int { @causes.count(list => list.is_empty()) }
+
+pub fn Model.outline(self) -> Text {
+  var text = ""
+  for event in reverse @failures()..@causes.size {
+    text.add("e{event}: {@needed[event]} of\n")
+    for cause in @causes[event] { text.add("  e{cause}\n") }
+  }
+
+  text
+}
+
+// Lets the failures spread until nothing more happens, and returns all that did.
+pub fn Model.spread(self, failed: [Int]) -> Set<Int> {
+  var happened = Set.of(failed)
+  loop {
+    before = happened.size
+    for event in reverse @failures()..@causes.size {
+      if @causes[event].count(cause => happened.has(cause)) >= @needed[event] {
+        happened.add(event)
+      }
+    }
+
+    if happened.size == before { return happened }
+  }
+}
+
+// The smallest sets of one or two failures that cause the top fault.
+pub fn Model.cuts(self) -> List<List<Int>> {
+  var cuts = List<List<Int>>()
+  for a in 0..@failures() {
+    if @spread([a]).has(@top()) { cuts.push([a]) }
+  }
+
+  singles = copy cuts
+  for a in 0..@failures() {
+    for b in a + 1..@failures() {
+      if singles.any(single => single[0] == a or single[0] == b) { continue }
+      if @spread([a, b]).has(@top()) { cuts.push([a, b]) }
+    }
+  }
+
+  cuts
+}
