@@ -1,0 +1,28 @@
+// Writes the findings as plain text.
+import ./findings { Findings }
+import ./tree { Tree }
+
+// The label of a failure, both here and on the sheets. The outline puts failures first.
+pub fn failure_label(failure: Size) -> Text { "F{failure + 1}" }
+
+pub fn text(tree: Tree, found: Findings) -> Text {
+  var lines: List<Text> = ["Top fault: {tree.events[tree.top()].name}"]
+
+  lines.push("\nSingle failures that are enough by themselves: {found.singles.size}")
+  for index, failure in found.singles { lines.push("  S{index + 1}  {named(tree, failure)}") }
+
+  lines.push("\nPairs in which neither failure is enough alone: {found.pairs.size}")
+  for index, (first, second) in found.pairs {
+    lines.push("  P{index + 1}  {named(tree, first)}  +  {named(tree, second)}")
+  }
+
+  unlisted = found.unlisted(tree)
+  lines.push("\nFailures in no single or pair: {unlisted.size}")
+  for failure in unlisted { lines.push("  {named(tree, failure)}") }
+
+  lines.join("\n") + "\n"
+}
+
+fn named(tree: Tree, failure: Size) -> Text {
+  "[{failure_label(failure)}] {tree.events[failure].name}"
+}
