@@ -149,6 +149,7 @@ fn causes_first(definitions: [Definition]) -> List<Size> {
     fail Mistake { line: first.line, message }
   }
 
+  // allow(slow-guard): the guard loops over the starts, and there is only one.
   if causes.reached([0]).find(false) is some(unused) {
     message = "\"{definitions[unused].event.name}\" doesn't lead to the top fault"
     fail Mistake { line: definitions[unused].line, message }
@@ -166,7 +167,6 @@ fn causes_first(definitions: [Definition]) -> List<Size> {
   sorted
 }
 
-// allow(slow-guard): the order of the events is checked once, for each tree that's read.
 fn in_order(definitions: [Definition], order: [Size]) -> Tree {
   var position = List<Size>.filled(order.size, 0)
   for at, index in order { position[index] = at }
