@@ -38,6 +38,10 @@ pub fn Tree.is_failure(self, event: Int) -> Bool {
   0 <= event < @events.size and @events[event].gate is none
 }
 
+pub fn Tree.gate_of(self, event: Size) -> read Gate {
+  @events[event].gate else panic("a failure has no gate")
+}
+
 // What a tree means: whether `event` occurs when just the failures in `failed` have happened.
 pub spec fn Tree.occurs(self, event: Int, failed: [Size]) -> Bool {
   decreases (event, 1, 0)
