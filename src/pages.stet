@@ -1,0 +1,117 @@
+// Puts the branches on pages, and works out which pages refer to each.
+import ./branches { Branch, max_columns, max_rows }
+
+// A page holds shelves from top to bottom, and a shelf holds branches from left to right. Pages are
+// numbered from 1, and shelves from 0.
+pub data Place { page: Int, shelf: Size }
+
+// Both lists have an item for each branch, so a branch is on exactly one page.
+pub type Pages {
+  pub readonly places: List<Place>,
+  pub readonly referring_pages: List<List<Int>>,
+  pub readonly count: Int,
+}
+
+// The room that a branch or a shelf takes, in boxes.
+data Extent { columns: Int, rows: Int }
+
+// A branch is at least this wide, which leaves room for its heading.
+const min_columns = 2
+
+pub fn panel_columns(branch: Branch) -> Int { max(branch.columns(), min_columns) }
+
+// Fills one page at a time, so that the triangles' numbers rise with the pages'.
+pub fn arrange(branches: [Branch]) -> Pages {
+  var places = List<Place>(), page = 1, shelves = List<Extent>()
+  for branch in branches {
+    extent = Extent { columns: panel_columns(branch), rows: branch.rows() }
+    shelf = shelf_with_room(shelves, extent) else {
+      if shelves.sum(each => each.rows) + extent.rows > max_rows {
+        page += 1
+        shelves.clear()
+      }
+
+      places.push(Place { page, shelf: shelves.size })
+      shelves.push(extent)
+      continue
+    }
+
+    places.push(Place { page, shelf })
+    shelves[shelf].columns += extent.columns
+    shelves[shelf].rows = max(shelves[shelf].rows, extent.rows)
+  }
+
+  referring_pages = find_referring_pages(branches.map(branch => branch.triangles()), places)
+  Pages { places, referring_pages, count: page }
+}
+
+fn shelf_with_room(shelves: [Extent], extent: Extent) -> Size? {
+  spare_rows = max_rows - shelves.sum(shelf => shelf.rows)
+  shelves.find_where(shelf => {
+    shelf.columns + extent.columns <= max_columns and extent.rows <= shelf.rows + spare_rows
+  })
+}
+
+// For each branch, lists the pages that have a triangle leading to it. `triangles` has the numbers
+// of the triangles that lead out of each branch.
+fn find_referring_pages(triangles: [List<Size>], places: [Place]) -> List<List<Int>> {
+  require triangles.size == places.size
+
+  claim result.size == triangles.size
+  claim every target in 0..result.size {
+    every page: Int {
+      result[target].has(page) == is_referred_to(target, page, triangles, places, triangles.size)
+    }
+  }
+
+  var referring = List.filled(triangles.size, List<Int>())
+  for source, targets in triangles {
+    invariant referring.size == triangles.size
+    invariant every target in 0..referring.size {
+      every page: Int {
+        referring[target].has(page) == is_referred_to(target, page, triangles, places, source)
+      }
+    }
+
+    for at, number in targets {
+      invariant referring.size == triangles.size
+      invariant every target in 0..referring.size {
+        every page: Int {
+          referring[target].has(page)
+            == (is_referred_to(target, page, triangles, places, source)
+              or (page == places[source].page and targets[..at].has(target)))
+        }
+      }
+
+      referring[number].push_unique(places[source].page)
+    }
+  }
+
+  referring
+}
+
+// Whether one of the first `count` branches is on `page`, and has a triangle that leads to
+// `target`.
+spec fn is_referred_to(
+  target: Int,
+  page: Int,
+  triangles: [List<Size>],
+  places: [Place],
+  count: Int,
+) -> Bool {
+  any source in 0..min(count, min(places.size, triangles.size)) {
+    places[source].page == page and triangles[source].has(target)
+  }
+}
+
+// The numbers of the branches on each shelf of a page.
+pub fn Pages.shelves_on(self, page: Int) -> List<List<Size>> {
+  var shelves = List<List<Size>>()
+  for number, place in @places {
+    if place.page != page { continue }
+    shelves.grow_to(place.shelf + 1, [])
+    shelves[place.shelf].push(number)
+  }
+
+  shelves
+}
