@@ -1,0 +1,72 @@
+// Measures and wraps text. SVG doesn't wrap text itself, so this goes by the widths of the font
+// that the sheets ask for.
+import markup
+import unicode
+import unicode/wrapping
+
+// The widths of Helvetica's and Arial's characters from space to ~, in thousandths of the size.
+const ascii_widths = [
+  278, 278, 355, 556, 556, 889, 667, 191, 333, 333, 389, 584, 278, 333, 278, 278, 556, 556, 556,
+  556, 556, 556, 556, 556, 556, 556, 278, 278, 584, 584, 584, 556, 1015, 667, 667, 722, 722, 667,
+  611, 778, 722, 278, 500, 667, 556, 833, 722, 778, 667, 778, 722, 667, 611, 722, 667, 944, 667,
+  667, 611, 278, 278, 278, 469, 556, 333, 556, 556, 500, 556, 556, 278, 556, 556, 222, 222, 500,
+  222, 833, 556, 556, 556, 556, 333, 500, 278, 556, 500, 722, 500, 500, 500, 334, 260, 334, 584,
+]
+
+// Other characters get a generous guess.
+fn char_width(c: Char) -> Int {
+  if c is ' '..='~' { return ascii_widths[Int(c) - 32] }
+  match unicode.char_width(c) {
+    0 => 0
+    1 => if unicode.is_lower(c) { 720 } else { 1000 }
+    else => 1250
+  }
+}
+
+// Each style's name is also its class in the style sheet, which has the same sizes.
+pub table Style | size: Int | line_height: Int {
+  title         | 21        | 26
+  label         | 12        | 15
+  note          | 12        | 16
+}
+
+fn Style.measure(self, text: Str) -> F64 {
+  var total = 0
+  for c in text.chars { total += char_width(c) }
+  F64(total * @size) / 1000.0
+}
+
+// Text that has been broken into lines.
+pub type Paragraph { style: Style, pub readonly lines: List<Text> }
+
+// Breaks text at its spaces, and inside a word only if that's too long for a line. Nothing is lost.
+pub fn Style.wrap(self, text: Str, width: Int) -> Paragraph {
+  var lines = List<Text>()
+  for row in wrapping.at_spaces(text, F64(width), word => @measure(word)) {
+    var line = ""
+    for letter in unicode.graphemes(row) {
+      if not line.is_empty() and @measure(line + letter) > F64(width) {
+        lines.push(replace(edit line, ""))
+      }
+
+      line.add(letter)
+    }
+
+    lines.push(line)
+  }
+
+  Paragraph { style: self, lines }
+}
+
+pub fn Paragraph.height(self) -> Int { @lines.size * @style.line_height }
+
+// `x` is the middle of a label, and the left edge of any other style.
+pub fn Paragraph.draw(self, x: Int, top: Int) -> Html {
+  var rows = List<Html>()
+  for index, line in @lines {
+    baseline = top + index * @style.line_height + @style.size
+    rows.push("<text class='{@style.name}' x='{x}' y='{baseline}'>{line}</text>")
+  }
+
+  "{rows}"
+}

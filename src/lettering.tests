@@ -1,0 +1,23 @@
+test "text wraps at its spaces" {
+  expect Style.label.wrap("Water leaks onto the floor", 120).lines
+    == ["Water leaks onto the", "floor"]
+  expect Style.label.wrap("Water leaks onto the floor", 120).height() == 30
+}
+
+test "a word that's too long is broken, but never inside a letter" {
+  expect Style.label.wrap("WWWWW", 30).lines == ["WW", "WW", "W"]
+  expect Style.label.wrap("e\u{301}e\u{301}", 1).lines == ["e\u{301}", "e\u{301}"]
+}
+
+test "markup in a name is drawn as text" {
+  expect Style.note.wrap("<b> & c", 200).draw(5, 0).text()
+    == "<text class='note' x='5' y='12'>&lt;b&gt; &amp; c</text>"
+}
+
+test "wrapping loses nothing, and only a single letter can overrun a line" (text: Text, width: u8) {
+  lines = Style.label.wrap(text, width).lines
+  expect unicode.words(lines.join("")).join("") == unicode.words(text).join("")
+  expect lines.all(line => {
+    Style.label.measure(line) <= F64(width) or unicode.grapheme_count(line) <= 1
+  })
+}
