@@ -1,19 +1,25 @@
-// fault-sheets [FILE]
+// fault-sheets [FILE] [--out FOLDER]
 //
-// Reads a fault tree's outline, and prints the single failures and pairs that cause its top fault.
+// Reads a fault tree's outline, prints the single failures and pairs that cause its top fault, and
+// saves the tree as SVG pages.
 import cli
 import io
 import system
-import ./findings
+import ./folder
 import ./outline
+import ./plan { Plan }
 import ./report
+import ./sheets
 import ./tree { Tree }
 
 // Finds the single failures and pairs that cause the top fault of a tree. The tree is an indented
 // outline, in FILE or on standard input, whose gates end with ": any of", ": all of" or ": 2 of".
-data Options { file: cli.File? }
+data Options {
+  file: cli.File?,
+  out: cli.File?,  // also draw the tree, as SVG pages in this folder
+}
 
-Options is cli.Cli { file as "FILE" }
+Options is cli.Cli { file as "FILE", out as "-o --out FOLDER" }
 
 // The ways that a run can fail. Each one holds the message for the user.
 type Failure = bad_tree(Text) | read_failed(Text) | write_failed(Text)
@@ -25,9 +31,13 @@ fn read_tree(file: cli.File?) -> Tree {
 }
 
 fn run(options: Options) {
-  tree = read_tree(options.file)
-  found = findings.find(tree)
-  io.with_stdout(print => print(report.text(tree, found))) catch e {
+  plan = Plan.of(read_tree(options.file))
+  if options.out is some(out) {
+    folder.save_pages(plan, out.path()) catch e { fail Failure.write_failed("{e}") }
+    io.print_error("Saved {sheets.count(plan).with_noun("page")}.")
+  }
+
+  io.with_stdout(print => print(report.text(plan.tree, plan.found))) catch e {
     fail Failure.write_failed("the output is incomplete: {e.text()}")
   }
 }

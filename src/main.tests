@@ -1,5 +1,5 @@
 // These tests run the real main on a simulated machine.
-import server/scenarios { CommandResult, run_command, start_command, write_file }
+import server/scenarios { CommandResult, read_file, run_command, start_command, write_file }
 import ./samples
 
 const small = """
@@ -66,5 +66,28 @@ test "a reader that goes away ends the tool with 141" with scenarios {
     process = start_command("washer")
     process.close_output()
     expect process.wait_for_exit(1m) == 141
+  })
+}
+
+fn page_in(folder: Str, page: Int) -> Text {
+  read_file("{folder}/page-00{page}.svg") else panic("page {page} is missing")
+}
+
+test "with --out, the pages are saved as well" with scenarios {
+  with_tool(() => {
+    expect run_command("small --out new/sheets")
+      == CommandResult { stdout: small_report, stderr: "Saved 1 page.\n" }
+    page = page_in("new/sheets", 1)
+    expect page.starts_with("<svg ") and page.ends_with("</svg>\n")
+    expect page.contains(">Page 1 of 1<") and page.count(">Valve sticks<") == 2
+  })
+}
+
+test "a folder that can't be made is reported, and a bad tree makes none" with scenarios {
+  with_tool(() => {
+    result = run_command("small --out washer")
+    expect result.exit_code == 3 and result.stdout == "" and result.stderr.contains("washer")
+    expect run_command("--out sheets", input: "T").exit_code == 1
+    expect read_file("sheets/page-001.svg") is none
   })
 }

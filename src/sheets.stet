@@ -1,0 +1,93 @@
+// Makes whole pages: A4, landscape, with a title, a page number and a key.
+import markup
+import ./branches { max_columns }
+import ./diagram { column_width }
+import ./lettering { Style }
+import ./pages { panel_columns }
+import ./plan { Plan }
+import ./symbols
+
+const page_width = 1123
+const page_height = 794
+const gap = 8
+const content_width = max_columns * (column_width + 1) + 14
+const margin = (page_width - content_width) / 2
+const key_height = 62
+
+const style: Html = embed "style.html"
+
+// What goes between a page's title and its key.
+data Body { height: Int, markup: Html }
+
+pub fn count(plan: Plan) -> Int { plan.pages.count }
+
+// Returns the SVG of a page, counting from 1.
+pub fn draw(plan: Plan, page: Int) -> Text {
+  name = plan.tree.events[plan.tree.top()].name
+  title = Style.title.wrap(name, content_width - 160)
+  body = tree_body(plan, page)
+  body_top = 42 + title.height()
+
+  // Text is never cut short or shrunk, so very long names make the page taller.
+  height = max(page_height, body_top + body.height + key_height)
+  svg: Html = """
+    <svg xmlns="http://www.w3.org/2000/svg" width="{page_width}" height="{height}" viewBox="0 0 {page_width} {height}">
+    <title>{name}, page {page}</title>
+    {style}<rect class="paper" width="{page_width}" height="{height}"/>
+    {title.draw(margin, 28)}
+    <text class="folio" x="{margin + content_width}" y="49">Page {page} of {count(plan)}</text>
+    <g transform="translate({margin} {body_top})">
+    {body.markup}</g>
+    <g class="key" transform="translate({margin} {height - key_height + 8})">{key()}</g>
+    </svg>
+
+    """
+  svg.xml()
+}
+
+// Each branch has a panel, and the panels on a shelf share its spare width.
+fn tree_body(plan: Plan, page: Int) -> Body {
+  var panels = List<Html>(), y = 0
+  for shelf in plan.pages.shelves_on(page) {
+    widths = shelf.map(number => panel_columns(plan.branches[number]) * column_width)
+    spare = (content_width - widths.sum() - (shelf.size - 1) * gap) / shelf.size
+    figures = List.filled_by(shelf.size, at => diagram.draw(plan, shelf[at], widths[at] + spare))
+    height = figures.map(figure => figure.height).max() else panic("a shelf is never empty")
+
+    var x = 0
+    for at, figure in figures {
+      panels.push("""
+        <g id="branch-{shelf[at]}" transform="translate({x} {y})">
+        <rect class="panel" width="{figure.width}" height="{height}" rx="8"/>
+        {figure.markup}</g>
+
+        """)
+      x += figure.width + gap
+    }
+
+    y += height + gap
+  }
+
+  Body { height: y - gap, markup: "{panels}" }
+}
+
+fn key() -> Html {
+  entries: List<(Html, Str)> = [
+    (symbols.gate(:all_of, 0, 0), "Needs all\nits causes"),
+    (symbols.gate(:any_of, 0, 0), "Needs any\none cause"),
+    (symbols.gate(:at_least(2), 0, 0), "Needs at least\nthat many"),
+    (symbols.failure("F", false, 0, 0), "A failure"),
+    (symbols.failure("F", true, 0, 0), "One failure in\nseveral places"),
+    (symbols.triangle("n", 0, 0), "Drawn as\nbranch n"),
+  ]
+
+  var drawn = List<Html>()
+  for index, (symbol, meaning) in entries {
+    x = index * 128
+    text = Style.note.wrap(meaning, 90)
+    drawn.push("<g transform='translate({x + 17} 2) scale(0.75)'>{symbol}</g>")
+    drawn.push(text.draw(x + 40, 16 - text.height() / 2))
+  }
+
+  "{drawn}"
+}
