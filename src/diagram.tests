@@ -23,7 +23,7 @@ test "a branch names the pages that refer to it, and the twins that it stands fo
 test "a gate that continues in another branch is only drawn once" {
   wide = "T: 3 of\n a\n b\n c\n d\n e\n f\n g\n h"
   expect words_in(figure_of(wide, 0)).ends_with("F6|f|1|page 1|2 more causes")
-  expect words_in(figure_of(wide, 1)).ends_with("earlier causes.|1|2 more causes of|“T”|F7|g|F8|h")
+  expect words_in(figure_of(wide, 1)).ends_with("causes.|1|2 more causes of|“T”|F7|g|F8|h")
 }
 
 test "a long name makes its row taller" {

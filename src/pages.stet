@@ -1,5 +1,6 @@
 // Puts the branches on pages, and works out which pages refer to each.
-import ./branches { Branch, max_columns, max_rows }
+import ./branches { max_columns }
+import ./paper { gap }
 
 // A page holds shelves from top to bottom, and a shelf holds branches from left to right. Pages are
 // numbered from 1, and shelves from 0.
@@ -12,48 +13,44 @@ pub type Pages {
   pub readonly count: Int,
 }
 
-// The room that a branch or a shelf takes, in boxes.
-data Extent { columns: Int, rows: Int }
+// The room that a branch or a shelf takes. Its height is in pixels.
+pub data Extent { columns: Int, height: Int }
 
-// A branch is at least this wide, which leaves room for its heading.
-const min_columns = 2
+// Fills one page at a time, so that the triangles' numbers rise with the pages'. For each branch,
+// `triangles` has the numbers of those that lead out of it. A branch that's taller than `room`
+// starts a new page.
+pub fn arrange(extents: [Extent], triangles: [List<Size>], room: Int) -> Pages {
+  require extents.size == triangles.size
 
-pub fn panel_columns(branch: Branch) -> Int { max(branch.columns(), min_columns) }
-
-// Fills one page at a time, so that the triangles' numbers rise with the pages'.
-pub fn arrange(branches: [Branch]) -> Pages {
   var places = List<Place>(), page = 1, shelves = List<Extent>()
-  for branch in branches {
-    extent = Extent { columns: panel_columns(branch), rows: branch.rows() }
-    shelf = shelf_with_room(shelves, extent) else {
-      if shelves.sum(each => each.rows) + extent.rows > max_rows {
-        page += 1
-        shelves.clear()
-      }
-
-      places.push(Place { page, shelf: shelves.size })
-      shelves.push(extent)
+  for extent in extents {
+    spare = room - shelves.sum(shelf => shelf.height + gap)
+    if shelves.find_where(shelf => has_room(shelf, extent, spare + gap)) is some(shelf) {
+      places.push(Place { page, shelf })
+      shelves[shelf].columns += extent.columns
+      shelves[shelf].height = max(shelves[shelf].height, extent.height)
       continue
     }
 
-    places.push(Place { page, shelf })
-    shelves[shelf].columns += extent.columns
-    shelves[shelf].rows = max(shelves[shelf].rows, extent.rows)
+    if extent.height > spare and not shelves.is_empty() {
+      page += 1
+      shelves.clear()
+    }
+
+    places.push(Place { page, shelf: shelves.size })
+    shelves.push(extent)
   }
 
-  referring_pages = find_referring_pages(branches.map(branch => branch.triangles()), places)
+  referring_pages = find_referring_pages(triangles, places)
   Pages { places, referring_pages, count: page }
 }
 
-fn shelf_with_room(shelves: [Extent], extent: Extent) -> Size? {
-  spare_rows = max_rows - shelves.sum(shelf => shelf.rows)
-  shelves.find_where(shelf => {
-    shelf.columns + extent.columns <= max_columns and extent.rows <= shelf.rows + spare_rows
-  })
+// The shelf may grow taller by `spare_height`.
+fn has_room(shelf: Extent, extent: Extent, spare_height: Int) -> Bool {
+  shelf.columns + extent.columns <= max_columns and extent.height <= shelf.height + spare_height
 }
 
-// For each branch, lists the pages that have a triangle leading to it. `triangles` has the numbers
-// of the triangles that lead out of each branch.
+// For each branch, lists the pages that have a triangle leading to it.
 fn find_referring_pages(triangles: [List<Size>], places: [Place]) -> List<List<Int>> {
   require triangles.size == places.size
 

@@ -1,44 +1,41 @@
-import ./branches { Head, Node, cut }
-import ./outline
-import ./repeats { detect }
-import ./samples { Model, Recipe }
-
-// A branch of the given size, which also has a triangle for each of `triangles`.
-fn block(columns: Int, rows: Int, triangles: [Size] = []) -> Branch {
-  var causes = triangles.map(triangle => Node.more(triangle))
-  causes.grow_to(columns, :failure(0))
-  for _ in 2..rows { causes = [:gate(0, causes)] }
-  Branch { head: Head { event: 0 }, causes }
+// Arranges branches that have no triangles, given their columns and heights, on pages 600 high.
+fn arranged(sizes: [(Int, Int)]) -> Pages {
+  extents = sizes.map(((columns, height)) => Extent { columns, height })
+  arrange(extents, List.filled(sizes.size, List<Size>()), 600)
 }
 
 test "small branches share a page, side by side and then on a second shelf" {
-  pages = arrange([block(4, 2), block(4, 2), block(3, 2), block(1, 2), block(2, 2)])
+  pages = arranged([(4, 250), (4, 250), (3, 250), (2, 250), (2, 250)])
   expect pages.count == 2
   expect pages.shelves_on(1) == [[0, 2], [1, 3]]
   expect pages.shelves_on(2) == [[4]]
 }
 
-test "a shelf only grows taller if the page has the rows to spare" {
-  expect arrange([block(2, 2), block(2, 4)]).shelves_on(1) == [[0, 1]]
-  expect arrange([block(7, 2), block(2, 2), block(2, 3)]).shelves_on(2) == [[2]]
+test "a shelf only grows taller if the page has the height to spare" {
+  expect arranged([(2, 250), (2, 600)]).shelves_on(1) == [[0, 1]]
+  expect arranged([(7, 250), (2, 250), (2, 342)]).shelves_on(1) == [[0], [1, 2]]
+  expect arranged([(7, 250), (2, 250), (2, 343)]).shelves_on(2) == [[2]]
+}
+
+test "a branch that's too tall for any page leaves no page empty" {
+  expect arranged([(2, 900), (2, 900)]).places.map(place => place.page) == [1, 2]
 }
 
 test "a branch lists each page that refers to it once, and its own page too" {
-  pages = arrange([block(7, 4, [1, 2, 2]), block(3, 4, [2]), block(3, 4)])
-  expect pages.referring_pages == [[], [1], [1, 2]]
+  extents = [7, 3, 3].map(columns => Extent { columns, height: 500 })
+  expect arrange(extents, [[1, 2, 2], [2], []], 600).referring_pages == [[], [1], [1, 2]]
 }
 
-test "no page is empty or overfull" (failures: u8, recipes: List<Recipe>) {
-  tree = outline.parse(Model.of(failures, recipes).outline())
-  branches = cut(tree, detect(tree))
-  pages = arrange(branches)
+test "no page is empty or overfull" (picks: List<(u8, u8)>) {
+  sizes = picks.map(((columns, height)) => (2 + Int(columns) % 6, 90 + 2 * Int(height))) + [(2, 90)]
+  pages = arranged(sizes)
   for page in 1..=pages.count {
-    var rows = 0
+    var height = -gap
     for shelf in pages.shelves_on(page) {
-      expect shelf.sum(number => panel_columns(branches[number])) <= 7
-      rows += shelf.map(number => branches[number].rows()).max() else panic("an empty shelf")
+      expect shelf.sum(number => sizes[number].0) <= 7
+      height += gap + (shelf.map(number => sizes[number].1).max() else panic("an empty shelf"))
     }
 
-    expect 2 <= rows <= 4
+    expect 0 < height <= 600
   }
 }

@@ -1,24 +1,28 @@
 // All that has to be decided about a tree before any of it is drawn.
-import ./branches { Branch, cut }
+import ./branches { cut }
 import ./findings { Findings, find }
-import ./pages { Pages, arrange }
+import ./layout { Layout }
+import ./lettering { Style }
+import ./pages { Extent, Pages, arrange }
+import ./paper
 import ./repeats { Repeats, detect }
 import ./tree { Tree }
 
-pub data Plan {
-  tree: Tree,
-  found: Findings,
-  repeats: Repeats,
-  branches: List<Branch>,
-  pages: Pages,
-}
+pub data Plan { tree: Tree, found: Findings, repeats: Repeats, layouts: List<Layout>, pages: Pages }
 
 pub fn Plan.of(take tree: Tree) -> Plan {
   found = find(tree)
   repeats = detect(tree)
   branches = cut(tree, repeats)
-  pages = arrange(branches)
-  Plan { tree, found, repeats, branches, pages }
+  layouts = branches.map(branch => Layout.of(branch, branches, tree, repeats))
+
+  // A list of referring pages nearly always fits on one line. If not, its page may grow a little.
+  extents = layouts.map(layout => {
+    Extent { columns: layout.columns, height: layout.height(Style.note.line_height) }
+  })
+
+  pages = arrange(extents, branches.map(branch => branch.triangles()), paper.body_height(tree))
+  Plan { tree, found, repeats, layouts, pages }
 }
 
 pub fn page_file(page: Int) -> Text { "page-{page.zero_pad(3)}.svg" }

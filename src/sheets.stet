@@ -1,18 +1,10 @@
-// Makes whole pages: A4, landscape, with a title, a page number and a key.
+// Makes whole pages: each has a title, a page number and a key.
 import markup
-import ./branches { max_columns }
-import ./diagram { column_width }
+import ./diagram
 import ./lettering { Style }
-import ./pages { panel_columns }
+import ./paper { column_width, content_width, gap, key_height, margin }
 import ./plan { Plan }
 import ./symbols
-
-const page_width = 1123
-const page_height = 794
-const gap = 8
-const content_width = max_columns * (column_width + 1) + 14
-const margin = (page_width - content_width) / 2
-const key_height = 62
 
 const style: Html = embed "style.html"
 
@@ -24,16 +16,16 @@ pub fn count(plan: Plan) -> Int { plan.pages.count }
 // Returns the SVG of a page, counting from 1.
 pub fn draw(plan: Plan, page: Int) -> Text {
   name = plan.tree.events[plan.tree.top()].name
-  title = Style.title.wrap(name, content_width - 160)
+  title = paper.title(plan.tree)
   body = tree_body(plan, page)
-  body_top = 42 + title.height()
+  body_top = paper.body_top(plan.tree)
 
   // Text is never cut short or shrunk, so very long names make the page taller.
-  height = max(page_height, body_top + body.height + key_height)
+  height = max(paper.height, body_top + body.height + key_height)
   svg: Html = """
-    <svg xmlns="http://www.w3.org/2000/svg" width="{page_width}" height="{height}" viewBox="0 0 {page_width} {height}">
+    <svg xmlns="http://www.w3.org/2000/svg" width="{paper.width}" height="{height}" viewBox="0 0 {paper.width} {height}">
     <title>{name}, page {page}</title>
-    {style}<rect class="paper" width="{page_width}" height="{height}"/>
+    {style}<rect class="paper" width="{paper.width}" height="{height}"/>
     {title.draw(margin, 28)}
     <text class="folio" x="{margin + content_width}" y="49">Page {page} of {count(plan)}</text>
     <g transform="translate({margin} {body_top})">
@@ -49,7 +41,7 @@ pub fn draw(plan: Plan, page: Int) -> Text {
 fn tree_body(plan: Plan, page: Int) -> Body {
   var panels = List<Html>(), y = 0
   for shelf in plan.pages.shelves_on(page) {
-    widths = shelf.map(number => panel_columns(plan.branches[number]) * column_width)
+    widths = shelf.map(number => plan.layouts[number].columns * column_width)
     spare = (content_width - widths.sum() - (shelf.size - 1) * gap) / shelf.size
     figures = List.filled_by(shelf.size, at => diagram.draw(plan, shelf[at], widths[at] + spare))
     height = figures.map(figure => figure.height).max() else panic("a shelf is never empty")

@@ -1,0 +1,136 @@
+// Works out where each box of a branch goes, and how much room the branch takes.
+import ./branches { Branch, Head, Node }
+import ./lettering { Paragraph, Style }
+import ./paper { column_width }
+import ./repeats { Repeats }
+import ./symbols
+import ./tree { Tree }
+
+pub const box_width = 134
+pub const stem = 9  // From a box down to its symbol.
+
+// From a symbol down to the line that joins its causes, and from there to each.
+pub const drop = 12
+pub const heading_padding = 10
+const box_padding = 7
+const min_box_height = 44
+const foot = 22        // Below the lowest symbols, for their captions.
+const min_columns = 2  // This leaves room for a heading, and for a triangle beside the head.
+
+// What hangs below a box. The head of a continued gate has nothing, as its gate is drawn elsewhere.
+pub type Symbol = gate(event: Size) | failure(event: Size) | triangle(number: Size) | nothing
+
+// A box that's no event of the tree only stands for more causes, and is dashed.
+pub data Card { label: Paragraph, is_event: Bool, symbol: Symbol }
+
+// `x` is the middle of the box, and `parent` is the index of the box above.
+pub data Spot { card: Card, x: Int, row: Size, parent: Size? }
+
+pub data Row { top: Int, bottom: Int }
+
+// Positions are measured from the middle of the panel, and from the bottom of its heading. The
+// heading has a line that lists pages, which aren't known yet, and then the `remark`.
+pub data Layout { spots: List<Spot>, rows: List<Row>, columns: Int, remark: Paragraph? }
+
+fn label(text: Str) -> Paragraph { Style.label.wrap(text, box_width - 2 * box_padding) }
+
+fn event_card(tree: Tree, event: Size, symbol: Symbol) -> Card {
+  Card { label: label(tree.events[event].name), is_event: true, symbol }
+}
+
+fn remaining_causes(tree: Tree, head: Head) -> Text {
+  "{tree.gate_of(head.event).causes.size - head.first_cause} more causes"
+}
+
+fn head_card(tree: Tree, head: Head) -> Card {
+  if head.first_cause == 0 { return event_card(tree, head.event, :gate(head.event)) }
+  text = "{remaining_causes(tree, head)} of “{tree.events[head.event].name}”"
+  Card { label: label(text), is_event: false, symbol: :nothing }
+}
+
+fn node_card(tree: Tree, branches: [Branch], node: Node) -> Card {
+  match node {
+    :failure(event) => event_card(tree, event, :failure(event))
+    :gate(event, _) => event_card(tree, event, :gate(event))
+    :transfer(event, triangle) => event_card(tree, event, :triangle(triangle))
+    :more(triangle) => {
+      text = remaining_causes(tree, branches[triangle].head)
+      Card { label: label(text), is_event: false, symbol: :triangle(triangle) }
+    }
+  }
+}
+
+// Adds a spot for each of `causes` and all that's below them, and centers `parent` over them. Each
+// leaf takes the next free column, whose middle is `next_x`, so no two boxes can meet.
+fn place_causes(
+  tree: Tree,
+  branches: [Branch],
+  causes: [Node],
+  parent: Size,
+  edit spots: List<Spot>,
+  edit next_x: Int,
+) {
+  var middles = List<Int>()
+  for node in causes {
+    index = spots.size
+    card = node_card(tree, branches, node)
+    spots.push(Spot { card, x: next_x, row: spots[parent].row + 1, parent })
+    if node is :gate(_, below) {
+      place_causes(tree, branches, below, index, edit spots, edit next_x)
+    } else {
+      next_x += column_width
+    }
+
+    middles.push(spots[index].x)
+  }
+
+  spots[parent].x = (middles[0] + middles[middles.size - 1]) / 2
+}
+
+// The boxes in a row are all as tall as its longest label needs.
+fn measure_rows(spots: [Spot], count: Int) -> List<Row> {
+  var heights = List.filled(count, min_box_height)
+  for spot in spots {
+    heights[spot.row] = max(heights[spot.row], spot.card.label.height() + 2 * box_padding)
+  }
+
+  var rows = List<Row>(), top = 0
+  for height in heights {
+    rows.push(Row { top, bottom: top + height })
+    top += height + stem + symbols.height + 2 * drop
+  }
+
+  rows
+}
+
+fn remark_on(head: Head, tree: Tree, repeats: Repeats) -> Text? {
+  if head.first_cause > 0 {
+    return "These count toward the same gate as the earlier causes."
+  }
+
+  twins = repeats.twins_of(head.event).map(twin => "“{tree.events[twin].name}”")
+  if twins.is_empty() { none } else { "Also stands for {twins.join(", ")}" }
+}
+
+pub fn Layout.of(branch: Branch, branches: [Branch], tree: Tree, repeats: Repeats) -> Layout {
+  var spots: List<Spot> = [Spot { card: head_card(tree, branch.head), x: 0, row: 0, parent: none }]
+  var next_x = (1 - branch.columns()) * column_width / 2
+  place_causes(tree, branches, branch.causes, 0, edit spots, edit next_x)
+
+  rows = measure_rows(spots, branch.rows())
+  columns = max(branch.columns(), min_columns)
+  remark = remark_on(branch.head, tree, repeats).map(text => {
+    Style.note.wrap(text, columns * column_width - 2 * heading_padding)
+  })
+
+  Layout { spots, rows, columns, remark }
+}
+
+// `list_height` is the height of the part of the heading that lists pages.
+pub fn Layout.heading_height(self, list_height: Int) -> Int {
+  list_height + (@remark?.height() else 0) + 2 * heading_padding
+}
+
+pub fn Layout.height(self, list_height: Int) -> Int {
+  @heading_height(list_height) + @rows[@rows.size - 1].bottom + stem + symbols.height + foot
+}
