@@ -1,9 +1,10 @@
 // Draws one branch, with its heading, as a figure whose top left corner is at 0, 0.
 import markup
-import ./layout { Row, Spot, Symbol, box_width, drop, heading_padding, stem }
+import ./layout { Layout, Row, Spot, Symbol, box_width, drop, heading_padding, stem }
 import ./lettering { Style }
 import ./plan { Plan, page_file, page_list }
 import ./report { failure_label }
+import ./routes { Marks }
 import ./symbols
 
 pub data Figure { width: Int, height: Int, markup: Html }
@@ -23,7 +24,7 @@ pub fn draw(plan: Plan, number: Size, width: Int) -> Figure {
   }
 
   spots = layout.spots
-  links = spots.filter_map(spot => draw_link(spots[try spot.parent], spot, layout.rows))
+  links = draw_links(plan, layout)
   boxes = spots.map(spot => draw_spot(plan, spot, layout.rows[spot.row]))
   entry: Html = if number == 0 { "" } else { draw_entry(number, spots[0].x, layout.rows[0]) }
   markup: Html = """
@@ -43,14 +44,45 @@ fn draw_entry(number: Size, head_x: Int, row: Row) -> Html {
   "<g class='entry'><path class='line' d='M{x} {y + 19}H{edge}'/>{triangle}</g>\n"
 }
 
-// The line runs behind the effect's gate.
-fn draw_link(effect: Spot, cause: Spot, rows: [Row]) -> Html {
-  top = rows[cause.row].top
-  "<path class='line' d='M{effect.x} {rows[effect.row].bottom}V{top - drop}H{cause.x}V{top}'/>\n"
+fn marks_of(plan: Plan, spot: Spot) -> Marks {
+  causes = plan.tree.gate_of(spot.span.effect).causes
+  plan.routes.marks(spot.span.effect, causes[spot.span.from..spot.span.to])
+}
+
+// The lines to a gate overlap, so they're drawn a layer at a time, and each color stays unbroken. A
+// pair's dashes come last, so that a line with both kinds of route shows both.
+type Layer = line | pair_bed | single_route | pair_route
+
+table is_in(layer: Layer, has_single: Bool, has_pair: Bool) -> Bool {
+  :line                    | false | false => true
+  :single_route            | true  | _     => true
+  :pair_bed or :pair_route | _     | true  => true
+  _                        | _     | _     => false
+}
+
+fn draw_links(plan: Plan, layout: Layout) -> Html {
+  var paths = List<Html>()
+  for layer in Layer.all {
+    for cause in layout.spots {
+      parent = cause.parent else continue
+      marks = marks_of(plan, cause)
+      if not is_in(layer, marks.has_single, marks.has_pair) { continue }
+
+      // The line starts at the effect's box, and runs behind its gate.
+      effect = layout.spots[parent]
+      top = layout.rows[cause.row].top
+      course = "M{effect.x} {layout.rows[effect.row].bottom}V{top - drop}H{cause.x}V{top}"
+      paths.push("<path class='{layer.name}' d='{course}'/>\n")
+    }
+  }
+
+  "{paths}"
 }
 
 fn draw_spot(plan: Plan, spot: Spot, row: Row) -> Html {
-  kind = if spot.card.is_event { "event" } else { "more" }
+  marks = marks_of(plan, spot)
+  color = if marks.has_single { " single" } else if marks.has_pair { " pair" } else { "" }
+  kind = if spot.card.is_event { "event{color}" } else { "more{color}" }
   left = spot.x - box_width / 2
   height = row.bottom - row.top
   box: Html = "<rect x='{left}' y='{row.top}' width='{box_width}' height='{height}' rx='5'/>"

@@ -30,3 +30,18 @@ test "a long name makes its row taller" {
   long = figure_of("T: any of\n {"Wobbling ".repeat(10)}", 0)
   expect long.height == figure_of("T: any of\n a", 0).height + 3 * 15
 }
+
+test "lines and boxes take the colors of the routes through them" {
+  text = "T: any of\n a\n G: all of\n  b\n  c\n H: all of\n  b\n  d\n  e"
+  figure = figure_of(text, 0)
+  svg = figure.markup.text()
+  expect svg.count("'single_route'") == 1 and svg.count("'event single'") == 2
+  expect svg.count("'pair_route'") == 3 and svg.count("'event pair'") == 3
+  expect svg.count("'line'") == 4 and svg.count("'event'") == 4
+}
+
+test "the box for more causes carries their routes" {
+  text = "T: 2 of\n a\n b\n c\n d\n e\n f\n G: all of\n  x\n  y\n  z\n h"
+  expect figure_of(text, 0).markup.text().count("'more pair'") == 1
+  expect figure_of(text, 1).markup.text().count("'pair_route'") == 1
+}

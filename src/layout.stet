@@ -23,8 +23,11 @@ pub type Symbol = gate(event: Size) | failure(event: Size) | triangle(number: Si
 // A box that's no event of the tree only stands for more causes, and is dashed.
 pub data Card { label: Paragraph, is_event: Bool, symbol: Symbol }
 
+// The causes whose routes go through a box, as positions among the causes of `effect`.
+pub data Span { effect: Size, from: Int, to: Int }
+
 // `x` is the middle of the box, and `parent` is the index of the box above.
-pub data Spot { card: Card, x: Int, row: Size, parent: Size? }
+pub data Spot { card: Card, span: Span, x: Int, row: Size, parent: Size? }
 
 pub data Row { top: Int, bottom: Int }
 
@@ -60,23 +63,38 @@ fn node_card(tree: Tree, branches: [Branch], node: Node) -> Card {
   }
 }
 
+fn span_from(head: Head, tree: Tree) -> Span {
+  Span { effect: head.event, from: head.first_cause, to: tree.gate_of(head.event).causes.size }
+}
+
 // Adds a spot for each of `causes` and all that's below them, and centers `parent` over them. Each
 // leaf takes the next free column, whose middle is `next_x`, so no two boxes can meet.
 fn place_causes(
   tree: Tree,
   branches: [Branch],
   causes: [Node],
+  whole: Span,
   parent: Size,
   edit spots: List<Spot>,
   edit next_x: Int,
 ) {
   var middles = List<Int>()
-  for node in causes {
+  for at, node in causes {
     index = spots.size
+    from = whole.from + at
+    span = Span { ..whole, from, to: if node is :more(_) { whole.to } else { from + 1 } }
     card = node_card(tree, branches, node)
-    spots.push(Spot { card, x: next_x, row: spots[parent].row + 1, parent })
-    if node is :gate(_, below) {
-      place_causes(tree, branches, below, index, edit spots, edit next_x)
+    spots.push(Spot { card, span, x: next_x, row: spots[parent].row + 1, parent })
+    if node is :gate(event, below) {
+      place_causes(
+        tree,
+        branches,
+        below,
+        span_from(Head { event }, tree),
+        index,
+        edit spots,
+        edit next_x,
+      )
     } else {
       next_x += column_width
     }
@@ -113,9 +131,11 @@ fn remark_on(head: Head, tree: Tree, repeats: Repeats) -> Text? {
 }
 
 pub fn Layout.of(branch: Branch, branches: [Branch], tree: Tree, repeats: Repeats) -> Layout {
-  var spots: List<Spot> = [Spot { card: head_card(tree, branch.head), x: 0, row: 0, parent: none }]
+  span = span_from(branch.head, tree)
+  card = head_card(tree, branch.head)
+  var spots: List<Spot> = [Spot { card, span, x: 0, row: 0, parent: none }]
   var next_x = (1 - branch.columns()) * column_width / 2
-  place_causes(tree, branches, branch.causes, 0, edit spots, edit next_x)
+  place_causes(tree, branches, branch.causes, span, 0, edit spots, edit next_x)
 
   rows = measure_rows(spots, branch.rows())
   columns = max(branch.columns(), min_columns)

@@ -6,13 +6,22 @@ import ./lettering { Style }
 import ./pages { Extent, Pages, arrange }
 import ./paper
 import ./repeats { Repeats, detect }
+import ./routes { Routes }
 import ./tree { Tree }
 
-pub data Plan { tree: Tree, found: Findings, repeats: Repeats, layouts: List<Layout>, pages: Pages }
+pub data Plan {
+  tree: Tree,
+  found: Findings,
+  repeats: Repeats,
+  routes: Routes,
+  layouts: List<Layout>,
+  pages: Pages,
+}
 
 pub fn Plan.of(take tree: Tree) -> Plan {
   found = find(tree)
   repeats = detect(tree)
+  routes = Routes.of(found, tree, repeats)
   branches = cut(tree, repeats)
   layouts = branches.map(branch => Layout.of(branch, branches, tree, repeats))
 
@@ -22,7 +31,7 @@ pub fn Plan.of(take tree: Tree) -> Plan {
   })
 
   pages = arrange(extents, branches.map(branch => branch.triangles()), paper.body_height(tree))
-  Plan { tree, found, repeats, layouts, pages }
+  Plan { tree, found, repeats, routes, layouts, pages }
 }
 
 pub fn page_file(page: Int) -> Text { "page-{page.zero_pad(3)}.svg" }

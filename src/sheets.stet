@@ -64,7 +64,11 @@ fn tree_body(plan: Plan, page: Int) -> Body {
 }
 
 fn key() -> Html {
+  pair_route: Html =
+    "<path class='pair_bed' d='M-21 19H21'/><path class='pair_route' d='M-21 19H21'/>"
   entries: List<(Html, Str)> = [
+    ("<path class='single_route' d='M-21 19H21'/>", "Route of a\nsingle failure"),
+    (pair_route, "Route of\na pair"),
     (symbols.gate(:all_of, 0, 0), "Needs all\nits causes"),
     (symbols.gate(:any_of, 0, 0), "Needs any\none cause"),
     (symbols.gate(:at_least(2), 0, 0), "Needs at least\nthat many"),
@@ -75,7 +79,7 @@ fn key() -> Html {
 
   var drawn = List<Html>()
   for index, (symbol, meaning) in entries {
-    x = index * 128
+    x = index * 134
     text = Style.note.wrap(meaning, 90)
     drawn.push("<g transform='translate({x + 17} 2) scale(0.75)'>{symbol}</g>")
     drawn.push(text.draw(x + 40, 16 - text.height() / 2))

@@ -17,4 +17,15 @@ text { font-family: "Liberation Sans", Arial, Helvetica, sans-serif; fill: #1f29
 .triangle path { fill: #fdeeb3; }
 .gate text, .failure text, .triangle text { font-size: 11px; font-weight: bold; text-anchor: middle; }
 .triangle text { font-size: 13px; }
+.single_route, .pair_bed, .pair_route { fill: none; stroke-width: 3.2; stroke-linejoin: round; }
+.single_route { stroke: #e03a2f; }
+.pair_bed { stroke: #bcd7f5; }
+.pair_route { stroke: #1659b5; stroke-dasharray: 6 6; }
+.single rect { fill: #fde9e6; stroke: #c9281d; stroke-width: 2; }
+.pair rect { fill: #e7f0fc; stroke: #1659b5; }
+.single .hook, .single .failure circle { stroke: #c9281d; }
+.pair .hook, .pair .failure circle { stroke: #1659b5; }
+.single .failure .disc { fill: #c9281d; }
+.pair .failure .disc { fill: #bcd7f5; }
+.single .failure text { fill: #fff; }
 </style>

@@ -20,7 +20,7 @@ pub fn gate(rule: Rule, x: Int, y: Int) -> Html {
 // A failure that's drawn in several places has a second ring.
 pub fn failure(label: Str, is_repeated: Bool, x: Int, y: Int) -> Html {
   ring: Html = if is_repeated { "<circle class='ring' cy='19' r='22.5'/>" } else { "" }
-  symbol("failure", "{ring}<circle cy='19' r='19'/><text y='23'>{label}</text>", x, y)
+  symbol("failure", "{ring}<circle class='disc' cy='19' r='19'/><text y='23'>{label}</text>", x, y)
 }
 
 pub fn triangle(label: Str, x: Int, y: Int) -> Html {
