@@ -1,13 +1,13 @@
-// Draws one branch, with its heading, as a figure whose top left corner is at 0, 0.
+// Draws one branch, with its heading.
 import markup
 import ./layout { Layout, Row, Spot, Symbol, box_width, drop, heading_padding, stem }
 import ./lettering { Style }
-import ./plan { Plan, page_file, page_list }
+import ./pages { page_file, page_list }
+import ./paper { Figure }
+import ./plan { Plan }
 import ./report { failure_label }
 import ./routes { Marks }
 import ./symbols
-
-pub data Figure { width: Int, height: Int, markup: Html }
 
 fn heading(plan: Plan, number: Size) -> Text {
   if number == 0 { return "Top fault" }

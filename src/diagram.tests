@@ -1,29 +1,24 @@
 import ./outline
+import ./samples { words_in }
 
 fn figure_of(text: Str, number: Size) -> Figure { draw(Plan.of(outline.parse(text)), number, 1022) }
-
-// All the text that a figure shows, in order.
-fn words_in(figure: Figure) -> Text {
-  pieces = figure.markup.text().split('<').filter_map(piece => piece.cut('>').1)
-  pieces.filter(piece => not piece.is_blank()).join("|")
-}
 
 const shared = "T: 2 of\n G: all of\n  a\n  b\n H: all of\n  b\n  a\n c"
 
 test "a branch shows its events, gates, failures and triangles" {
-  expect words_in(figure_of(shared, 0)) == "Top fault|≥2|T|1|page 1|G|1|page 1|H|F3|c"
+  expect words_in(figure_of(shared, 0).markup) == "Top fault|≥2|T|1|page 1|G|1|page 1|H|F3|c"
   expect figure_of(shared, 0).markup.text().count("href='./page-001.svg#branch-1'") == 2
 }
 
 test "a branch names the pages that refer to it, and the twins that it stands for" {
-  expect words_in(figure_of(shared, 1))
+  expect words_in(figure_of(shared, 1).markup)
     == "Branch 1 · referred to from page 1|Also stands for “H”|1|ALL|G|F1|a|F2|b"
 }
 
 test "a gate that continues in another branch is only drawn once" {
   wide = "T: 3 of\n a\n b\n c\n d\n e\n f\n g\n h"
-  expect words_in(figure_of(wide, 0)).ends_with("F6|f|1|page 1|2 more causes")
-  expect words_in(figure_of(wide, 1)).ends_with("causes.|1|2 more causes of|“T”|F7|g|F8|h")
+  expect words_in(figure_of(wide, 0).markup).ends_with("F6|f|1|page 1|2 more causes")
+  expect words_in(figure_of(wide, 1).markup).ends_with("causes.|1|2 more causes of|“T”|F7|g|F8|h")
 }
 
 test "a long name makes its row taller" {

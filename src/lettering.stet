@@ -27,6 +27,7 @@ fn char_width(c: Char) -> Int {
 pub table Style | size: Int | line_height: Int {
   title         | 21        | 26
   label         | 12        | 15
+  cell          | 13        | 16
   note          | 12        | 16
 }
 

@@ -9,7 +9,6 @@ import ./folder
 import ./outline
 import ./plan { Plan }
 import ./report
-import ./sheets
 import ./tree { Tree }
 
 // Finds the single failures and pairs that cause the top fault of a tree. The tree is an indented
@@ -34,7 +33,7 @@ fn run(options: Options) {
   plan = Plan.of(read_tree(options.file))
   if options.out is some(out) {
     folder.save_pages(plan, out.path()) catch e { fail Failure.write_failed("{e}") }
-    io.print_error("Saved {sheets.count(plan).with_noun("page")}.")
+    io.print_error("Saved {plan.page_count().with_noun("page")}.")
   }
 
   io.with_stdout(print => print(report.text(plan.tree, plan.found))) catch e {

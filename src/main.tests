@@ -76,10 +76,11 @@ fn page_in(folder: Str, page: Int) -> Text {
 test "with --out, the pages are saved as well" with scenarios {
   with_tool(() => {
     expect run_command("small --out new/sheets")
-      == CommandResult { stdout: small_report, stderr: "Saved 1 page.\n" }
+      == CommandResult { stdout: small_report, stderr: "Saved 2 pages.\n" }
     page = page_in("new/sheets", 1)
     expect page.starts_with("<svg ") and page.ends_with("</svg>\n")
-    expect page.contains(">Page 1 of 1<") and page.count(">Valve sticks<") == 2
+    expect page.contains(">Page 1 of 2<") and page.count(">Valve sticks<") == 2
+    expect page_in("new/sheets", 2).contains(">F2 · Valve sticks (page 1)<")
   })
 }
 

@@ -112,3 +112,11 @@ pub fn Pages.shelves_on(self, page: Int) -> List<List<Size>> {
 
   shelves
 }
+
+pub fn page_file(page: Int) -> Text { "page-{page.zero_pad(3)}.svg" }
+
+// Returns "page 2" or "pages 2, 5".
+pub fn page_list(pages: [Int]) -> Text {
+  noun = if pages.size == 1 { "page" } else { "pages" }
+  "{noun} {pages.map(page => "{page}").join(", ")}"
+}

@@ -1,4 +1,5 @@
 // The measurements of a page, which is A4 in landscape, at 96 pixels to the inch.
+import markup
 import ./branches { max_columns }
 import ./lettering { Paragraph, Style }
 import ./tree { Tree }
@@ -10,6 +11,9 @@ pub const gap = 8                                          // Between panels.
 pub const content_width = max_columns * column_width + 21  // With room for two gaps.
 pub const margin = (width - content_width) / 2
 pub const key_height = 62
+
+// A part of a page, drawn with its top left corner at 0, 0.
+pub data Figure { width: Int, height: Int, markup: Html }
 
 pub fn title(tree: Tree) -> Paragraph {
   Style.title.wrap(tree.events[tree.top()].name, content_width - 160)

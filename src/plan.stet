@@ -3,6 +3,7 @@ import ./branches { cut }
 import ./findings { Findings, find }
 import ./layout { Layout }
 import ./lettering { Style }
+import ./listing { Listing }
 import ./pages { Extent, Pages, arrange }
 import ./paper
 import ./repeats { Repeats, detect }
@@ -16,6 +17,7 @@ pub data Plan {
   routes: Routes,
   layouts: List<Layout>,
   pages: Pages,
+  listing: Listing,
 }
 
 pub fn Plan.of(take tree: Tree) -> Plan {
@@ -31,13 +33,8 @@ pub fn Plan.of(take tree: Tree) -> Plan {
   })
 
   pages = arrange(extents, branches.map(branch => branch.triangles()), paper.body_height(tree))
-  Plan { tree, found, repeats, routes, layouts, pages }
+  listing = Listing.of(found, tree, layouts, pages)
+  Plan { tree, found, repeats, routes, layouts, pages, listing }
 }
 
-pub fn page_file(page: Int) -> Text { "page-{page.zero_pad(3)}.svg" }
-
-// Returns "page 2" or "pages 2, 5".
-pub fn page_list(pages: [Int]) -> Text {
-  noun = if pages.size == 1 { "page" } else { "pages" }
-  "{noun} {pages.map(page => "{page}").join(", ")}"
-}
+pub fn Plan.page_count(self) -> Int { @pages.count + @listing.page_count() }

@@ -5,15 +5,21 @@ import ./tree { Tree }
 // The label of a failure, both here and on the sheets. The outline puts failures first.
 pub fn failure_label(failure: Size) -> Text { "F{failure + 1}" }
 
+pub fn single_label(index: Size) -> Text { "S{index + 1}" }
+
+pub fn pair_label(index: Size) -> Text { "P{index + 1}" }
+
 pub fn text(tree: Tree, found: Findings) -> Text {
   var lines: List<Text> = ["Top fault: {tree.events[tree.top()].name}"]
 
   lines.push("\nSingle failures that are enough by themselves: {found.singles.size}")
-  for index, failure in found.singles { lines.push("  S{index + 1}  {named(tree, failure)}") }
+  for index, failure in found.singles {
+    lines.push("  {single_label(index)}  {named(tree, failure)}")
+  }
 
   lines.push("\nPairs in which neither failure is enough alone: {found.pairs.size}")
   for index, (first, second) in found.pairs {
-    lines.push("  P{index + 1}  {named(tree, first)}  +  {named(tree, second)}")
+    lines.push("  {pair_label(index)}  {named(tree, first)}  +  {named(tree, second)}")
   }
 
   unlisted = found.unlisted(tree)

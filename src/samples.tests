@@ -1,4 +1,6 @@
-// Trees for the tests of several modules.
+// Trees and helpers for the tests of several modules.
+import markup
+
 pub const washer: Str = embed "../examples/washer.txt"
 
 // A generated gate. Its numbers are reduced to fit the events that come before it.
@@ -74,4 +76,10 @@ pub fn Model.cuts(self) -> List<List<Int>> {
   }
 
   cuts
+}
+
+// All the text that a drawing shows, in order.
+pub fn words_in(drawing: Html) -> Text {
+  pieces = drawing.text().split('<').filter_map(piece => piece.cut('>').1)
+  pieces.filter(piece => not piece.is_blank()).join("|")
 }

@@ -2,22 +2,24 @@
 import markup
 import ./diagram
 import ./lettering { Style }
-import ./paper { column_width, content_width, gap, key_height, margin }
+import ./paper { Figure, column_width, content_width, gap, key_height, margin }
 import ./plan { Plan }
 import ./symbols
 
 const style: Html = embed "style.html"
 
-// What goes between a page's title and its key.
-data Body { height: Int, markup: Html }
-
-pub fn count(plan: Plan) -> Int { plan.pages.count }
-
 // Returns the SVG of a page, counting from 1.
 pub fn draw(plan: Plan, page: Int) -> Text {
   name = plan.tree.events[plan.tree.top()].name
   title = paper.title(plan.tree)
-  body = tree_body(plan, page)
+  is_tree = page <= plan.pages.count
+  body = if is_tree {
+    tree_body(plan, page)
+  } else {
+    plan.listing.draw(page - plan.pages.count - 1)
+  }
+
+  footer: Html = if is_tree { key() } else { "" }
   body_top = paper.body_top(plan.tree)
 
   // Text is never cut short or shrunk, so very long names make the page taller.
@@ -27,10 +29,10 @@ pub fn draw(plan: Plan, page: Int) -> Text {
     <title>{name}, page {page}</title>
     {style}<rect class="paper" width="{paper.width}" height="{height}"/>
     {title.draw(margin, 28)}
-    <text class="folio" x="{margin + content_width}" y="49">Page {page} of {count(plan)}</text>
+    <text class="folio" x="{margin + content_width}" y="49">Page {page} of {plan.page_count()}</text>
     <g transform="translate({margin} {body_top})">
     {body.markup}</g>
-    <g class="key" transform="translate({margin} {height - key_height + 8})">{key()}</g>
+    <g class="key" transform="translate({margin} {height - key_height + 8})">{footer}</g>
     </svg>
 
     """
@@ -38,7 +40,7 @@ pub fn draw(plan: Plan, page: Int) -> Text {
 }
 
 // Each branch has a panel, and the panels on a shelf share its spare width.
-fn tree_body(plan: Plan, page: Int) -> Body {
+fn tree_body(plan: Plan, page: Int) -> Figure {
   var panels = List<Html>(), y = 0
   for shelf in plan.pages.shelves_on(page) {
     widths = shelf.map(number => plan.layouts[number].columns * column_width)
@@ -60,7 +62,7 @@ fn tree_body(plan: Plan, page: Int) -> Body {
     y += height + gap
   }
 
-  Body { height: y - gap, markup: "{panels}" }
+  Figure { width: content_width, height: y - gap, markup: "{panels}" }
 }
 
 fn key() -> Html {

@@ -28,4 +28,10 @@ text { font-family: "Liberation Sans", Arial, Helvetica, sans-serif; fill: #1f29
 .single .failure .disc { fill: #c9281d; }
 .pair .failure .disc { fill: #bcd7f5; }
 .single .failure text { fill: #fff; }
+.section { font-size: 15px; font-weight: bold; }
+.cell { font-size: 13px; }
+.tag { font-size: 13px; font-weight: bold; }
+.finding rect { stroke: none; }
+.single .tag { fill: #c9281d; }
+.pair .tag { fill: #1659b5; }
 </style>

@@ -1,0 +1,28 @@
+import ./outline
+import ./plan { Plan }
+import ./samples { words_in }
+
+fn listing_of(text: Str) -> Listing { Plan.of(outline.parse(text)).listing }
+
+test "each finding is listed with its failures and their pages" {
+  listing = listing_of("T: any of\n a\n G: all of\n  b\n  c")
+  expect listing.page_count() == 1
+  expect words_in(listing.draw(0).markup)
+    == "Single failures that are enough by themselves: 1|S1|F1 · a (page 1)|"
+      + "Pairs in which neither failure is enough alone: 1|P1|F2 · b (page 1)|+|F3 · c (page 1)"
+}
+
+test "a tree with no findings says so" {
+  expect words_in(listing_of("T: all of\n a\n b\n c").draw(0).markup).count(": none") == 2
+}
+
+test "a long list runs over pages, loses no row, and leaves no heading by itself" {
+  singles = each(20..30)
+  causes = List.filled_by(singles, index => " s{index}\n").join("")
+  listing = listing_of("T: any of\n{causes} G: 2 of\n  a\n  b\n  c\n  d\n  e\n  f\n  h\n  i\n  j")
+  expect listing.pages.flat_map(page => page) == rows_of(listing.found)
+  expect listing.pages.size == 3
+  for index, page in listing.pages {
+    expect listing.draw(index).height <= 664 and page[page.size - 1] is not :heading(_)
+  }
+}
