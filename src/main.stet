@@ -32,7 +32,14 @@ fn read_tree(file: cli.File?) -> Tree {
 fn run(options: Options) {
   plan = Plan.of(read_tree(options.file))
   if options.out is some(out) {
-    folder.save_pages(plan, out.path()) catch e { fail Failure.write_failed("{e}") }
+    folder.save_pages(plan, out.path()) catch e {
+      fail Failure.write_failed(match e {
+        folder.NameIsTaken(taken) =>
+          "{taken.name} is in the way, and isn't a page from an earlier run"
+        io.Error(reason) => "{reason}"
+      })
+    }
+
     io.print_error("Saved {plan.page_count().with_noun("page")}.")
   }
 

@@ -1,5 +1,7 @@
 // These tests run the real main on a simulated machine.
-import server/scenarios { CommandResult, read_file, run_command, start_command, write_file }
+import server/scenarios {
+  CommandResult, check_concurrent, read_file, run_command, start_command, write_file,
+}
 import ./samples
 
 const small = """
@@ -90,5 +92,36 @@ test "a folder that can't be made is reported, and a bad tree makes none" with s
     expect result.exit_code == 3 and result.stdout == "" and result.stderr.contains("washer")
     expect run_command("--out sheets", input: "T").exit_code == 1
     expect read_file("sheets/page-001.svg") is none
+  })
+}
+
+test "a smaller tree leaves none of a larger one's pages, and other files stay" with scenarios {
+  with_tool(() => {
+    expect run_command("washer --out sheets").exit_code == 0
+    expect read_file("sheets/page-003.svg") is not none
+    write_file("sheets/page-099.svg", "mine")
+    write_file("sheets/page-1.svg", page_in("sheets", 1))
+
+    expect run_command("small --out sheets").exit_code == 0
+    expect page_in("sheets", 1).contains(">Leak<") and read_file("sheets/page-003.svg") is none
+    expect read_file("sheets/page-099.svg") == "mine" and read_file("sheets/page-1.svg") is not none
+  })
+}
+
+test "someone else's file is never replaced, and stops the run before any change" with scenarios {
+  with_tool(() => {
+    expect run_command("washer --out sheets").exit_code == 0
+    write_file("sheets/page-002.svg", small)
+    message = "fault-sheets: page-002.svg is in the way, and isn't a page from an earlier run\n"
+    expect run_command("sheets/page-002.svg --out sheets")
+      == CommandResult { exit_code: 3, stderr: message }
+    expect page_in("sheets", 2) == small and page_in("sheets", 1).contains(">Door leaks<")
+  })
+}
+
+test "two runs on one folder act as if one ran after the other" with scenarios {
+  with_tool(() => {
+    write_file("tiny", "T: any of\n a")
+    check_concurrent("small --out sheets", "tiny --out sheets")
   })
 }

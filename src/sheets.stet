@@ -8,6 +8,9 @@ import ./symbols
 
 const style: Html = embed "style.html"
 
+// How every page begins, which tells it from other files.
+pub const opening = `<svg class="fault-sheet" `
+
 // Returns the SVG of a page, counting from 1.
 pub fn draw(plan: Plan, page: Int) -> Text {
   name = plan.tree.events[plan.tree.top()].name
@@ -25,7 +28,7 @@ pub fn draw(plan: Plan, page: Int) -> Text {
   // Text is never cut short or shrunk, so very long names make the page taller.
   height = max(paper.height, body_top + body.height + key_height)
   svg: Html = """
-    <svg xmlns="http://www.w3.org/2000/svg" width="{paper.width}" height="{height}" viewBox="0 0 {paper.width} {height}">
+    <svg class="fault-sheet" xmlns="http://www.w3.org/2000/svg" width="{paper.width}" height="{height}" viewBox="0 0 {paper.width} {height}">
     <title>{name}, page {page}</title>
     {style}<rect class="paper" width="{paper.width}" height="{height}"/>
     {title.draw(margin, 28)}
