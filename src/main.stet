@@ -1,4 +1,4 @@
-// fault-sheets [FILE] [--out FOLDER]
+// fault-sheets [FILE] [--out FOLDER [--trace LABEL]]
 //
 // Reads a fault tree's outline, prints the single failures and pairs that cause its top fault, and
 // saves the tree as SVG pages.
@@ -16,12 +16,15 @@ import ./tree { Tree }
 data Options {
   file: cli.File?,
   out: cli.File?,  // also draw the tree, as SVG pages in this folder
+  trace: Text?,    // color the route of just this finding, such as S1 or P3
+} where trace is none or out is not none, "--trace needs --out"
+
+Options is cli.Cli {
+  file as "FILE", out as "-o --out FOLDER", trace as "--trace LABEL"
 }
 
-Options is cli.Cli { file as "FILE", out as "-o --out FOLDER" }
-
 // The ways that a run can fail. Each one holds the message for the user.
-type Failure = bad_tree(Text) | read_failed(Text) | write_failed(Text)
+type Failure = bad_tree(Text) | bad_option(Text) | read_failed(Text) | write_failed(Text)
 
 fn read_tree(file: cli.File?) -> Tree {
   bytes = io.reader_or_stdin(file?.path()).read_all() catch e { fail Failure.read_failed("{e}") }
@@ -30,7 +33,11 @@ fn read_tree(file: cli.File?) -> Tree {
 }
 
 fn run(options: Options) {
-  plan = Plan.of(read_tree(options.file))
+  tree = read_tree(options.file)
+  plan = Plan.of(tree, options.trace.map(label => label.upper_ascii())) catch e {
+    fail Failure.bad_option("--trace: this tree has no finding {e.label}")
+  }
+
   if options.out is some(out) {
     folder.save_pages(plan, out.path()) catch e {
       fail Failure.write_failed(match e {
@@ -58,7 +65,7 @@ fn main() -> u8 {
   run(options) catch failure {
     return match failure {
       :bad_tree(message) => report_error(1, message)
-      :read_failed(message) => report_error(2, message)
+      :bad_option(message) | :read_failed(message) => report_error(2, message)
       :write_failed(message) => report_error(3, message)
     }
   }

@@ -125,3 +125,27 @@ test "two runs on one folder act as if one ran after the other" with scenarios {
     check_concurrent("small --out sheets", "tiny --out sheets")
   })
 }
+
+test "--trace colors one finding's route, says so, and still lists them all" with scenarios {
+  with_tool(() => {
+    expect run_command("small --out sheets --trace p1").stdout == small_report
+    page = page_in("sheets", 1)
+    expect page.contains(">Only P1 is traced · Page 1 of 2<")
+    expect page.count("'event pair'") == 4 and page.count("'event single'") == 0
+    expect page_in("sheets", 2).contains(">S1<")
+
+    expect run_command("small --out sheets --trace S1").exit_code == 0
+    expect page_in("sheets", 1).count("'event single'") == 2
+    expect page_in("sheets", 1).count("'event pair'") == 0
+  })
+}
+
+test "--trace needs a finding that exists, and pages to draw it on" with scenarios {
+  with_tool(() => {
+    message = "fault-sheets: --trace: this tree has no finding P2\n"
+    expect run_command("small --out sheets --trace P2")
+      == CommandResult { exit_code: 2, stderr: message }
+    result = run_command("small --trace P1")
+    expect result.exit_code == 2 and result.stderr.contains("--trace needs --out")
+  })
+}

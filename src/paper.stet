@@ -11,12 +11,13 @@ pub const gap = 8                                          // Between panels.
 pub const content_width = max_columns * column_width + 21  // With room for two gaps.
 pub const margin = (width - content_width) / 2
 pub const key_height = 62
+const folio_width = 280  // Beside the title, for the page number.
 
 // A part of a page, drawn with its top left corner at 0, 0.
 pub data Figure { width: Int, height: Int, markup: Html }
 
 pub fn title(tree: Tree) -> Paragraph {
-  Style.title.wrap(tree.events[tree.top()].name, content_width - 160)
+  Style.title.wrap(tree.events[tree.top()].name, content_width - folio_width)
 }
 
 pub fn body_top(tree: Tree) -> Int { 42 + title(tree).height() }

@@ -7,6 +7,7 @@ import ./listing { Listing }
 import ./pages { Extent, Pages, arrange }
 import ./paper
 import ./repeats { Repeats, detect }
+import ./report { finding_labeled }
 import ./routes { Routes }
 import ./tree { Tree }
 
@@ -15,15 +16,23 @@ pub data Plan {
   found: Findings,
   repeats: Repeats,
   routes: Routes,
+  traced: Text?,  // The label of the only finding that `routes` has, or none if it has them all.
   layouts: List<Layout>,
   pages: Pages,
   listing: Listing,
 }
 
-pub fn Plan.of(take tree: Tree) -> Plan {
+pub data NoSuchFinding { label: Text }
+
+pub fn Plan.of(take tree: Tree, take traced: Text? = none) -> Plan {
   found = find(tree)
   repeats = detect(tree)
-  routes = Routes.of(found, tree, repeats)
+  routes = if traced is some(label) {
+    Routes.of(finding_labeled(label, found) else fail NoSuchFinding { label }, tree, repeats)
+  } else {
+    Routes.of(found, tree, repeats)
+  }
+
   branches = cut(tree, repeats)
   layouts = branches.map(branch => Layout.of(branch, branches, tree, repeats))
 
@@ -34,7 +43,7 @@ pub fn Plan.of(take tree: Tree) -> Plan {
 
   pages = arrange(extents, branches.map(branch => branch.triangles()), paper.body_height(tree))
   listing = Listing.of(found, tree, layouts, pages)
-  Plan { tree, found, repeats, routes, layouts, pages, listing }
+  Plan { tree, found, repeats, routes, traced, layouts, pages, listing }
 }
 
 pub fn Plan.page_count(self) -> Int { @pages.count + @listing.page_count() }

@@ -9,6 +9,19 @@ pub fn single_label(index: Size) -> Text { "S{index + 1}" }
 
 pub fn pair_label(index: Size) -> Text { "P{index + 1}" }
 
+// Returns just the finding that has this label, if there is one.
+pub fn finding_labeled(label: Str, found: Findings) -> Findings? {
+  for index, failure in found.singles {
+    if single_label(index) == label { return Findings { singles: [failure], pairs: [] } }
+  }
+
+  for index, pair in found.pairs {
+    if pair_label(index) == label { return Findings { singles: [], pairs: [pair] } }
+  }
+
+  none
+}
+
 pub fn text(tree: Tree, found: Findings) -> Text {
   var lines: List<Text> = ["Top fault: {tree.events[tree.top()].name}"]
 

@@ -23,6 +23,8 @@ pub fn draw(plan: Plan, page: Int) -> Text {
   }
 
   footer: Html = if is_tree { key() } else { "" }
+  tracing = if plan.traced is some(label) and is_tree { "Only {label} is traced · " } else { "" }
+  folio = "{tracing}Page {page} of {plan.page_count()}"
   body_top = paper.body_top(plan.tree)
 
   // Text is never cut short or shrunk, so very long names make the page taller.
@@ -32,7 +34,7 @@ pub fn draw(plan: Plan, page: Int) -> Text {
     <title>{name}, page {page}</title>
     {style}<rect class="paper" width="{paper.width}" height="{height}"/>
     {title.draw(margin, 28)}
-    <text class="folio" x="{margin + content_width}" y="49">Page {page} of {plan.page_count()}</text>
+    <text class="folio" x="{margin + content_width}" y="49">{folio}</text>
     <g transform="translate({margin} {body_top})">
     {body.markup}</g>
     <g class="key" transform="translate({margin} {height - key_height + 8})">{footer}</g>
