@@ -40,3 +40,10 @@ test "the box for more causes carries their routes" {
   expect figure_of(text, 0).markup.text().count("'more pair'") == 1
   expect figure_of(text, 1).markup.text().count("'pair_route'") == 1
 }
+
+test "the head of a continued gate leaves no gap for a symbol" {
+  wide = "T: any of\n a\n b\n c\n d\n e\n f\n g\n h"
+  plan = Plan.of(outline.parse(wide))
+  rows = plan.layouts[1].rows
+  expect rows[1].top - rows[0].bottom == 2 * drop
+}

@@ -113,9 +113,10 @@ fn measure_rows(spots: [Spot], count: Int) -> List<Row> {
   }
 
   var rows = List<Row>(), top = 0
-  for height in heights {
+  for row, height in heights {
     rows.push(Row { top, bottom: top + height })
-    top += height + stem + symbols.height + 2 * drop
+    top += height + 2 * drop
+    if row > 0 or spots[0].card.symbol is not :nothing { top += stem + symbols.height }
   }
 
   rows
