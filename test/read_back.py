@@ -1,0 +1,243 @@
+#!/usr/bin/env python3
+"""Draws random trees with the built program, $PROGRAM, and reads the pages as a person would: by
+following the lines and the triangles. What it reads has to be the tree that was written."""
+import glob
+import itertools
+import os
+import random
+import re
+import subprocess
+import xml.etree.ElementTree as xml
+from types import SimpleNamespace
+
+SVG = "{http://www.w3.org/2000/svg}"
+WORDS = ["valve", "hose", "<pump>", "R&D's", "Dichtungsüberwachungsvorrichtung", "水位", "fails"]
+
+
+def squeeze(text):
+    """A line can break anywhere, so names are compared without their spaces."""
+    return "".join(text.split())
+
+
+def random_tree(rng):
+    """Returns each gate's name with the number that it needs and its causes. The top is last."""
+    def name(label):
+        return " ".join([label] + rng.choices(WORDS, k=rng.choice([0, 1, 2, 2, 3, 9])))
+
+    events = [name(f"f{n}") for n in range(rng.randint(2, 30))]
+    unused, gates = list(events), {}
+    for n in range(rng.randint(0, 25)):
+        if gates and rng.random() < 0.15:  # A twin.
+            needed, causes = rng.choice(list(gates.values()))
+            causes = rng.sample(causes, len(causes))
+        else:
+            size = rng.choice([1, 2, 2, 2, 3, 3, 7, 8, 15])
+            picks = [rng.choice(unused[-6:] if rng.random() < 0.8 else events) for _ in range(size)]
+            causes = list(dict.fromkeys(picks))
+            needed = min(rng.choice([1, 1, 2, 3]), len(causes))
+        events.append(name(f"g{n}"))
+        gates[events[-1]] = (needed, causes)
+        unused = [event for event in unused if event not in causes] + [events[-1]]
+    gates[name("top")] = (min(rng.choice([1, 2]), len(unused)), unused)
+    return gates
+
+
+def outline(gates):
+    lines = []
+    for name, (needed, causes) in reversed(gates.items()):
+        rule = "any" if needed == 1 else "all" if needed == len(causes) else needed
+        lines += [f"{name}: {rule} of"] + [f"  {cause}" for cause in causes]
+    return "\n".join(lines)
+
+
+def route(gates, failed):
+    """The pairs of effect and cause along which these failures reach the top fault."""
+    happened = set(failed)
+    for name, (needed, causes) in gates.items():
+        if sum(cause in happened for cause in causes) >= needed:
+            happened.add(name)
+    reached, lines = {list(gates)[-1]} & happened, set()
+    for name, (_, causes) in reversed(gates.items()):
+        for cause in causes:
+            if name in reached and cause in happened:
+                reached.add(cause)
+                lines.add((name, cause))
+    return lines
+
+
+def of_class(element, name):
+    return [each for each in element.iter() if name in each.get("class", "").split()]
+
+
+def text_of(elements):
+    return " ".join(text.text for element in elements for text in element.iter(SVG + "text"))
+
+
+def numbers(text):
+    return [int(number) for number in re.findall(r"-?\d+", text)]
+
+
+def rectangle(element, left=0, top=0):
+    x, y, width, height = (int(element.get(key, 0)) for key in ("x", "y", "width", "height"))
+    return (left + x, top + y, left + x + width, top + y + height)
+
+
+def check_apart_and_inside(areas, outer):
+    for a in areas:
+        assert outer[0] <= a[0] and outer[1] <= a[1] and a[2] <= outer[2] and a[3] <= outer[3]
+    for a, b in itertools.combinations(areas, 2):
+        assert a[2] <= b[0] or b[2] <= a[0] or a[3] <= b[1] or b[3] <= a[1], "an overlap"
+
+
+def read_box(group, origin):
+    area = rectangle(group.find(SVG + "rect"), *origin)
+    labels = of_class(group, "label")
+    assert all(area[1] + 12 <= origin[1] + int(label.get("y")) <= area[3] - 3 for label in labels)
+    link = group.find(SVG + "a")
+    return SimpleNamespace(
+        name=squeeze(text_of(labels)), area=area, causes=[], colors=set(),
+        is_more="more" in group.get("class"),
+        gate=text_of(of_class(group, "gate")), failure=text_of(of_class(group, "failure")),
+        triangle=text_of(of_class(group, "triangle")), caption=text_of(of_class(group, "caption")),
+        href=None if link is None else link.get("href"))
+
+
+def read_branch(panel, page):
+    drawing = panel.findall(SVG + "g")[1]
+    left, top = numbers(drawing.get("transform"))
+    boxes = [read_box(group, (left, top))
+             for group in of_class(drawing, "event") + of_class(drawing, "more")]
+
+    def box_at(x, y, edge):
+        [box] = [box for box in boxes if box.area[0] < left + x < box.area[2]
+                 and box.area[edge] == top + y]
+        return box
+
+    for path in drawing.findall(SVG + "path"):
+        from_x, from_y, _, to_x, to_y = numbers(path.get("d"))
+        effect, cause = box_at(from_x, from_y, 3), box_at(to_x, to_y, 1)
+        if not cause.colors:
+            effect.causes.append(cause)
+        cause.colors.add(path.get("class"))
+
+    # A box's symbol hangs below it.
+    areas = [(*box.area[:3], box.area[3] + (47 if box.gate or box.failure or box.href else 0))
+             for box in boxes]
+    check_apart_and_inside(areas, rectangle(panel.find(SVG + "rect")))
+    [head] = [box for box in boxes if not box.colors]
+    return SimpleNamespace(page=page, head=head, boxes=boxes,
+                           number=text_of(of_class(panel, "entry")),
+                           heading=text_of(of_class(panel, "heading")))
+
+
+def read_pages(folder):
+    """Returns the branches by their triangles' numbers, and the rows of the findings."""
+    branches, rows = {}, []
+    for page, file in enumerate(sorted(glob.glob(f"{folder}/*")), 1):
+        root = xml.parse(file).getroot()
+        body, key = root.findall(SVG + "g")
+        (left, top), areas = numbers(body.get("transform")), []
+        for panel in body.findall(SVG + "g[@id]"):
+            branch = read_branch(panel, page)
+            assert branch.number not in branches, "two branches have one number"
+            assert panel.get("id") == f"branch-{branch.number or 0}"
+            branches[branch.number] = branch
+            x, y = numbers(panel.get("transform"))
+            areas.append(rectangle(panel.find(SVG + "rect"), left + x, top + y))
+        check_apart_and_inside(areas, (0, 0, int(root.get("width")), numbers(key.get("transform"))[1]))
+        rows += [squeeze(text_of([row])) for row in of_class(body, "finding")]
+    return branches, rows
+
+
+def check_triangles(branches):
+    referring = {number: set() for number in branches if number}
+    for branch in branches.values():
+        for box in branch.boxes:
+            if box.triangle:
+                page = branches[box.triangle].page
+                assert box.caption == f"page {page}"
+                assert box.href == f"./page-{page:03}.svg#branch-{box.triangle}"
+                referring[box.triangle].add(branch.page)
+    for number, pages in referring.items():
+        listed = re.search(r"referred to from pages? ([\d, ]+)", branches[number].heading)
+        assert pages and numbers(listed[1]) == sorted(pages)
+
+
+def check_tree(gates, branches, singles, pairs):
+    def causes_of(box):
+        return [found for cause in box.causes for found in
+                (causes_of(branches[cause.triangle].head) if cause.is_more else [cause])]
+
+    boxes = [box for branch in branches.values() for box in branch.boxes if not box.is_more]
+    drawn = {box.name: box for box in boxes if box.gate}
+    logic = {name: (needed, frozenset(causes)) for name, (needed, causes) in gates.items()}
+    assert sum(bool(box.gate) for box in boxes) == len(set(logic.values())), "not each drawn once"
+    assert {box.name for box in boxes} >= set(gates)
+    assert branches[""].head.name == list(gates)[-1]
+
+    for box in boxes:
+        assert bool(box.failure) == (box.name not in gates)
+        if box.triangle:
+            branch = branches[box.triangle]
+            assert logic[branch.head.name] == logic[box.name]
+            assert branch.head.name == box.name or f"“{box.name}”" in squeeze(branch.heading)
+
+    for name, box in drawn.items():
+        causes = causes_of(box)
+        needed = {"ANY": 1, "ALL": len(causes)}.get(box.gate) or int(box.gate[1:])
+        assert (needed, sorted(cause.name for cause in causes)) == (logic[name][0], sorted(logic[name][1]))
+
+    for color, cuts in (("single_route", singles), ("pair_route", pairs)):
+        expected = {(logic[effect], cause) for cut in cuts for effect, cause in route(gates, cut)}
+        assert expected == {(logic[name], cause.name) for name, box in drawn.items()
+                            for cause in causes_of(box) if color in cause.colors}
+
+
+def check_findings(branches, rows, printed, singles, pairs):
+    labels, pages = {}, {}
+    for branch in branches.values():
+        for box in branch.boxes:
+            if box.failure:
+                assert labels.setdefault(box.name, box.failure) == box.failure
+                pages.setdefault(box.name, set()).add(branch.page)
+    assert len(set(labels.values())) == len(labels)
+
+    def cell(name):
+        on = sorted(pages[name])
+        return f"{labels[name]}·{name}(page{'s' * (len(on) > 1)}{','.join(map(str, on))})"
+
+    def order(name):
+        return int(labels[name][1:])
+
+    expected = []
+    for letter, cuts in (("S", singles), ("P", pairs)):
+        cuts = sorted((sorted(cut, key=order) for cut in cuts), key=lambda cut: list(map(order, cut)))
+        expected += [(f"{letter}{n}", cut) for n, cut in enumerate(cuts, 1)]
+    assert rows == [label + "+".join(map(cell, cut)) for label, cut in expected]
+    assert [squeeze(line) for line in printed.splitlines() if re.match(r"  [SP]\d", line)] == [
+        label + "+".join(f"[{labels[name]}]{name}" for name in cut) for label, cut in expected]
+
+
+def check(seed):
+    written = random_tree(random.Random(seed))
+    run = subprocess.run([os.environ["PROGRAM"], "--out", "sheets"], input=outline(written),
+                         encoding="utf-8", capture_output=True, check=True)
+    gates = {squeeze(name): (needed, [squeeze(cause) for cause in causes])
+             for name, (needed, causes) in written.items()}
+    failures = {cause for _, causes in gates.values() for cause in causes} - set(gates)
+    singles = [[failure] for failure in failures if route(gates, [failure])]
+    others = [failure for failure in failures if [failure] not in singles]
+    pairs = [pair for pair in itertools.combinations(others, 2) if route(gates, pair)]
+
+    branches, rows = read_pages("sheets")
+    check_triangles(branches)
+    check_tree(gates, branches, singles, pairs)
+    check_findings(branches, rows, run.stdout, singles, pairs)
+
+
+for seed in range(300):
+    try:
+        check(seed)
+    except Exception:
+        print(f"with seed {seed}:")
+        raise
