@@ -1,0 +1,29 @@
+#!/bin/sh
+# Runs the built program, $PROGRAM, on trees far larger than an appliance's.
+set -eu
+
+# 100 subsystems, with 1,003 failures in all, that share one power supply.
+awk 'BEGIN {
+  print "Leak: any of"
+  for (s = 0; s < 100; s++) {
+    print " s" s ": all of\n  cause" s ": any of"
+    for (n = 0; n < 7; n++) print "   c" s "." n
+    print "  guard" s ": any of\n   power"
+    for (n = 0; n < 3; n++) print "   g" s "." n
+  }
+  print "power: 2 of\n a\n b\n c"
+}' > plant
+"$PROGRAM" plant --out sheets > out
+grep -qx 'Single failures that are enough by themselves: 0' out
+grep -qx 'Pairs in which neither failure is enough alone: 2100' out
+test "$(cat sheets/*.svg | grep -c '>power<')" = 101  # 100 triangles, and one branch.
+
+# A chain that's 20,000 gates deep, in which each gate has two ways to the next.
+awk 'BEGIN {
+  for (n = 0; n < 10000; n++) {
+    print "g" n ": all of\n a" n ": any of\n  g" n + 1 "\n  x\n b" n ": any of\n  g" n + 1 "\n  y"
+  }
+}' > chain
+"$PROGRAM" chain > out
+grep -q 'S1  \[F3\] g10000$' out
+grep -q 'P1  \[F1\] x  +  \[F2\] y$' out
