@@ -22,6 +22,16 @@ pub data Extent { columns: Int, height: Int }
 pub fn arrange(extents: [Extent], triangles: [List<Size>], room: Int) -> Pages {
   require extents.size == triangles.size
 
+  // Each branch has one place, and lists just the pages that have a triangle leading to it.
+  claim result.places.size == extents.size and result.referring_pages.size == extents.size
+  claim every place in result.places { 1 <= place.page <= result.count }
+  claim every target in 0..extents.size {
+    every page: Int {
+      result.referring_pages[target].has(page)
+        == is_referred_to(target, page, triangles, result.places, extents.size)
+    }
+  }
+
   var places = List<Place>(), page = 1, shelves = List<Extent>()
   for extent in extents {
     spare = room - shelves.sum(shelf => shelf.height + gap)
