@@ -47,8 +47,24 @@ fn parse_mention(text: Str, line: Int) -> Mention {
   (before, after) = tidy.cut_last(':')
   rule = if after is some(ending) { parse_rule(ending, line) } else { none }
   name = if rule is none { tidy[..] } else { before.trim() }
-  if name.is_empty() { fail Mistake { line, message: "this event has no name" } }
+  if name_key(name).is_empty() { fail Mistake { line, message: "this event has no name" } }
   Mention { line, name, rule }
+}
+
+// "#2 pump jams" is a name. To skip it would hide a failure.
+fn is_comment(content: Str) -> Bool { unicode.words(content).first() == "#" }
+
+// Names that look alike have to be one event, even if one was pasted from a word processor, or a
+// shared cause would pass for two separate ones.
+fn name_key(name: Str) -> Text {
+  var plain = ""
+  for c in name.chars {
+    if not unicode.is_default_ignorable(c) {
+      plain.push_char(if c is '‘' | '’' { '\'' } else { c })
+    }
+  }
+
+  unicode.name_key(unicode.words(plain).join(" "))
 }
 
 fn read_mentions(text: Str) -> List<Mention> {
@@ -57,7 +73,7 @@ fn read_mentions(text: Str) -> List<Mention> {
   for index, row in text.trim_prefix("\u{feff}").lines() {
     line = index + 1
     (indent, content) = unicode.split_prefix_where(row, c => c.is_space())
-    if content.is_empty() or content.starts_with("#") { continue }
+    if content.is_empty() or is_comment(content) { continue }
 
     if open.find_where(level => level.0 == indent) is some(depth) {
       open.truncate(depth)
@@ -109,7 +125,7 @@ fn written_gate(mention: Mention, mentions: [Mention], event_of: [Size]) -> Gate
 fn merge_mentions(mentions: [Mention]) -> List<Definition> {
   var definitions = List<Definition>(), by_name = Map<Text, Size>(), event_of = List<Size>()
   for mention in mentions {
-    event = by_name.get_or_insert(unicode.name_key(mention.name), definitions.size)
+    event = by_name.get_or_insert(name_key(mention.name), definitions.size)
     if event == definitions.size {
       definitions.push(Definition { line: mention.line, event: Event { name: mention.name } })
     }

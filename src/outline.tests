@@ -28,6 +28,16 @@ test "a name is one event, whatever its case, spacing or way of typing an accent
   expect summary(text) == "Fusé blows; b; G 1 [0, 1]; T 2 [0, 2]"
 }
 
+test "invisible characters and curly apostrophes don't make another event" {
+  text = "T: all of\n Pump won't start\n G: any of\n  Pump \u{200b} won’t st\u{ad}art"
+  expect summary(text) == "Pump won't start; G 1 [0]; T 2 [0, 1]"
+  expect mistake_in("T: any of\n \u{200b}") == "2: this event has no name"
+}
+
+test "a name can begin with #" {
+  expect summary("T: any of\n #\n # note\n #2 pump jams") == "#2 pump jams; T 1 [0]"
+}
+
 test "a branch can be written out at one use, at each use, or after the tree" {
   expected = "a; b; G 1 [0, 1]; H 1 [2]; T 2 [2, 3]"
   expect summary("T: all of\n G: any of\n  a\n  b\n H: any of\n  G") == expected
