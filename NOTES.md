@@ -13,3 +13,13 @@
 5. Every triangle leads to exactly one drawn branch, which lists all the pages that refer to it.
 6. A line is colored exactly when a listed failure or pair travels along it to the top fault.
 7. Every page can be read: nothing overlaps, leaves the page or is cut short.
+
+## Other rules that a user would notice
+- Names also match if they differ only in invisible characters, curly apostrophes, or how an accent was typed. The first spelling is the one shown.
+- These are mistakes, reported with a line number: an event that causes itself, a cause listed twice under one event, a number that's 0 or more than there are causes, a branch that doesn't lead to the top fault, and a control character in a name.
+- Failures are numbered in the order of their first mention, and findings in the order of their failures.
+- A branch has at most 7 boxes across and 4 down. A gate with more causes ends in a dashed box, whose triangle leads to the rest.
+- Only a branch gets a triangle. A repeated failure is drawn at each use, with a second ring.
+- A shared branch is colored for all its uses together, and each triangle only for its own use. A box on both kinds of route is red.
+- Pages are A4 landscape. Text is never cut short, so very long names or page lists make a page taller.
+- Saving removes the pages that an earlier run left in the folder. No other file is removed or replaced, and if one has a page's name, the run stops before it changes anything.
