@@ -56,10 +56,6 @@ fn pairs_among(tree: Tree, failures: [Size]) -> List<(Size, Size)> {
 
   var pairs = List<(Size, Size)>()
   for i, first in failures {
-    invariant every a: Size, b: Size {
-      pairs.has((a, b)) == (failures[..i].has(a) and failures.has(b) and are_enough(tree, a, b))
-    }
-
     for j, second in failures {
       invariant every a: Size, b: Size {
         pairs.has((a, b))

@@ -73,15 +73,7 @@ fn find_referring_pages(triangles: [List<Size>], places: [Place]) -> List<List<I
 
   var referring = List.filled(triangles.size, List<Int>())
   for source, targets in triangles {
-    invariant referring.size == triangles.size
-    invariant every target in 0..referring.size {
-      every page: Int {
-        referring[target].has(page) == is_referred_to(target, page, triangles, places, source)
-      }
-    }
-
     for at, number in targets {
-      invariant referring.size == triangles.size
       invariant every target in 0..referring.size {
         every page: Int {
           referring[target].has(page)

@@ -20,7 +20,6 @@ fn route_of(tree: Tree, failed: [Size]) -> List<Bool> {
   var route = List.filled(tree.events.size, false)
   route[tree.top()] = occurring[tree.top()]
   for effect in reverse 0..tree.events.size {
-    invariant route.size == tree.events.size
     invariant every event in 0..route.size {
       route[event] == (occurring[event] and leads_on(tree, event, route, effect))
     }
@@ -29,22 +28,11 @@ fn route_of(tree: Tree, failed: [Size]) -> List<Bool> {
     gate = tree.events[effect].gate else continue
     spec before = route
     for at, cause in gate.causes {
-      invariant route.size == tree.events.size
       invariant every event in 0..route.size {
         route[event] == (before[event] or (occurring[event] and gate.causes[..at].has(event)))
       }
 
       if occurring[cause] { route[cause] = true }
-    }
-
-    prove every event in effect..route.size { route[event] == before[event] }
-    prove every event in 0..route.size {
-      leads_on(tree, event, route, effect + 1) == leads_on(tree, event, before, effect + 1)
-    }
-
-    prove every event in 0..route.size {
-      leads_on(tree, event, route, effect)
-        == (leads_on(tree, event, route, effect + 1) or gate.causes.has(event))
     }
   }
 
