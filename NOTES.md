@@ -11,7 +11,7 @@
 3. A cause used in several branches is always the same event.
 4. Each branch is drawn once, and following the triangles gives back the whole tree that I wrote.
 5. Every triangle leads to exactly one drawn branch, which lists all the pages that refer to it.
-6. A line is colored exactly when a listed failure or pair travels along it to the top fault.
+6. A line is colored exactly when a listed failure or pair travels along it to the top fault (with `--trace`, the one that I chose).
 7. Every page can be read: nothing overlaps, leaves the page or is cut short.
 
 ## Other rules that a user would notice

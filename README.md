@@ -21,6 +21,9 @@ option or a file that can't be read, and 3 if it can't write.
       Door opens on a full tub: all of
         Door latch wears
         Level is misread
+      Supply leaks: all of
+        Inlet hose bursts
+        Guard valve seizes
       Door gasket tears
 
     Level is misread: 2 of
