@@ -16,6 +16,18 @@ pub spec fn is_pair(tree: Tree, first: Size, second: Size) -> Bool {
     and not tree.occurs(tree.top(), [second])
 }
 
+pub spec fn is_rising(failures: [Size]) -> Bool {
+  every j in 0..failures.size {
+    every i in 0..j { failures[i] < failures[j] }
+  }
+}
+
+pub spec fn are_rising(pairs: [(Size, Size)]) -> Bool {
+  every j in 0..pairs.size {
+    every i in 0..j { pairs[i] < pairs[j] }
+  }
+}
+
 // Each failure and each pair is tried on the whole tree, so a cause that several branches share
 // needs no special care.
 pub fn find(tree: Tree) -> Findings {
@@ -23,6 +35,9 @@ pub fn find(tree: Tree) -> Findings {
   claim every first: Size, second: Size {
     result.pairs.has((first, second)) == (first < second and is_pair(tree, first, second))
   }
+
+  // Nothing is listed twice, and the findings are in the order of their failures.
+  claim is_rising(result.singles) and are_rising(result.pairs)
 
   // Nobody is surprised: if two failures are enough, the findings name one of them or both.
   claim every a: Size, b: Size {
@@ -33,6 +48,7 @@ pub fn find(tree: Tree) -> Findings {
 
   var singles = List<Size>(), others = List<Size>()
   for event in 0..tree.events.size {
+    invariant is_rising(singles) and is_rising(others)
     invariant every failure: Size {
       singles.has(failure) == (failure < event and is_single(tree, failure))
     }
@@ -50,13 +66,19 @@ pub fn find(tree: Tree) -> Findings {
 }
 
 fn pairs_among(tree: Tree, failures: [Size]) -> List<(Size, Size)> {
+  proved require is_rising(failures)
+
+  claim are_rising(result)
   claim every a: Size, b: Size {
     result.has((a, b)) == (failures.has(a) and failures.has(b) and are_enough(tree, a, b))
   }
 
   var pairs = List<(Size, Size)>()
   for i, first in failures {
+    invariant are_rising(pairs)
+
     for j, second in failures {
+      invariant are_rising(pairs)
       invariant every a: Size, b: Size {
         pairs.has((a, b))
           == (are_enough(tree, a, b)
@@ -83,17 +105,41 @@ fn is_enough(tree: Tree, failed: [Size]) -> Bool {
 
 // The failures that are in no finding, and so only matter with at least two more.
 pub fn Findings.unlisted(self, tree: Tree) -> List<Size> {
+  claim is_rising(result)
+  claim every failure: Size {
+    result.has(failure)
+      == (tree.is_failure(failure) and not @singles.has(failure) and not is_in(failure, @pairs))
+  }
+
   var is_listed = List.filled(tree.events.size, false)
-  for failure in @singles { is_listed[failure] = true }
-  for (first, second) in @pairs {
+  for at, failure in @singles {
+    invariant every event in 0..is_listed.size { is_listed[event] == @singles[..at].has(event) }
+
+    is_listed[failure] = true
+  }
+
+  for at, (first, second) in @pairs {
+    invariant every event in 0..is_listed.size {
+      is_listed[event] == (@singles.has(event) or is_in(event, @pairs[..at]))
+    }
+
     is_listed[first] = true
     is_listed[second] = true
   }
 
   var unlisted = List<Size>()
   for event in 0..tree.events.size {
+    invariant every failure: Size {
+      unlisted.has(failure)
+        == (failure < event and tree.is_failure(failure) and not is_listed[failure])
+    }
+
     if tree.is_failure(event) and not is_listed[event] { unlisted.push(event) }
   }
 
   unlisted
+}
+
+spec fn is_in(failure: Int, pairs: [(Size, Size)]) -> Bool {
+  any pair in pairs { pair.0 == failure or pair.1 == failure }
 }
