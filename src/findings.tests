@@ -1,5 +1,6 @@
 import ./outline
 import ./samples { Model, Recipe }
+import ./typist { type_out }
 
 // Each finding as its failures' names. Both the names and the findings are sorted.
 fn found_in(text: Str) -> List<Text> {
@@ -39,4 +40,16 @@ test "the findings match a plain model" (failures: u8, recipes: List<Recipe>) {
   model = Model.of(failures, recipes)
   expected = model.cuts().map(cut => cut.map(event => "e{event}").sorted().join("+"))
   expect found_in(model.outline()) == expected.sorted()
+}
+
+test "the findings don't depend on how the outline is written" (
+  failures: u8,
+  recipes: List<Recipe>,
+  seed: u64,
+) {
+  model = Model.of(failures, recipes)
+  typed = type_out(model, seed)
+  expected =
+    model.cuts().map(cut => cut.map(event => typed.first_spellings[event]).sorted().join("+"))
+  expect found_in(typed.text) == expected.sorted()
 }

@@ -1,3 +1,6 @@
+import ./samples { Model, Recipe }
+import ./typist { type_out }
+
 // Writes each event on a line, with a gate's causes as indexes.
 fn summary(text: Str) -> Text {
   rows = parse(text).events.map(event => {
@@ -67,4 +70,54 @@ test "a line with causes, or with no indentation, needs a rule" {
   advice = "needs a rule after it, such as \": any of\", \": all of\" or \": 2 of\""
   expect mistake_in("T: any of\n G: some of\n  a") == "2: \"G: some of\" {advice}"
   expect mistake_in("T: any of\n a\nb") == "3: \"b\" {advice}"
+}
+
+test "a tree reads the same however it's nested, copied and spelled" (
+  failures: u8,
+  recipes: List<Recipe>,
+  seed: u64,
+) {
+  model = Model.of(failures, recipes)
+  typed = type_out(model, seed)
+  events = parse(typed.text).events
+  expect events.size == model.causes.size
+  expect events[events.size - 1].name == typed.first_spellings[model.top()]
+
+  for number, name in typed.first_spellings {
+    event = events.first_where(event => event.name == name) else panic("{name} is lost")
+    causes = event.gate?.causes.map(cause => events[cause].name) else []
+    expect causes.sorted()
+      == model.causes[number].map(cause => typed.first_spellings[cause]).sorted()
+    expect (event.gate?.needed() else 0) == model.needed[number]
+  }
+
+  // The failures come first, in the order of their first mentions.
+  expect events[..model.failures()].map(event => event.name)
+    == typed.first_spellings.filter_map((number, name) => {
+      if number < model.failures() { some(name) } else { none }
+    })
+}
+
+test "a copy of any branch is refused if its rule or one cause differs" (
+  failures: u8,
+  recipes: List<Recipe>,
+  seed: u64,
+) {
+  model = Model.of(failures, recipes)
+  typed = type_out(model, seed)
+  for gate in model.failures()..=model.top() {
+    (name, needed) = (typed.first_spellings[gate], model.needed[gate])
+    causes = model.causes[gate].map(cause => "\n {typed.first_spellings[cause]}")
+    start = "{typed.text}\n{name}:"
+    expect mistake_in("{start} {needed} of{causes.join("")}") == "none"
+
+    var others: List<Text> = ["{needed} of{causes[1..].join("")}\n Stranger"]
+    if causes.size > 1 {
+      others.push("{needed % causes.size + 1} of{causes.join("")}")
+    }
+
+    for other in others {
+      expect mistake_in("{start} {other}").contains("has another rule or other causes")
+    }
+  }
 }
