@@ -7,10 +7,11 @@ import os
 import random
 import re
 import subprocess
-import xml.etree.ElementTree as xml
 from types import SimpleNamespace
 
-SVG = "{http://www.w3.org/2000/svg}"
+import svg
+from svg import SVG
+
 WORDS = ["valve", "hose", "<pump>", "R&D's", "Dichtungsüberwachungsvorrichtung", "水位", "fails"]
 
 
@@ -95,7 +96,8 @@ def read_box(group, origin):
     assert all(area[1] + 12 <= origin[1] + int(label.get("y")) <= area[3] - 3 for label in labels)
     link = group.find(SVG + "a")
     return SimpleNamespace(
-        name=squeeze(text_of(labels)), area=area, causes=[], colors=set(),
+        name=squeeze(text_of(labels)), area=area, causes=[], has_line=False, line_colors=set(),
+        color=svg.hue_of(group.find(SVG + "rect").get("stroke")),
         is_more="more" in group.get("class"),
         gate=text_of(of_class(group, "gate")), failure=text_of(of_class(group, "failure")),
         triangle=text_of(of_class(group, "triangle")), caption=text_of(of_class(group, "caption")),
@@ -113,28 +115,38 @@ def read_branch(panel, page):
                  and box.area[edge] == top + y]
         return box
 
+    # Lines overlap, so red has to be drawn over gray, and the blue dashes over both.
+    layers = [None, "red", "blue"]
+    layer = 0
     for path in drawing.findall(SVG + "path"):
+        color = svg.hue_of(path.get("stroke"))
+        assert ("stroke-dasharray" in path.attrib) == (color == "blue")
+        assert layers.index(color) >= layer, "a route is painted over"
+        layer = layers.index(color)
+
         from_x, from_y, _, to_x, to_y = numbers(path.get("d"))
         effect, cause = box_at(from_x, from_y, 3), box_at(to_x, to_y, 1)
-        if not cause.colors:
+        if not cause.has_line:
             effect.causes.append(cause)
-        cause.colors.add(path.get("class"))
+        cause.has_line = True
+        cause.line_colors |= {color} - {None}
 
     # A box's symbol hangs below it.
     areas = [(*box.area[:3], box.area[3] + (47 if box.gate or box.failure or box.href else 0))
              for box in boxes]
     check_apart_and_inside(areas, rectangle(panel.find(SVG + "rect")))
-    [head] = [box for box in boxes if not box.colors]
+    [head] = [box for box in boxes if not box.has_line]
     return SimpleNamespace(page=page, head=head, boxes=boxes,
                            number=text_of(of_class(panel, "entry")),
                            heading=text_of(of_class(panel, "heading")))
 
 
 def read_pages(folder):
-    """Returns the branches by their triangles' numbers, and the rows of the findings."""
-    branches, rows = {}, []
+    """Returns the branches by their triangles' numbers, the rows of the findings, and the line
+    that gives each page's number."""
+    branches, rows, folios = {}, [], []
     for page, file in enumerate(sorted(glob.glob(f"{folder}/*")), 1):
-        root = xml.parse(file).getroot()
+        root = svg.load(file)
         body, key = root.findall(SVG + "g")
         (left, top), areas = numbers(body.get("transform")), []
         for panel in body.findall(SVG + "g[@id]"):
@@ -146,7 +158,8 @@ def read_pages(folder):
             areas.append(rectangle(panel.find(SVG + "rect"), left + x, top + y))
         check_apart_and_inside(areas, (0, 0, int(root.get("width")), numbers(key.get("transform"))[1]))
         rows += [squeeze(text_of([row])) for row in of_class(body, "finding")]
-    return branches, rows
+        folios.append(text_of(of_class(root, "folio")))
+    return branches, rows, folios
 
 
 def check_triangles(branches):
@@ -163,14 +176,20 @@ def check_triangles(branches):
         assert pages and numbers(listed[1]) == sorted(pages)
 
 
-def check_tree(gates, branches, singles, pairs):
-    def causes_of(box):
-        return [found for cause in box.causes for found in
-                (causes_of(branches[cause.triangle].head) if cause.is_more else [cause])]
+def causes_of(box, branches):
+    """The boxes of a gate's causes, including those in the branches that continue it."""
+    return [found for cause in box.causes for found in
+            (causes_of(branches[cause.triangle].head, branches) if cause.is_more else [cause])]
 
+
+def logic_of(gates):
+    return {name: (needed, frozenset(causes)) for name, (needed, causes) in gates.items()}
+
+
+def check_tree(gates, branches):
     boxes = [box for branch in branches.values() for box in branch.boxes if not box.is_more]
     drawn = {box.name: box for box in boxes if box.gate}
-    logic = {name: (needed, frozenset(causes)) for name, (needed, causes) in gates.items()}
+    logic = logic_of(gates)
     assert sum(bool(box.gate) for box in boxes) == len(set(logic.values())), "not each drawn once"
     assert {box.name for box in boxes} >= set(gates)
     assert branches[""].head.name == list(gates)[-1]
@@ -183,17 +202,40 @@ def check_tree(gates, branches, singles, pairs):
             assert branch.head.name == box.name or f"“{box.name}”" in squeeze(branch.heading)
 
     for name, box in drawn.items():
-        causes = causes_of(box)
+        causes = causes_of(box, branches)
         needed = {"ANY": 1, "ALL": len(causes)}.get(box.gate) or int(box.gate[1:])
         assert (needed, sorted(cause.name for cause in causes)) == (logic[name][0], sorted(logic[name][1]))
 
-    for color, cuts in (("single_route", singles), ("pair_route", pairs)):
-        expected = {(logic[effect], cause) for cut in cuts for effect, cause in route(gates, cut)}
-        assert expected == {(logic[name], cause.name) for name, box in drawn.items()
-                            for cause in causes_of(box) if color in cause.colors}
+
+def check_colors(gates, branches, cuts):
+    """Just the routes of `cuts` have to be colored: a single's in red, and a pair's in blue."""
+    logic = logic_of(gates)
+    expected = {(logic[effect], cause, "red" if len(cut) == 1 else "blue")
+                for cut in cuts for effect, cause in route(gates, cut)}
+    boxes = [box for branch in branches.values() for box in branch.boxes]
+    assert expected == {(logic[box.name], cause.name, color) for box in boxes if box.gate
+                        for cause in causes_of(box, branches) for color in cause.line_colors}
+
+    def colors_below(box):
+        return {color for cause in causes_of(box, branches) for color in cause.line_colors}
+
+    # A box takes the color of the line above it, and a branch's head of the lines below it.
+    for box in boxes:
+        if box.is_more and box.triangle:
+            assert box.line_colors == colors_below(branches[box.triangle].head)
+        colors = box.line_colors if box.has_line else colors_below(box)
+        assert box.color == ("red" if "red" in colors else "blue" if colors else None)
+
+
+def check_folios(folios, branches, traced):
+    last_of_tree = max(branch.page for branch in branches.values())
+    for page, folio in enumerate(folios, 1):
+        note = f"Only {traced} is traced · " if traced and page <= last_of_tree else ""
+        assert folio == f"{note}Page {page} of {len(folios)}"
 
 
 def check_findings(branches, rows, printed, singles, pairs):
+    """Returns each finding's label with its failures."""
     labels, pages = {}, {}
     for branch in branches.values():
         for box in branch.boxes:
@@ -216,12 +258,16 @@ def check_findings(branches, rows, printed, singles, pairs):
     assert rows == [label + "+".join(map(cell, cut)) for label, cut in expected]
     assert [squeeze(line) for line in printed.splitlines() if re.match(r"  [SP]\d", line)] == [
         label + "+".join(f"[{labels[name]}]{name}" for name in cut) for label, cut in expected]
+    return expected
 
 
-def check(seed):
-    written = random_tree(random.Random(seed))
-    run = subprocess.run([os.environ["PROGRAM"], "--out", "sheets"], input=outline(written),
-                         encoding="utf-8", capture_output=True, check=True)
+def draw(written, *options):
+    """Returns what the program prints."""
+    return subprocess.run([os.environ["PROGRAM"], "--out", "sheets", *options], check=True,
+                          input=outline(written), encoding="utf-8", capture_output=True).stdout
+
+
+def check(written, rng):
     gates = {squeeze(name): (needed, [squeeze(cause) for cause in causes])
              for name, (needed, causes) in written.items()}
     failures = {cause for _, causes in gates.values() for cause in causes} - set(gates)
@@ -229,15 +275,27 @@ def check(seed):
     others = [failure for failure in failures if [failure] not in singles]
     pairs = [pair for pair in itertools.combinations(others, 2) if route(gates, pair)]
 
-    branches, rows = read_pages("sheets")
-    check_triangles(branches)
-    check_tree(gates, branches, singles, pairs)
-    check_findings(branches, rows, run.stdout, singles, pairs)
+    def check_run(cuts, traced=None):
+        printed = draw(written, "--trace", traced) if traced else draw(written)
+        branches, rows, folios = read_pages("sheets")
+        check_triangles(branches)
+        check_tree(gates, branches)
+        check_colors(gates, branches, cuts)
+        check_folios(folios, branches, traced)
+        return check_findings(branches, rows, printed, singles, pairs)
+
+    findings = check_run(singles + pairs)
+    for letter in "SP":
+        choices = [(label, cut) for label, cut in findings if label[0] == letter]
+        if choices:
+            label, cut = rng.choice(choices)
+            check_run([cut], label)
 
 
 for seed in range(300):
     try:
-        check(seed)
+        rng = random.Random(seed)
+        check(random_tree(rng), rng)
     except Exception:
         print(f"with seed {seed}:")
         raise
