@@ -47,3 +47,28 @@ test "the head of a continued gate leaves no gap for a symbol" {
   rows = plan.layouts[1].rows
   expect rows[1].top - rows[0].bottom == 2 * drop
 }
+
+// The labels of the failures that have a second ring, at each place in all the branches.
+fn ringed_in(text: Str) -> Text {
+  plan = Plan.of(outline.parse(text))
+  var labels = List<Text>()
+  for number, _ in plan.layouts {
+    svg = draw(plan, number, 1022).markup.text()
+    for after_ring in svg.split_text("class='ring'").list()[1..] {
+      label = after_ring.cut_text("</text>").0
+      labels.push(label.cut_last('>').1 else panic("a ring has no label"))
+    }
+  }
+
+  labels.join(" ")
+}
+
+test "a failure that's drawn in several places has a second ring at each" {
+  expect ringed_in("T: all of\n a\n G: any of\n  a\n  b") == "F1 F1"
+  expect ringed_in("T: all of\n b\n G\n H: any of\n  G\n  a\nG: any of\n a\n c") == "F2 F2"
+}
+
+test "a failure that's drawn once has none, even in a shared branch or under twins" {
+  expect ringed_in("T: all of\n G\n H: any of\n  G\n  c\nG: any of\n a\n b") == ""
+  expect ringed_in(shared) == ""
+}

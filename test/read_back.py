@@ -101,6 +101,7 @@ def read_box(group, origin):
         is_more="more" in group.get("class"),
         gate=text_of(of_class(group, "gate")), failure=text_of(of_class(group, "failure")),
         triangle=text_of(of_class(group, "triangle")), caption=text_of(of_class(group, "caption")),
+        rings=len({circle.get("r") for circle in group.iter(SVG + "circle")}),
         href=None if link is None else link.get("href"))
 
 
@@ -196,6 +197,8 @@ def check_tree(gates, branches):
 
     for box in boxes:
         assert bool(box.failure) == (box.name not in gates)
+        places = sum(other.name == box.name for other in boxes)
+        assert box.rings == (min(places, 2) if box.failure else 0)
         if box.triangle:
             branch = branches[box.triangle]
             assert logic[branch.head.name] == logic[box.name]
