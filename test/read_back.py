@@ -6,6 +6,7 @@ import itertools
 import os
 import random
 import re
+import string
 import subprocess
 from types import SimpleNamespace
 
@@ -13,6 +14,7 @@ import svg
 from svg import SVG
 
 WORDS = ["valve", "hose", "<pump>", "R&D's", "Dichtungsüberwachungsvorrichtung", "水位", "fails"]
+A4 = (1123, 794)
 
 
 def squeeze(text):
@@ -23,7 +25,10 @@ def squeeze(text):
 def random_tree(rng):
     """Returns each gate's name with the number that it needs and its causes. The top is last."""
     def name(label):
-        return " ".join([label] + rng.choices(WORDS, k=rng.choice([0, 1, 2, 2, 3, 9])))
+        words = rng.choices(WORDS, k=rng.choice([0, 1, 2, 2, 3, 9]))
+        if rng.random() < 0.1:  # A run of one character shows any error in its width.
+            words.append(rng.choice(string.printable.strip()) * rng.randint(1, 70))
+        return " ".join([label] + words)
 
     events = [name(f"f{n}") for n in range(rng.randint(2, 30))]
     unused, gates = list(events), {}
@@ -78,22 +83,25 @@ def numbers(text):
     return [int(number) for number in re.findall(r"-?\d+", text)]
 
 
-def rectangle(element, left=0, top=0):
-    x, y, width, height = (int(element.get(key, 0)) for key in ("x", "y", "width", "height"))
-    return (left + x, top + y, left + x + width, top + y + height)
+def frame_of(group):
+    return group.find(SVG + "rect").get("area")
+
+
+def text_areas(elements):
+    return [text.get("area") for element in elements for text in element.iter(SVG + "text")]
 
 
 def check_apart_and_inside(areas, outer):
     for a in areas:
-        assert outer[0] <= a[0] and outer[1] <= a[1] and a[2] <= outer[2] and a[3] <= outer[3]
+        assert outer[0] <= a[0] and outer[1] <= a[1] and a[2] <= outer[2] and a[3] <= outer[3], (
+            f"{a} is outside {outer}")
     for a, b in itertools.combinations(areas, 2):
         assert a[2] <= b[0] or b[2] <= a[0] or a[3] <= b[1] or b[3] <= a[1], "an overlap"
 
 
-def read_box(group, origin):
-    area = rectangle(group.find(SVG + "rect"), *origin)
-    labels = of_class(group, "label")
-    assert all(area[1] + 12 <= origin[1] + int(label.get("y")) <= area[3] - 3 for label in labels)
+def read_box(group):
+    area, labels = frame_of(group), of_class(group, "label")
+    check_apart_and_inside(text_areas(labels), (area[0] + 3, area[1] + 3, area[2] - 3, area[3] - 3))
     link = group.find(SVG + "a")
     return SimpleNamespace(
         name=squeeze(text_of(labels)), area=area, causes=[], has_line=False, line_colors=set(),
@@ -107,9 +115,9 @@ def read_box(group, origin):
 
 def read_branch(panel, page):
     drawing = panel.findall(SVG + "g")[1]
-    left, top = numbers(drawing.get("transform"))
-    boxes = [read_box(group, (left, top))
-             for group in of_class(drawing, "event") + of_class(drawing, "more")]
+    frame, shift = frame_of(panel), numbers(drawing.get("transform"))
+    left, top = frame[0] + shift[0], frame[1] + shift[1]
+    boxes = [read_box(group) for group in of_class(drawing, "event") + of_class(drawing, "more")]
 
     def box_at(x, y, edge):
         [box] = [box for box in boxes if box.area[0] < left + x < box.area[2]
@@ -135,11 +143,33 @@ def read_branch(panel, page):
     # A box's symbol hangs below it.
     areas = [(*box.area[:3], box.area[3] + (47 if box.gate or box.failure or box.href else 0))
              for box in boxes]
-    check_apart_and_inside(areas, rectangle(panel.find(SVG + "rect")))
+    notes = of_class(panel, "heading") + of_class(panel, "entry") + of_class(panel, "caption")
+    check_apart_and_inside(areas + text_areas(notes), frame)
     [head] = [box for box in boxes if not box.has_line]
     return SimpleNamespace(page=page, head=head, boxes=boxes,
                            number=text_of(of_class(panel, "entry")),
                            heading=text_of(of_class(panel, "heading")))
+
+
+def check_page(root):
+    """Nothing overlaps or leaves the page, which is only taller than A4 if it has to be."""
+    body, key = root.findall(SVG + "g")
+    panels, rows = body.findall(SVG + "g[@id]"), of_class(body, "finding")
+    width, height = int(root.get("width")), int(root.get("height"))
+    assert root.get("viewBox") == f"0 0 {width} {height}"
+    for row in rows:
+        check_apart_and_inside(text_areas([row]), frame_of(row))
+    frames = [frame_of(group) for group in panels + rows]
+    texts = root.findall(SVG + "text") + of_class(body, "section")
+    key_top = numbers(key.get("transform"))[1]
+    check_apart_and_inside(frames + text_areas(texts), (30, 20, width - 30, key_top))
+    check_apart_and_inside(text_areas([key]), (30, key_top, width - 30, height - 10))
+
+    is_one_row = len({frame[1] for frame in frames}) <= 1
+    has_long_list = any(re.search(r"\d,$|pages?$", text.text) for heading in of_class(body, "heading")
+                        for text in heading.iter(SVG + "text"))
+    assert (width, height) == A4 or (width == A4[0] and height > A4[1]
+                                     and (is_one_row or has_long_list))
 
 
 def read_pages(folder):
@@ -148,16 +178,13 @@ def read_pages(folder):
     branches, rows, folios = {}, [], []
     for page, file in enumerate(sorted(glob.glob(f"{folder}/*")), 1):
         root = svg.load(file)
-        body, key = root.findall(SVG + "g")
-        (left, top), areas = numbers(body.get("transform")), []
+        check_page(root)
+        body = root.find(SVG + "g")
         for panel in body.findall(SVG + "g[@id]"):
             branch = read_branch(panel, page)
             assert branch.number not in branches, "two branches have one number"
             assert panel.get("id") == f"branch-{branch.number or 0}"
             branches[branch.number] = branch
-            x, y = numbers(panel.get("transform"))
-            areas.append(rectangle(panel.find(SVG + "rect"), left + x, top + y))
-        check_apart_and_inside(areas, (0, 0, int(root.get("width")), numbers(key.get("transform"))[1]))
         rows += [squeeze(text_of([row])) for row in of_class(body, "finding")]
         folios.append(text_of(of_class(root, "folio")))
     return branches, rows, folios
@@ -302,3 +329,13 @@ for seed in range(300):
     except Exception:
         print(f"with seed {seed}:")
         raise
+
+# Names that are too long for a page, in the title, in a shared branch's twin and in the findings.
+top, gate, twin, single, paired = (f"{label} {'Wobbling ' * 150}".strip() for label in "TGHsp")
+check({gate: (2, [paired, "q"]), twin: (2, ["q", paired]), top: (1, [gate, twin, single, "r"])},
+      random.Random(0))
+
+# Narrow branches and a failure that are on so many pages that their lists take several lines.
+shared = {f"s{n}": (2, ["x", f"y{n}"]) for n in range(3)}
+users = {f"g{n}": (2, [*shared, "x", "a", "b", f"f{n}"]) for n in range(70)}
+check({**shared, **users, "top": (1, list(users))}, random.Random(0))

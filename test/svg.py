@@ -1,10 +1,23 @@
-"""Works out how a page's elements look, from the page's own style sheet."""
+"""Works out how a page's elements look and where they are, from the page's own style sheet."""
 import colorsys
 import functools
 import re
 import xml.etree.ElementTree as xml
 
 SVG = "{http://www.w3.org/2000/svg}"
+
+# The characters of each width, in thousandths of the size. These come from the files of the font
+# Liberation Sans, and not from the program's table. A Chinese character is square in any font.
+REGULAR = {
+    191: "'", 222: "ijl", 260: "|", 278: " !,./:;I[\\]ft·", 333: "()-`r“”", 334: "{}", 355: '"',
+    389: "*", 469: "^", 500: "Jcksvxyz", 556: "#$0123456789?L_abdeghnopquü", 584: "+<=>~",
+    611: "FTZ", 667: "&ABEKPSVXY", 722: "CDHNRUw", 778: "GOQ", 833: "Mm", 889: "%", 944: "W",
+    1000: "水位", 1015: "@"}
+BOLD = {
+    278: " ijl", 333: ":ft", 389: "r", 549: "≥", 556: "0123456789aceksvy", 584: "+",
+    611: "FLbdghnopqu", 667: "PSY", 722: "AN", 778: "w", 889: "m"}
+WIDTHS = {weight: {char: width for width, chars in font.items() for char in chars}
+          for weight, font in (("normal", REGULAR), ("bold", BOLD))}
 
 
 @functools.cache
@@ -30,19 +43,41 @@ def style_at(sheet, path):
     return style
 
 
+def bounds_of(element):
+    """The left, top, right and bottom of a rectangle or a line of text."""
+    x, y = int(element.get("x", 0)), int(element.get("y", 0))
+    if element.tag == SVG + "rect":
+        return (x, y, x + int(element.get("width")), y + int(element.get("height")))
+    size = int(element.get("font-size").removesuffix("px"))
+    widths = WIDTHS[element.get("font-weight", "normal")]
+    width = sum(widths[char] for char in element.text) * size / 1000
+    left = x - width * {"start": 0, "middle": 0.5, "end": 1}[element.get("text-anchor", "start")]
+    return (left, y - 0.9 * size, left + width, y + 0.22 * size)
+
+
 def load(file):
-    """Returns the page's root. Each element's style is added to its attributes."""
+    """Returns the page's root. Each element's style is added to its attributes, and so is the
+    "area" that a rectangle or a line of text takes on the page."""
     root = xml.parse(file).getroot()
     sheet = root.find(SVG + "style").text
 
-    def visit(element, path):
+    def visit(element, path, x, y, scale):
         classes = ["." + name for name in element.get("class", "").split()]
         path += ((element.tag.removeprefix(SVG), *classes),)
         element.attrib.update(style_at(sheet, path))
+        for kind, amounts in re.findall(r"(\w+)\((.*?)\)", element.get("transform", "")):
+            if kind == "scale":
+                scale *= float(amounts)
+            else:
+                right, down = map(int, amounts.split())
+                x, y = x + scale * right, y + scale * down
+        if element.tag in (SVG + "rect", SVG + "text"):
+            element.set("area", tuple(origin + scale * edge for origin, edge
+                                      in zip((x, y, x, y), bounds_of(element))))
         for child in element:
-            visit(child, path)
+            visit(child, path, x, y, scale)
 
-    visit(root, ())
+    visit(root, (), 0, 0, 1)
     return root
 
 
