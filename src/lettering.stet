@@ -13,12 +13,15 @@ const ascii_widths = [
   222, 833, 556, 556, 556, 556, 333, 500, 278, 556, 500, 722, 500, 500, 500, 334, 260, 334, 584,
 ]
 
+// The small letters of the Latin, Greek and Cyrillic alphabets that are as wide as capitals.
+const wide_small_letters = "æǽœωώфшщюљњ"
+
 // Other characters get a generous guess.
 fn char_width(c: Char) -> Int {
   if c is ' '..='~' { return ascii_widths[Int(c) - 32] }
   match unicode.char_width(c) {
     0 => 0
-    1 => if unicode.is_lower(c) { 720 } else { 1000 }
+    1 => if unicode.is_lower(c) and not wide_small_letters.chars.has(c) { 720 } else { 1000 }
     else => 1250
   }
 }

@@ -335,6 +335,10 @@ top, gate, twin, single, paired = (f"{label} {'Wobbling ' * 150}".strip() for la
 check({gate: (2, [paired, "q"]), twin: (2, ["q", paired]), top: (1, [gate, twin, single, "r"])},
       random.Random(0))
 
+# Every character whose width is known here, in a name that's filled with it.
+runs = [f"f{n} {char * 60}" for n, char in enumerate(svg.WIDTHS["normal"]) if char != " "]
+check({"top": (1, runs)}, random.Random(0))
+
 # Narrow branches and a failure that are on so many pages that their lists take several lines.
 shared = {f"s{n}": (2, ["x", f"y{n}"]) for n in range(3)}
 users = {f"g{n}": (2, [*shared, "x", "a", "b", f"f{n}"]) for n in range(70)}

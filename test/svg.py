@@ -11,8 +11,8 @@ SVG = "{http://www.w3.org/2000/svg}"
 REGULAR = {
     191: "'", 222: "ijl", 260: "|", 278: " !,./:;I[\\]ft·", 333: "()-`r“”", 334: "{}", 355: '"',
     389: "*", 469: "^", 500: "Jcksvxyz", 556: "#$0123456789?L_abdeghnopquü", 584: "+<=>~",
-    611: "FTZ", 667: "&ABEKPSVXY", 722: "CDHNRUw", 778: "GOQ", 833: "Mm", 889: "%", 944: "W",
-    1000: "水位", 1015: "@"}
+    611: "FTZ", 667: "&ABEKPSVXY", 722: "CDHNRUw", 750: "ю", 778: "GOQ", 781: "ωώ", 802: "ш",
+    812: "њ", 823: "щф", 833: "Mm", 889: "%æǽ", 906: "љ", 944: "Wœ", 1000: "水位", 1015: "@"}
 BOLD = {
     278: " ijl", 333: ":ft", 389: "r", 549: "≥", 556: "0123456789aceksvy", 584: "+",
     611: "FLbdghnopqu", 667: "PSY", 722: "AN", 778: "w", 889: "m"}
