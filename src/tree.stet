@@ -10,14 +10,37 @@ pub data Gate { rule: Rule, causes: List<Size> }
 pub data Event { name: Text, gate: Gate? = none }
 
 // Each event is stored once, however many gates it feeds. Causes come before their effects, so the
-// top fault is last.
+// top fault is last, and every event leads to it.
 pub data Tree { events: List<Event> }
   where events.size > 0,
     every index, event in events {
       if event.gate is some(gate) {
         every cause in gate.causes { cause < index }
       }
-    }
+    },
+    are_all_used(events)
+
+// Whether each event but the last is a cause of some other.
+fn are_all_used(events: [Event]) -> Bool {
+  claim result == every event in 0..events.size - 1 { is_used(event, events) }
+
+  var used = Set<Size>()
+  for at, event in events {
+    invariant every cause: Size { used.has(cause) == is_used(cause, events[..at]) }
+
+    if event.gate is some(gate) { used.extend(gate.causes) }
+  }
+
+  for event in 0..events.size - 1 {
+    if not used.has(event) { return false }
+  }
+
+  true
+}
+
+spec fn is_used(cause: Int, events: [Event]) -> Bool {
+  any event in events { event.gate is some(gate) and gate.causes.has(cause) }
+}
 
 pub fn Gate.needed(self) -> Size {
   match @rule {
@@ -40,6 +63,35 @@ pub fn Tree.is_failure(self, event: Int) -> Bool {
 
 pub fn Tree.gate_of(self, event: Size) -> read Gate {
   @events[event].gate else panic("a failure has no gate")
+}
+
+pub spec fn Tree.is_gate(self, event: Int) -> Bool {
+  0 <= event < @events.size and @events[event].gate is not none
+}
+
+pub spec fn Tree.causes_of(self, event: Int) -> [Size] {
+  if 0 <= event < @events.size and @events[event].gate is some(gate) { gate.causes } else { [] }
+}
+
+// Whether two events have the same gate over the same causes. Each gate is its own twin.
+pub spec fn Tree.are_twins(self, a: Int, b: Int) -> Bool {
+  @is_gate(a)
+    and @is_gate(b)
+    and @events[a].gate is some(first)
+    and @events[b].gate is some(second)
+    and first.needed() == second.needed()
+    and is_permutation(first.causes, second.causes)
+}
+
+pub proof fn has_an_effect(tree: Tree, event: Int) {
+  require 0 <= event < tree.top()
+
+  claim any effect in event + 1..tree.events.size { tree.causes_of(effect).has(event) }
+}
+
+pub proof fn logic_tells_twins(a: Gate, b: Gate) {
+  claim (a.logic() == b.logic())
+    == (a.needed() == b.needed() and is_permutation(a.causes, b.causes))
 }
 
 // What a tree means: whether `event` occurs when just the failures in `failed` have happened.
