@@ -1,5 +1,5 @@
 // Cuts a tree into branches that each fit on a page, and joins them with numbered triangles.
-import ./repeats { Repeats }
+import ./repeats { Repeats, first_twin }
 import ./tree { Tree }
 
 // The most boxes that a page shows across and down.
@@ -18,10 +18,79 @@ pub data Head { event: Size, first_cause: Size = 0 }
 
 pub data Branch { head: Head, causes: List<Node> }
 
+// The nodes and all that are below them, with each gate before its causes.
+pub spec fn nodes_in(nodes: [Node]) -> [Node] {
+  nodes.flat_map(node => if node is :gate(_, causes) { [node] + nodes_in(causes) } else { [node] })
+}
+
+pub spec fn event_in(node: Node) -> Size? {
+  match node {
+    :failure(event) | :gate(event, _) | :transfer(event, _) => event
+    :more(_) => none
+  }
+}
+
+pub spec fn triangle_in(node: Node) -> Size? {
+  match node {
+    :transfer(_, triangle) | :more(triangle) => triangle
+    :failure(_) | :gate(_, _) => none
+  }
+}
+
+// Whether there's a node for each of these events, in order, and no other.
+pub spec fn show(nodes: [Node], events: [Size]) -> Bool {
+  nodes.size == events.size and every at, node in nodes { event_in(node) == events[at] }
+}
+
+// Whether a node tells the truth about its event. `heads` has the head of each branch.
+pub spec fn is_true_node(node: Node, tree: Tree, heads: [Head]) -> Bool {
+  match node {
+    :failure(event) => tree.is_failure(event)
+    :gate(event, causes) => tree.is_gate(event) and show(causes, tree.causes_of(event))
+    :transfer(event, triangle) => tree.is_gate(event)
+      and triangle < heads.size
+      and heads[triangle].event == first_twin(tree, event)
+      and heads[triangle].first_cause == 0
+    :more(triangle) => triangle < heads.size and heads[triangle].first_cause > 0
+  }
+}
+
+// Whether a branch has its head's causes: all of them, or the first few and a triangle that leads
+// to just the rest.
+pub spec fn has_its_causes(branch: Branch, tree: Tree, heads: [Head]) -> Bool {
+  (head, nodes) = (branch.head, branch.causes)
+  causes = tree.causes_of(head.event)
+  if head.first_cause > causes.size { return false }
+  remaining = causes[head.first_cause..]
+  if remaining.size <= max_columns { return show(nodes, remaining) }
+  nodes.size == max_columns
+    and show(nodes[..max_columns - 1], remaining[..max_columns - 1])
+    and nodes[max_columns - 1] is :more(triangle)
+    and triangle < heads.size
+    and heads[triangle].event == head.event
+    and heads[triangle].first_cause == head.first_cause + max_columns - 1
+}
+
+pub spec fn is_true_branch(branch: Branch, tree: Tree, heads: [Head]) -> Bool {
+  has_its_causes(branch, tree, heads)
+    and every node in nodes_in(branch.causes) { is_true_node(node, tree, heads) }
+}
+
+pub spec fn has_triangle(nodes: [Node], number: Int) -> Bool {
+  any node in nodes_in(nodes) { triangle_in(node) == number }
+}
+
+pub spec fn heads_of(branches: [Branch]) -> [Head] { branches.map(branch => branch.head) }
+
 // The heads that need a branch, in the order of their numbers.
 type Numbering { heads: List<Head> = [], numbers: Map<Head, Size> = Map() }
+  claim every number, head in @heads { @numbers.get(head) == number }
+  claim every head, number in @numbers { number < @heads.size and @heads[number] == head }
 
 fn Numbering.number_of(edit self, head: Head) -> Size {
+  claim result < @heads.size and @heads[result] == head
+  claim @heads == old @heads or (@heads == old @heads + [head] and result == (old @heads).size)
+
   number = @numbers.get_or_insert(head, @heads.size)
   if number == @heads.size { @heads.push(head) }
   number
@@ -29,9 +98,33 @@ fn Numbering.number_of(edit self, head: Head) -> Size {
 
 // Returns the branches, of which the first has the top fault and no triangle.
 pub fn cut(tree: Tree, repeats: Repeats) -> List<Branch> {
+  proved require repeats.belong_to(tree)
+
+  // Following the triangles from the first branch gives back the tree.
+  claim result.size > 0 and result[0].head == Head { event: tree.top() }
+  claim every branch in result { is_true_branch(branch, tree, heads_of(result)) }
+
+  // No two branches have the same head, and an earlier branch leads to each but the first.
+  claim result.all_distinct(branch => branch.head)
+  claim every number in 1..result.size {
+    any earlier in 0..number { has_triangle(result[earlier].causes, number) }
+  }
+
   var numbering = Numbering {}, branches = List<Branch>()
   _ = numbering.number_of(Head { event: tree.top() })
   while branches.size < numbering.heads.size {
+    invariant numbering.heads.size > 0 and numbering.heads[0] == Head { event: tree.top() }
+    invariant branches.size <= numbering.heads.size
+    invariant every number, branch in branches {
+      branch.head == numbering.heads[number] and is_true_branch(branch, tree, numbering.heads)
+    }
+
+    invariant every number in 1..numbering.heads.size {
+      any earlier in 0..min(number, branches.size) {
+        has_triangle(branches[earlier].causes, number)
+      }
+    }
+
     head = numbering.heads[branches.size]
     branches.push(branch_at(head, tree, repeats, edit numbering))
   }
@@ -40,19 +133,25 @@ pub fn cut(tree: Tree, repeats: Repeats) -> List<Branch> {
 }
 
 fn branch_at(head: Head, tree: Tree, repeats: Repeats, edit numbering: Numbering) -> Branch {
+  proved require repeats.belong_to(tree)
+
+  claim result.head == head and is_true_branch(result, tree, numbering.heads)
+  claim (old numbering.heads).is_prefix_of(numbering.heads)
+  claim every number in (old numbering.heads).size..numbering.heads.size {
+    has_triangle(result.causes, number)
+  }
+
   remaining = tree.gate_of(head.event).causes[head.first_cause..]
   is_wide = remaining.size > max_columns
   shown = if is_wide { remaining[..max_columns - 1] } else { remaining }
   opened = gates_to_open(shown, min(remaining.size, max_columns), tree, repeats)
 
-  var causes = List<Node>()
-  for cause in shown {
-    causes.push(node_for(cause, opened, tree, repeats, edit numbering))
-  }
-
+  var causes = nodes_for(shown, opened, tree, repeats, edit numbering)
   if is_wide {
     rest = Head { event: head.event, first_cause: head.first_cause + shown.size }
-    causes.push(:more(numbering.number_of(rest)))
+    more = Node.more(numbering.number_of(rest))
+    prove nodes_in(causes + [more]) == nodes_in(causes) + [more]
+    causes.push(more)
   }
 
   Branch { head, causes }
@@ -78,24 +177,43 @@ fn gates_to_open(first_row: [Size], first_columns: Int, tree: Tree, repeats: Rep
   opened
 }
 
-fn node_for(
-  event: Size,
+fn nodes_for(
+  events: [Size],
   opened: Set<Size>,
   tree: Tree,
   repeats: Repeats,
   edit numbering: Numbering,
-) -> Node {
-  gate = tree.events[event].gate else return :failure(event)
-  if not opened.has(event) {
-    return :transfer(event, numbering.number_of(Head { event: repeats.drawn_event(event) }))
+) -> List<Node> {
+  proved require repeats.belong_to(tree)
+
+  claim show(result, events)
+  claim every node in nodes_in(result) { is_true_node(node, tree, numbering.heads) }
+  claim (old numbering.heads).is_prefix_of(numbering.heads)
+  claim every number in (old numbering.heads).size..numbering.heads.size {
+    has_triangle(result, number)
   }
 
-  var causes = List<Node>()
-  for cause in gate.causes {
-    causes.push(node_for(cause, opened, tree, repeats, edit numbering))
+  var nodes = List<Node>()
+  for at, event in events {
+    invariant show(nodes, events[..at])
+    invariant every node in nodes_in(nodes) { is_true_node(node, tree, numbering.heads) }
+    invariant (old numbering.heads).is_prefix_of(numbering.heads)
+    invariant every number in (old numbering.heads).size..numbering.heads.size {
+      has_triangle(nodes, number)
+    }
+
+    node: Node = match tree.events[event].gate {
+      none => :failure(event)
+      some(gate) if opened.has(event) =>
+        :gate(event, nodes_for(gate.causes, opened, tree, repeats, edit numbering))
+      some(_) => :transfer(event, numbering.number_of(Head { event: repeats.drawn_event(event) }))
+    }
+
+    prove nodes_in(nodes + [node]) == nodes_in(nodes) + nodes_in([node])
+    nodes.push(node)
   }
 
-  :gate(event, causes)
+  nodes
 }
 
 // The nodes that have nothing below them, from left to right. Each takes one column.
