@@ -1,5 +1,10 @@
 // Cuts a tree into branches that each fit on a page, and joins them with numbered triangles.
-import ./repeats { Repeats, first_twin }
+part proofs/branches
+
+import ./repeats {
+  Repeats, first_twin, has_a_use, is_use, is_used_once, top_has_no_twin, twins_share_a_first,
+  unrepeated_is_used_once,
+}
 import ./tree { Tree }
 
 // The most boxes that a page shows across and down.
@@ -46,7 +51,8 @@ pub spec fn show(nodes: [Node], events: [Size]) -> Bool {
 pub spec fn is_true_node(node: Node, tree: Tree, heads: [Head]) -> Bool {
   match node {
     :failure(event) => tree.is_failure(event)
-    :gate(event, causes) => tree.is_gate(event) and show(causes, tree.causes_of(event))
+    :gate(event, causes) =>
+      tree.is_gate(event) and is_used_once(tree, event) and show(causes, tree.causes_of(event))
     :transfer(event, triangle) => tree.is_gate(event)
       and triangle < heads.size
       and heads[triangle].event == first_twin(tree, event)
@@ -60,7 +66,7 @@ pub spec fn is_true_node(node: Node, tree: Tree, heads: [Head]) -> Bool {
 pub spec fn has_its_causes(branch: Branch, tree: Tree, heads: [Head]) -> Bool {
   (head, nodes) = (branch.head, branch.causes)
   causes = tree.causes_of(head.event)
-  if head.first_cause > causes.size { return false }
+  if not tree.is_gate(head.event) or head.first_cause > causes.size { return false }
   remaining = causes[head.first_cause..]
   if remaining.size <= max_columns { return show(nodes, remaining) }
   nodes.size == max_columns
@@ -82,6 +88,28 @@ pub spec fn has_triangle(nodes: [Node], number: Int) -> Bool {
 
 pub spec fn heads_of(branches: [Branch]) -> [Head] { branches.map(branch => branch.head) }
 
+// Following the triangles from the first branch gives back the tree. No two branches have the same
+// head, and an earlier branch leads to each but the first.
+pub spec fn are_cut_from(branches: [Branch], tree: Tree) -> Bool {
+  branches.size > 0
+    and branches[0].head == Head { event: tree.top() }
+    and (every branch in branches { is_true_branch(branch, tree, heads_of(branches)) })
+    and branches.all_distinct(branch => branch.head)
+    and every number in 1..branches.size {
+      any earlier in 0..number { has_triangle(branches[earlier].causes, number) }
+    }
+}
+
+pub spec fn times_opened(nodes: [Node], event: Int) -> Int {
+  nodes_in(nodes).count(node => node is :gate(shown, _) and shown == event)
+}
+
+// How often an event's gate is drawn, at the head of a branch or inside one.
+pub spec fn times_drawn(branches: [Branch], event: Int) -> Int {
+  branches.count(branch => branch.head.event == event and branch.head.first_cause == 0)
+    + branches.sum(branch => times_opened(branch.causes, event))
+}
+
 // The heads that need a branch, in the order of their numbers.
 type Numbering { heads: List<Head> = [], numbers: Map<Head, Size> = Map() }
   claim every number, head in @heads { @numbers.get(head) == number }
@@ -100,14 +128,13 @@ fn Numbering.number_of(edit self, head: Head) -> Size {
 pub fn cut(tree: Tree, repeats: Repeats) -> List<Branch> {
   proved require repeats.belong_to(tree)
 
-  // Following the triangles from the first branch gives back the tree.
-  claim result.size > 0 and result[0].head == Head { event: tree.top() }
-  claim every branch in result { is_true_branch(branch, tree, heads_of(result)) }
+  claim are_cut_from(result, tree)
 
-  // No two branches have the same head, and an earlier branch leads to each but the first.
-  claim result.all_distinct(branch => branch.head)
-  claim every number in 1..result.size {
-    any earlier in 0..number { has_triangle(result[earlier].causes, number) }
+  // Each gate is drawn with its causes exactly once, unless an earlier twin stands for it.
+  claim every event in 0..tree.events.size {
+    times_drawn(result, event) == Int(tree.is_gate(event) and first_twin(tree, event) == event)
+  } by {
+    drawn_once(result, tree, event)
   }
 
   var numbering = Numbering {}, branches = List<Branch>()
@@ -160,12 +187,17 @@ fn branch_at(head: Head, tree: Tree, repeats: Repeats, edit numbering: Numbering
 // Chooses the gates whose causes are drawn in this branch, a row at a time, while there's room. A
 // repeated branch is never opened, so that all its uses look alike.
 fn gates_to_open(first_row: [Size], first_columns: Int, tree: Tree, repeats: Repeats) -> Set<Size> {
+  proved require repeats.belong_to(tree), every event in first_row { event < tree.top() }
+
+  claim every event in result { is_used_once(tree, event) }
+
   var opened = Set<Size>(), columns = first_columns, row = copy first_row
   for _ in 2..max_rows {
     var next_row = List<Size>()
     for event in row {
       gate = tree.events[event].gate else continue
       if repeats.is_repeated(event) or columns + gate.causes.size - 1 > max_columns { continue }
+      proof unrepeated_is_used_once(repeats, tree, event)
       opened.add(event)
       columns += gate.causes.size - 1
       next_row.extend(gate.causes)
@@ -184,7 +216,7 @@ fn nodes_for(
   repeats: Repeats,
   edit numbering: Numbering,
 ) -> List<Node> {
-  proved require repeats.belong_to(tree)
+  proved require repeats.belong_to(tree), every event in opened { is_used_once(tree, event) }
 
   claim show(result, events)
   claim every node in nodes_in(result) { is_true_node(node, tree, numbering.heads) }

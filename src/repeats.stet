@@ -1,6 +1,6 @@
 // Detects the branches that a tree repeats. This only shapes the drawing: the findings come from
 // the tree as it was written.
-import ./tree { Logic, Tree, logic_tells_twins }
+import ./tree { Logic, Tree, has_an_effect, logic_tells_twins }
 
 // Events with the same gate over the same causes are twins, and the first stands for them all.
 pub type Repeats { drawn_as: List<Size>, twins: Map<Size, List<Size>>, use_counts: List<Int> }
@@ -28,6 +28,15 @@ pub spec fn is_use(tree: Tree, event: Int, effect: Int, at: Int) -> Bool {
   first_twin(tree, effect) == effect
     and 0 <= at < tree.causes_of(effect).size
     and first_twin(tree, tree.causes_of(effect)[at]) == event
+}
+
+// Whether `event` has no twin, and is the cause of just one gate that's drawn.
+pub spec fn is_used_once(tree: Tree, event: Int) -> Bool {
+  event < tree.top()
+    and first_twin(tree, event) == event
+    and every p: Size, i: Size, q: Size, j: Size {
+      if is_use(tree, event, p, i) and is_use(tree, event, q, j) { p == q and i == j }
+    }
 }
 
 // Whether `count` is at least 1 if `event` has a use, and at least 2 if it has several. Only the
@@ -110,3 +119,39 @@ pub fn Repeats.twins_of(self, event: Size) -> List<Size> { @twins.get(event) els
 
 // Whether the event, or a twin of it, has more than one place in the drawing.
 pub fn Repeats.is_repeated(self, event: Size) -> Bool { @use_counts[@drawn_as[event]] > 1 }
+
+// Every event but the top fault is a cause of a gate that's drawn.
+pub proof fn has_a_use(tree: Tree, event: Int) {
+  require 0 <= event < tree.top()
+
+  claim any effect in event + 1..tree.events.size {
+    first_twin(tree, effect) == effect and tree.causes_of(effect).has(event)
+  }
+
+  has_an_effect(tree, event)
+  if range_list(event + 1, tree.events.size)
+        .first_where(effect => tree.causes_of(effect).has(event))
+      is some(effect) {
+    first = first_twin(tree, effect)
+    twins_share_a_first(tree, first, effect)
+    prove tree.causes_of(first).has(event)
+  }
+}
+
+pub proof fn top_has_no_twin(tree: Tree) {
+  claim first_twin(tree, tree.top()) == tree.top()
+
+  if tree.top() > 0 { has_an_effect(tree, tree.top() - 1) }
+}
+
+pub proof fn unrepeated_is_used_once(repeats: Repeats, tree: Tree, event: Size) {
+  require repeats.belong_to(tree), event < tree.top(), not repeats.is_repeated(event)
+
+  claim is_used_once(tree, event)
+
+  first = first_twin(tree, event)
+  has_a_use(tree, event)
+  has_a_use(tree, first)
+  if first != event { twins_share_a_first(tree, first, event) }
+  prove counts_uses(repeats.use_counts[first], tree, first, tree.events.size, 0)
+}
