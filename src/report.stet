@@ -9,8 +9,22 @@ pub fn single_label(index: Size) -> Text { "S{index + 1}" }
 
 pub fn pair_label(index: Size) -> Text { "P{index + 1}" }
 
+// Whether `chosen` is just one of the findings, which has this label.
+pub spec fn is_choice(chosen: Findings, label: Str, found: Findings) -> Bool {
+  (chosen.pairs.size == 0 and any index, failure in found.singles {
+    single_label(index) == label and chosen.singles == [failure]
+  })
+    or (chosen.singles.size == 0
+      and any index, pair in found.pairs { pair_label(index) == label and chosen.pairs == [pair] })
+}
+
 // Returns just the finding that has this label, if there is one.
 pub fn finding_labeled(label: Str, found: Findings) -> Findings? {
+  claim if result is some(chosen) { is_choice(chosen, label, found) }
+  claim (result is not none)
+    == ((any index in 0..found.singles.size { single_label(index) == label })
+      or (any index in 0..found.pairs.size { pair_label(index) == label }))
+
   for index, failure in found.singles {
     if single_label(index) == label { return Findings { singles: [failure], pairs: [] } }
   }
