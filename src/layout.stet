@@ -1,5 +1,5 @@
 // Works out where each box of a branch goes, and how much room the branch takes.
-import ./branches { Branch, Head, Node }
+import ./branches { Branch, Head, Node, event_in, heads_of, is_true_branch, is_true_node, nodes_in }
 import ./lettering { Paragraph, Style }
 import ./paper { column_width }
 import ./repeats { Repeats }
@@ -34,6 +34,88 @@ pub data Row { top: Int, bottom: Int }
 // Positions are measured from the middle of the panel, and from the bottom of its heading. The
 // heading has a line that lists pages, which aren't known yet, and then the `remark`.
 pub data Layout { spots: List<Spot>, rows: List<Row>, columns: Int, remark: Paragraph? }
+
+pub spec fn is_symbol_for(symbol: Symbol, node: Node) -> Bool {
+  match node {
+    :failure(event) => symbol is :failure(shown) and shown == event
+    :gate(event, _) => symbol is :gate(shown) and shown == event
+    :transfer(_, triangle) | :more(triangle) => symbol is :triangle(number) and number == triangle
+  }
+}
+
+// Whether the span is just the causes that a node stands for: its own event, or all the rest.
+pub spec fn is_span_for(span: Span, node: Node, tree: Tree, heads: [Head]) -> Bool {
+  causes = tree.causes_of(span.effect)
+  if not 0 <= span.from < causes.size { return false }
+  if node is :more(triangle) {
+    triangle < heads.size and is_span_from(span, heads[triangle], tree)
+  } else {
+    event_in(node) == causes[span.from] and span.to == span.from + 1
+  }
+}
+
+pub spec fn is_span_from(span: Span, head: Head, tree: Tree) -> Bool {
+  span.effect == head.event
+    and span.from == head.first_cause
+    and span.to == tree.causes_of(head.event).size
+}
+
+// Whether the spots from `first` on are those of `nodes`, in order. Each hangs from the gate that
+// it's a cause of, which is either another of them or `effect`'s at `parent`.
+pub spec fn are_spots_for(
+  spots: [Spot],
+  first: Size,
+  nodes: [Node],
+  parent: Size,
+  effect: Size,
+  tree: Tree,
+  heads: [Head],
+) -> Bool {
+  spots.size == first + nodes.size and every index in first..spots.size {
+    (spot, node) = (spots[index], nodes[index - first])
+    is_symbol_for(spot.card.symbol, node)
+      and is_span_for(spot.span, node, tree, heads)
+      and spot.parent is some(above)
+      and ((above == parent and spot.span.effect == effect)
+        or (first <= above < index and spots[above].card.symbol == :gate(spot.span.effect)))
+  }
+}
+
+// Whether the layout has a box for the branch's head, one for each of its nodes, and no other.
+pub spec fn Layout.shows(self, branch: Branch, tree: Tree, heads: [Head]) -> Bool {
+  head = branch.head
+  are_spots_for(@spots, 1, nodes_in(branch.causes), 0, head.event, tree, heads)
+    and @spots[0].card.symbol
+      == (if head.first_cause == 0 { Symbol.gate(head.event) } else { Symbol.nothing })
+    and is_span_from(@spots[0].span, head, tree)
+    and @spots[0].parent is none
+}
+
+// Whether `spots` begins with `earlier`, though these may have moved sideways.
+spec fn keeps(spots: [Spot], earlier: [Spot]) -> Bool {
+  earlier.size <= spots.size and every index, spot in earlier {
+    spots[index].card.symbol == spot.card.symbol
+      and spots[index].span == spot.span
+      and spots[index].parent == spot.parent
+  }
+}
+
+// Whether the nodes are for the causes in `whole`, from its start.
+spec fn fill(nodes: [Node], whole: Span, tree: Tree, heads: [Head]) -> Bool {
+  causes = tree.causes_of(whole.effect)
+  whole.from >= 0
+    and whole.from + nodes.size <= causes.size
+    and whole.to == causes.size
+    and every at, node in nodes {
+      if node is :more(triangle) {
+        triangle < heads.size
+          and heads[triangle].event == whole.effect
+          and heads[triangle].first_cause == whole.from + at
+      } else {
+        event_in(node) == causes[whole.from + at]
+      }
+    }
+}
 
 fn label(text: Str) -> Paragraph { Style.label.wrap(text, box_width - 2 * box_padding) }
 
@@ -78,8 +160,37 @@ fn place_causes(
   edit spots: List<Spot>,
   edit next_x: Int,
 ) {
+  proved require parent < spots.size, fill(causes, whole, tree, heads_of(branches))
+  proved require every node in nodes_in(causes) { is_true_node(node, tree, heads_of(branches)) }
+
+  claim keeps(spots, old spots)
+  claim are_spots_for(
+    spots,
+    (old spots).size,
+    nodes_in(causes),
+    parent,
+    whole.effect,
+    tree,
+    heads_of(branches),
+  )
+
   var middles = List<Int>()
   for at, node in causes {
+    invariant keeps(spots, old spots)
+    invariant are_spots_for(
+      spots,
+      (old spots).size,
+      nodes_in(causes[..at]),
+      parent,
+      whole.effect,
+      tree,
+      heads_of(branches),
+    )
+
+    prove nodes_in(causes[..at + 1]) == nodes_in(causes[..at]) + nodes_in([node])
+    prove nodes_in(causes) == nodes_in(causes[..at]) + nodes_in([node]) + nodes_in(causes[at + 1..])
+    prove nodes_in([node])
+      == if node is :gate(_, below) { [node] + nodes_in(below) } else { [node] }
     index = spots.size
     from = whole.from + at
     span = Span { ..whole, from, to: if node is :more(_) { whole.to } else { from + 1 } }
@@ -132,6 +243,10 @@ fn remark_on(head: Head, tree: Tree, repeats: Repeats) -> Text? {
 }
 
 pub fn Layout.of(branch: Branch, branches: [Branch], tree: Tree, repeats: Repeats) -> Layout {
+  proved require is_true_branch(branch, tree, heads_of(branches))
+
+  claim result.shows(branch, tree, heads_of(branches))
+
   span = span_from(branch.head, tree)
   card = head_card(tree, branch.head)
   var spots: List<Spot> = [Spot { card, span, x: 0, row: 0, parent: none }]
