@@ -270,11 +270,3 @@ fn depth(nodes: [Node]) -> Int {
 pub fn Branch.columns(self) -> Int { leaves(@causes).size }
 
 pub fn Branch.rows(self) -> Int { 1 + depth(@causes) }
-
-// The numbers of the triangles that lead out of this branch.
-pub fn Branch.triangles(self) -> List<Size> {
-  leaves(@causes).filter_map(node => match node {
-    :transfer(_, triangle) | :more(triangle) => some(triangle)
-    :failure(_) | :gate(_, _) => none
-  })
-}

@@ -23,6 +23,14 @@ fn sketch(text: Str) -> Text {
   rows.join("; ")
 }
 
+// The numbers of the triangles that lead out of this branch.
+fn Branch.triangles(self) -> List<Size> {
+  leaves(@causes).filter_map(node => match node {
+    :transfer(_, triangle) | :more(triangle) => some(triangle)
+    :failure(_) | :gate(_, _) => none
+  })
+}
+
 fn gate_over(name: Str, causes: Str) -> Text {
   "{name}: any of\n" + causes.words().map(cause => " {cause}\n").join("")
 }

@@ -6,7 +6,6 @@ import ./pages { page_file, page_list }
 import ./paper { Figure }
 import ./plan { Plan }
 import ./report { failure_label }
-import ./routes { Marks }
 import ./symbols
 
 fn heading(plan: Plan, number: Size) -> Text {
@@ -44,11 +43,6 @@ fn draw_entry(number: Size, head_x: Int, row: Row) -> Html {
   "<g class='entry'><path class='line' d='M{x} {y + 19}H{edge}'/>{triangle}</g>\n"
 }
 
-fn marks_of(plan: Plan, spot: Spot) -> Marks {
-  causes = plan.tree.gate_of(spot.span.effect).causes
-  plan.routes.marks(spot.span.effect, causes[spot.span.from..spot.span.to])
-}
-
 // The lines to a gate overlap, so they're drawn a layer at a time, and each color stays unbroken. A
 // pair's dashes come last, so that a line with both kinds of route shows both.
 type Layer = line | pair_bed | single_route | pair_route
@@ -65,7 +59,7 @@ fn draw_links(plan: Plan, layout: Layout) -> Html {
   for layer in Layer.all {
     for cause in layout.spots {
       parent = cause.parent else continue
-      marks = marks_of(plan, cause)
+      marks = plan.marks_of(cause)
       if not is_in(layer, marks.has_single, marks.has_pair) { continue }
 
       // The line starts at the effect's box, and runs behind its gate.
@@ -80,7 +74,7 @@ fn draw_links(plan: Plan, layout: Layout) -> Html {
 }
 
 fn draw_spot(plan: Plan, spot: Spot, row: Row) -> Html {
-  marks = marks_of(plan, spot)
+  marks = plan.marks_of(spot)
   color = if marks.has_single { " single" } else if marks.has_pair { " pair" } else { "" }
   kind = if spot.card.is_event { "event{color}" } else { "more{color}" }
   left = spot.x - box_width / 2

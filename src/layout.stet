@@ -262,6 +262,17 @@ pub fn Layout.of(branch: Branch, branches: [Branch], tree: Tree, repeats: Repeat
   Layout { spots, rows, columns, remark }
 }
 
+pub spec fn Layout.has_triangle(self, number: Int) -> Bool {
+  any spot in @spots { spot.card.symbol is :triangle(shown) and shown == number }
+}
+
+// The numbers of the triangles that lead out of this branch.
+pub fn Layout.triangles(self) -> List<Size> {
+  claim every number: Size { result.has(number) == @has_triangle(number) }
+
+  @spots.filter_map(spot => if spot.card.symbol is :triangle(number) { some(number) } else { none })
+}
+
 // `list_height` is the height of the part of the heading that lists pages.
 pub fn Layout.heading_height(self, list_height: Int) -> Int {
   list_height + (@remark?.height() else 0) + 2 * heading_padding

@@ -1,49 +1,141 @@
 // All that has to be decided about a tree before any of it is drawn.
-import ./branches { cut }
+part proofs/plan
+
+import ./branches {
+  Branch, Head, Node, are_cut_from, cut, has_triangle, heads_of, is_true_node, nodes_in,
+  times_drawn, triangle_in,
+}
 import ./findings { Findings, find }
-import ./layout { Layout }
+import ./layout { Layout, Spot, is_symbol_for }
 import ./lettering { Style }
 import ./listing { Listing }
 import ./pages { Extent, Pages, arrange }
 import ./paper
-import ./repeats { Repeats, detect }
-import ./report { finding_labeled }
-import ./routes { Routes }
+import ./repeats { Repeats, detect, first_twin }
+import ./report { finding_labeled, is_choice }
+import ./routes { Marks, Routes, travels }
 import ./tree { Tree }
 
-pub data Plan {
-  tree: Tree,
-  found: Findings,
-  repeats: Repeats,
+// The sheets draw each spot of each layout, and nothing else of the tree. So these claims are about
+// the boxes and triangles that a reader sees.
+pub type Plan {
+  pub readonly tree: Tree,
+  pub readonly found: Findings,
+  pub readonly repeats: Repeats,
+  // The label of the only finding that's colored, or none for them all.
+  pub readonly traced: Text?,
+  pub readonly layouts: List<Layout>,
+  pub readonly pages: Pages,
+  pub readonly listing: Listing,
+  colored: ProofOnly<Findings>,
   routes: Routes,
-  traced: Text?,  // The label of the only finding that `routes` has, or none if it has them all.
-  layouts: List<Layout>,
-  pages: Pages,
-  listing: Listing,
+}
+  // Each gate is drawn exactly once, unless an earlier twin stands for it.
+  claim every event in 0..@tree.events.size {
+    @layouts.sum(layout => gates_in(layout, event))
+      == Int(@tree.is_gate(event) and first_twin(@tree, event) == event)
+  }
+
+  // Each triangle leads to the branch that has the causes it stands for.
+  claim every layout in @layouts {
+    every spot in layout.spots { leads_to_its_causes(spot, @layouts, @tree) }
+  }
+
+  // Each branch is on one page, and lists just the pages on which a triangle for it is drawn.
+  claim @pages.places.size == @layouts.size and @pages.referring_pages.size == @layouts.size
+  claim every place in @pages.places { 1 <= place.page <= @pages.count }
+  claim every number, listed in @pages.referring_pages {
+    every page: Int {
+      listed.has(page) == has_triangle_on(page, number, @layouts, @pages)
+    }
+  }
+
+  // A reader who starts at the top fault can reach every branch.
+  claim every number in 1..@layouts.size {
+    any earlier in 0..number { @layouts[earlier].has_triangle(number) }
+  }
+
+  claim @routes.follow(@colored, @tree)
+  claim if @traced is some(label) { is_choice(@colored, label, @found) } else { @colored == @found }
+
+spec fn gates_in(layout: Layout, event: Int) -> Int {
+  layout.spots.count(spot => spot.card.symbol is :gate(shown) and shown == event)
+}
+
+// A triangle leads either to its event's gate, or to a branch that goes on with the same causes.
+spec fn leads_to_its_causes(spot: Spot, layouts: [Layout], tree: Tree) -> Bool {
+  :triangle(number) = spot.card.symbol else return true
+  target = layouts.get(number) else return false
+  head = target.spots.first() else return false
+  cause = tree.causes_of(spot.span.effect).get(spot.span.from) else return false
+  if head.card.symbol is :gate(event) {
+    event == first_twin(tree, cause) and spot.span.to == spot.span.from + 1
+  } else {
+    head.span == spot.span
+  }
+}
+
+spec fn has_triangle_on(page: Int, number: Int, layouts: [Layout], pages: Pages) -> Bool {
+  any source in 0..min(layouts.size, pages.places.size) {
+    pages.places[source].page == page and layouts[source].has_triangle(number)
+  }
 }
 
 pub data NoSuchFinding { label: Text }
 
 pub fn Plan.of(take tree: Tree, take traced: Text? = none) -> Plan {
-  found = find(tree)
-  repeats = detect(tree)
-  routes = if traced is some(label) {
-    Routes.of(finding_labeled(label, found) else fail NoSuchFinding { label }, tree, repeats)
-  } else {
-    Routes.of(found, tree, repeats)
+  claim if succeeds {
+    result.tree == tree and result.found == find(tree) and result.traced == traced
   }
 
+  found = find(tree)
+  repeats = detect(tree)
+  colored = if traced is some(label) {
+    finding_labeled(label, found) else fail NoSuchFinding { label }
+  } else {
+    found
+  }
+
+  routes = Routes.of(colored, tree, repeats)
   branches = cut(tree, repeats)
   layouts = branches.map(branch => Layout.of(branch, branches, tree, repeats))
+  proof layouts_follow_branches(layouts, branches, tree)
 
   // A list of referring pages nearly always fits on one line. If not, its page may grow a little.
   extents = layouts.map(layout => {
     Extent { columns: layout.columns, height: layout.height(Style.note.line_height) }
   })
 
-  pages = arrange(extents, branches.map(branch => branch.triangles()), paper.body_height(tree))
+  pages = arrange(extents, layouts.map(layout => layout.triangles()), paper.body_height(tree))
   listing = Listing.of(found, tree, layouts, pages)
-  Plan { tree, found, repeats, routes, traced, layouts, pages, listing }
+  Plan {
+    tree,
+    found,
+    repeats,
+    traced,
+    layouts,
+    pages,
+    listing,
+    colored: proof_only(colored),
+    routes,
+  }
 }
 
 pub fn Plan.page_count(self) -> Int { @pages.count + @listing.page_count() }
+
+// Which kinds of route color a box, and the line above it.
+pub fn Plan.marks_of(self, spot: Spot) -> Marks {
+  claim result.has_single
+    == any failure in @colored.singles { runs_through(spot, [failure], @tree) }
+  claim result.has_pair
+    == any pair in @colored.pairs { runs_through(spot, [pair.0, pair.1], @tree) }
+
+  causes = @tree.gate_of(spot.span.effect).causes
+  @routes.marks(spot.span.effect, causes[spot.span.from..spot.span.to])
+}
+
+spec fn runs_through(spot: Spot, failed: [Size], tree: Tree) -> Bool {
+  any at, cause in tree.causes_of(spot.span.effect) {
+    spot.span.from <= at < spot.span.to and travels(tree, failed, cause, spot.span.effect)
+  }
+}
