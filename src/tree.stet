@@ -143,3 +143,20 @@ pub fn Tree.outcome(self, failed: [Size]) -> List<Bool> {
 
   occurring
 }
+
+// To draw one twin for another misleads nobody: whatever fails, both occur or neither does.
+pub proof fn twins_occur_together(tree: Tree, a: Int, b: Int, failed: [Size]) {
+  require tree.are_twins(a, b)
+
+  claim tree.occurs(a, failed) == tree.occurs(b, failed)
+
+  counts_plainly(tree, tree.causes_of(a), a, failed)
+  counts_plainly(tree, tree.causes_of(b), b, failed)
+}
+
+proof fn counts_plainly(tree: Tree, causes: [Size], effect: Int, failed: [Size]) {
+  require every cause in causes { cause < effect }
+
+  claim tree.count_occurring(causes, effect, failed)
+    == causes.count(cause => tree.occurs(cause, failed))
+}
