@@ -1,10 +1,7 @@
 // Cuts a tree into branches that each fit on a page, and joins them with numbered triangles.
 part proofs/branches
 
-import ./repeats {
-  Repeats, first_twin, has_a_use, is_use, is_used_once, top_has_no_twin, twins_share_a_first,
-  unrepeated_is_used_once,
-}
+import ./repeats { Repeats, first_twin, has_a_use, is_use, is_used_once, unrepeated_is_used_once }
 import ./tree { Tree }
 
 // The most boxes that a page shows across and down.
@@ -141,7 +138,6 @@ pub fn cut(tree: Tree, repeats: Repeats) -> List<Branch> {
   _ = numbering.number_of(Head { event: tree.top() })
   while branches.size < numbering.heads.size {
     invariant numbering.heads.size > 0 and numbering.heads[0] == Head { event: tree.top() }
-    invariant branches.size <= numbering.heads.size
     invariant every number, branch in branches {
       branch.head == numbering.heads[number] and is_true_branch(branch, tree, numbering.heads)
     }

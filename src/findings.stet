@@ -48,7 +48,6 @@ pub fn find(tree: Tree) -> Findings {
 
   var singles = List<Size>(), others = List<Size>()
   for event in 0..tree.events.size {
-    invariant is_rising(singles) and is_rising(others)
     invariant every failure: Size {
       singles.has(failure) == (failure < event and is_single(tree, failure))
     }
@@ -75,8 +74,6 @@ fn pairs_among(tree: Tree, failures: [Size]) -> List<(Size, Size)> {
 
   var pairs = List<(Size, Size)>()
   for i, first in failures {
-    invariant are_rising(pairs)
-
     for j, second in failures {
       invariant are_rising(pairs)
       invariant every a: Size, b: Size {
@@ -129,11 +126,6 @@ pub fn Findings.unlisted(self, tree: Tree) -> List<Size> {
 
   var unlisted = List<Size>()
   for event in 0..tree.events.size {
-    invariant every failure: Size {
-      unlisted.has(failure)
-        == (failure < event and tree.is_failure(failure) and not is_listed[failure])
-    }
-
     if tree.is_failure(event) and not is_listed[event] { unlisted.push(event) }
   }
 

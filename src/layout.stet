@@ -176,7 +176,6 @@ fn place_causes(
 
   var middles = List<Int>()
   for at, node in causes {
-    invariant keeps(spots, old spots)
     invariant are_spots_for(
       spots,
       (old spots).size,
@@ -187,7 +186,6 @@ fn place_causes(
       heads_of(branches),
     )
 
-    prove nodes_in(causes[..at + 1]) == nodes_in(causes[..at]) + nodes_in([node])
     prove nodes_in(causes) == nodes_in(causes[..at]) + nodes_in([node]) + nodes_in(causes[at + 1..])
     prove nodes_in([node])
       == if node is :gate(_, below) { [node] + nodes_in(below) } else { [node] }

@@ -1,10 +1,7 @@
 // All that has to be decided about a tree before any of it is drawn.
 part proofs/plan
 
-import ./branches {
-  Branch, Head, Node, are_cut_from, cut, has_triangle, heads_of, is_true_node, nodes_in,
-  times_drawn, triangle_in,
-}
+import ./branches { Branch, Head, Node, are_cut_from, cut, heads_of, nodes_in, times_drawn }
 import ./findings { Findings, find }
 import ./layout { Layout, Spot, is_symbol_for }
 import ./lettering { Style }

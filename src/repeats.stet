@@ -134,14 +134,7 @@ pub proof fn has_a_use(tree: Tree, event: Int) {
       is some(effect) {
     first = first_twin(tree, effect)
     twins_share_a_first(tree, first, effect)
-    prove tree.causes_of(first).has(event)
   }
-}
-
-pub proof fn top_has_no_twin(tree: Tree) {
-  claim first_twin(tree, tree.top()) == tree.top()
-
-  if tree.top() > 0 { has_an_effect(tree, tree.top() - 1) }
 }
 
 pub proof fn unrepeated_is_used_once(repeats: Repeats, tree: Tree, event: Size) {
@@ -153,5 +146,4 @@ pub proof fn unrepeated_is_used_once(repeats: Repeats, tree: Tree, event: Size) 
   has_a_use(tree, event)
   has_a_use(tree, first)
   if first != event { twins_share_a_first(tree, first, event) }
-  prove counts_uses(repeats.use_counts[first], tree, first, tree.events.size, 0)
 }

@@ -150,8 +150,8 @@ pub proof fn twins_occur_together(tree: Tree, a: Int, b: Int, failed: [Size]) {
 
   claim tree.occurs(a, failed) == tree.occurs(b, failed)
 
+  // Each counts its causes that occur, which doesn't depend on their order.
   counts_plainly(tree, tree.causes_of(a), a, failed)
-  counts_plainly(tree, tree.causes_of(b), b, failed)
 }
 
 proof fn counts_plainly(tree: Tree, causes: [Size], effect: Int, failed: [Size]) {

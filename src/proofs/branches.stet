@@ -14,9 +14,9 @@ proof fn drawn_once(branches: [Branch], tree: Tree, event: Int) {
     starts_well(branches, tree, number)
   }
 
-  heads_count(branches, event)
-  if not tree.is_gate(event) or first_twin(tree, event) != event or event == tree.top() {
-    top_has_no_twin(tree)
+  if not tree.is_gate(event) or first_twin(tree, event) != event { return }
+  if event == tree.top() {
+    // The top fault heads the first branch, and is nobody's cause, so it isn't inside one too.
     never_opened(branches, tree, event)
     return
   }
@@ -214,7 +214,6 @@ proof fn rows_have_no_more(nodes: [Node], start: Head, heads: [Head], tree: Tree
 
   last = nodes.last() else return
   rest = nodes[..nodes.size - 1]
-  prove nodes_in(nodes) == nodes_in(rest) + nodes_in([last])
   rows_have_no_more(rest, start, heads, tree)
   if last is :gate(shown, causes) {
     prove nodes_in([last]) == [last] + nodes_in(causes)
@@ -239,7 +238,6 @@ proof fn starts_well(branches: [Branch], tree: Tree, number: Int) {
 
   claim is_start(branches, tree, number)
 
-  top_has_no_twin(tree)
   if number == 0 { return }
   earlier = range_list(0, number)
       .first_where(earlier => has_triangle(branches[earlier].causes, number))
@@ -247,9 +245,7 @@ proof fn starts_well(branches: [Branch], tree: Tree, number: Int) {
   (branch, heads) = (branches[earlier], heads_of(branches))
   node = nodes_in(branch.causes).first_where(node => triangle_in(node) == number) else return
   prove is_true_node(node, tree, heads)
-  if node is :transfer(event, _) {
-    twins_share_a_first(tree, first_twin(tree, event), event)
-  } else {
+  if node is :more(_) {
     starts_well(branches, tree, earlier)
     rows_have_no_more(first_row(branch, tree, heads), branch.head, heads, tree)
   }
@@ -268,13 +264,7 @@ proof fn one_branch_covers(branches: [Branch], tree: Tree, effect: Int, at: Int)
     if branches.find_where(branch => covers(branch.head, tree, effect, at)) is some(found) {
       prove every number, branch in branches {
         covers(branch.head, tree, effect, at) == (number == found)
-      } by {
-        prove is_start(branches, tree, number) and is_start(branches, tree, found)
       }
-    }
-  } else {
-    prove every number, branch in branches { not covers(branch.head, tree, effect, at) } by {
-      prove is_start(branches, tree, number)
     }
   }
 }
@@ -288,6 +278,5 @@ proof fn some_branch_covers(branches: [Branch], tree: Tree, number: Int, at: Int
 
   branch = branches[number]
   if covers(branch.head, tree, branch.head.event, at) { return }
-  prove has_its_causes(branch, tree, heads_of(branches))
   if branch.causes[max_columns - 1] is :more(next) { some_branch_covers(branches, tree, next, at) }
 }

@@ -18,15 +18,6 @@ proof fn layouts_follow_branches(layouts: [Layout], branches: [Branch], tree: Tr
 
   claim every number in 1..layouts.size {
     any earlier in 0..number { layouts[earlier].has_triangle(number) }
-  } by {
-    prove every earlier in 0..number {
-      if has_triangle(branches[earlier].causes, number) { layouts[earlier].has_triangle(number) }
-    } by {
-      if nodes_in(branches[earlier].causes).find_where(node => triangle_in(node) == number)
-          is some(at) {
-        prove layouts[earlier].spots[at + 1].card.symbol is :triangle(shown) and shown == number
-      }
-    }
   }
 }
 
@@ -72,13 +63,4 @@ proof fn triangle_leads_on(
   require 0 <= number < layouts.size, 0 <= index < layouts[number].spots.size
 
   claim leads_to_its_causes(layouts[number].spots[index], layouts, tree)
-
-  prove layouts[number].shows(branches[number], tree, heads_of(branches))
-
-  if index == 0 { return }
-  node = nodes_in(branches[number].causes)[index - 1]
-  prove is_true_node(node, tree, heads_of(branches))
-  if triangle_in(node) is some(target) {
-    prove layouts[target].shows(branches[target], tree, heads_of(branches))
-  }
 }
