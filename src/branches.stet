@@ -20,93 +20,6 @@ pub data Head { event: Size, first_cause: Size = 0 }
 
 pub data Branch { head: Head, causes: List<Node> }
 
-// The nodes and all that are below them, with each gate before its causes.
-pub spec fn nodes_in(nodes: [Node]) -> [Node] {
-  nodes.flat_map(node => if node is :gate(_, causes) { [node] + nodes_in(causes) } else { [node] })
-}
-
-pub spec fn event_in(node: Node) -> Size? {
-  match node {
-    :failure(event) | :gate(event, _) | :transfer(event, _) => event
-    :more(_) => none
-  }
-}
-
-pub spec fn triangle_in(node: Node) -> Size? {
-  match node {
-    :transfer(_, triangle) | :more(triangle) => triangle
-    :failure(_) | :gate(_, _) => none
-  }
-}
-
-// Whether there's a node for each of these events, in order, and no other.
-pub spec fn show(nodes: [Node], events: [Size]) -> Bool {
-  nodes.size == events.size and every at, node in nodes { event_in(node) == events[at] }
-}
-
-// Whether a node tells the truth about its event. `heads` has the head of each branch.
-pub spec fn is_true_node(node: Node, tree: Tree, heads: [Head]) -> Bool {
-  match node {
-    :failure(event) => tree.is_failure(event)
-    :gate(event, causes) =>
-      tree.is_gate(event) and is_used_once(tree, event) and show(causes, tree.causes_of(event))
-    :transfer(event, triangle) => tree.is_gate(event)
-      and triangle < heads.size
-      and heads[triangle].event == first_twin(tree, event)
-      and heads[triangle].first_cause == 0
-    :more(triangle) => triangle < heads.size and heads[triangle].first_cause > 0
-  }
-}
-
-// Whether a branch has its head's causes: all of them, or the first few and a triangle that leads
-// to just the rest.
-pub spec fn has_its_causes(branch: Branch, tree: Tree, heads: [Head]) -> Bool {
-  (head, nodes) = (branch.head, branch.causes)
-  causes = tree.causes_of(head.event)
-  if not tree.is_gate(head.event) or head.first_cause > causes.size { return false }
-  remaining = causes[head.first_cause..]
-  if remaining.size <= max_columns { return show(nodes, remaining) }
-  nodes.size == max_columns
-    and show(nodes[..max_columns - 1], remaining[..max_columns - 1])
-    and nodes[max_columns - 1] is :more(triangle)
-    and triangle < heads.size
-    and heads[triangle].event == head.event
-    and heads[triangle].first_cause == head.first_cause + max_columns - 1
-}
-
-pub spec fn is_true_branch(branch: Branch, tree: Tree, heads: [Head]) -> Bool {
-  has_its_causes(branch, tree, heads)
-    and every node in nodes_in(branch.causes) { is_true_node(node, tree, heads) }
-}
-
-pub spec fn has_triangle(nodes: [Node], number: Int) -> Bool {
-  any node in nodes_in(nodes) { triangle_in(node) == number }
-}
-
-pub spec fn heads_of(branches: [Branch]) -> [Head] { branches.map(branch => branch.head) }
-
-// Following the triangles from the first branch gives back the tree. No two branches have the same
-// head, and an earlier branch leads to each but the first.
-pub spec fn are_cut_from(branches: [Branch], tree: Tree) -> Bool {
-  branches.size > 0
-    and branches[0].head == Head { event: tree.top() }
-    and (every branch in branches { is_true_branch(branch, tree, heads_of(branches)) })
-    and branches.all_distinct(branch => branch.head)
-    and every number in 1..branches.size {
-      any earlier in 0..number { has_triangle(branches[earlier].causes, number) }
-    }
-}
-
-pub spec fn times_opened(nodes: [Node], event: Int) -> Int {
-  nodes_in(nodes).count(node => node is :gate(shown, _) and shown == event)
-}
-
-// How often an event's gate is drawn, at the head of a branch or inside one.
-pub spec fn times_drawn(branches: [Branch], event: Int) -> Int {
-  branches.count(branch => branch.head.event == event and branch.head.first_cause == 0)
-    + branches.sum(branch => times_opened(branch.causes, event))
-}
-
 // The heads that need a branch, in the order of their numbers.
 type Numbering { heads: List<Head> = [], numbers: Map<Head, Size> = Map() }
   claim every number, head in @heads { @numbers.get(head) == number }
@@ -266,3 +179,92 @@ fn depth(nodes: [Node]) -> Int {
 pub fn Branch.columns(self) -> Int { leaves(@causes).size }
 
 pub fn Branch.rows(self) -> Int { 1 + depth(@causes) }
+
+// The rest of this file defines the terms that the claims use.
+
+// The nodes and all that are below them, with each gate before its causes.
+pub spec fn nodes_in(nodes: [Node]) -> [Node] {
+  nodes.flat_map(node => if node is :gate(_, causes) { [node] + nodes_in(causes) } else { [node] })
+}
+
+pub spec fn event_in(node: Node) -> Size? {
+  match node {
+    :failure(event) | :gate(event, _) | :transfer(event, _) => event
+    :more(_) => none
+  }
+}
+
+pub spec fn triangle_in(node: Node) -> Size? {
+  match node {
+    :transfer(_, triangle) | :more(triangle) => triangle
+    :failure(_) | :gate(_, _) => none
+  }
+}
+
+// Whether there's a node for each of these events, in order, and no other.
+pub spec fn show(nodes: [Node], events: [Size]) -> Bool {
+  nodes.size == events.size and every at, node in nodes { event_in(node) == events[at] }
+}
+
+// Whether a node tells the truth about its event. `heads` has the head of each branch.
+pub spec fn is_true_node(node: Node, tree: Tree, heads: [Head]) -> Bool {
+  match node {
+    :failure(event) => tree.is_failure(event)
+    :gate(event, causes) =>
+      tree.is_gate(event) and is_used_once(tree, event) and show(causes, tree.causes_of(event))
+    :transfer(event, triangle) => tree.is_gate(event)
+      and triangle < heads.size
+      and heads[triangle].event == first_twin(tree, event)
+      and heads[triangle].first_cause == 0
+    :more(triangle) => triangle < heads.size and heads[triangle].first_cause > 0
+  }
+}
+
+// Whether a branch has its head's causes: all of them, or the first few and a triangle that leads
+// to just the rest.
+pub spec fn has_its_causes(branch: Branch, tree: Tree, heads: [Head]) -> Bool {
+  (head, nodes) = (branch.head, branch.causes)
+  causes = tree.causes_of(head.event)
+  if not tree.is_gate(head.event) or head.first_cause > causes.size { return false }
+  remaining = causes[head.first_cause..]
+  if remaining.size <= max_columns { return show(nodes, remaining) }
+  nodes.size == max_columns
+    and show(nodes[..max_columns - 1], remaining[..max_columns - 1])
+    and nodes[max_columns - 1] is :more(triangle)
+    and triangle < heads.size
+    and heads[triangle].event == head.event
+    and heads[triangle].first_cause == head.first_cause + max_columns - 1
+}
+
+pub spec fn is_true_branch(branch: Branch, tree: Tree, heads: [Head]) -> Bool {
+  has_its_causes(branch, tree, heads)
+    and every node in nodes_in(branch.causes) { is_true_node(node, tree, heads) }
+}
+
+pub spec fn has_triangle(nodes: [Node], number: Int) -> Bool {
+  any node in nodes_in(nodes) { triangle_in(node) == number }
+}
+
+pub spec fn heads_of(branches: [Branch]) -> [Head] { branches.map(branch => branch.head) }
+
+// Following the triangles from the first branch gives back the tree. No two branches have the same
+// head, and an earlier branch leads to each but the first.
+pub spec fn are_cut_from(branches: [Branch], tree: Tree) -> Bool {
+  branches.size > 0
+    and branches[0].head == Head { event: tree.top() }
+    and (every branch in branches { is_true_branch(branch, tree, heads_of(branches)) })
+    and branches.all_distinct(branch => branch.head)
+    and every number in 1..branches.size {
+      any earlier in 0..number { has_triangle(branches[earlier].causes, number) }
+    }
+}
+
+pub spec fn times_opened(nodes: [Node], event: Int) -> Int {
+  nodes_in(nodes).count(node => node is :gate(shown, _) and shown == event)
+}
+
+// How often an event's gate is drawn, at the head of a branch or inside one.
+pub spec fn times_drawn(branches: [Branch], event: Int) -> Int {
+  branches.count(branch => branch.head.event == event and branch.head.first_cause == 0)
+    + branches.sum(branch => times_opened(branch.causes, event))
+}

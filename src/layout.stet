@@ -35,88 +35,6 @@ pub data Row { top: Int, bottom: Int }
 // heading has a line that lists pages, which aren't known yet, and then the `remark`.
 pub data Layout { spots: List<Spot>, rows: List<Row>, columns: Int, remark: Paragraph? }
 
-pub spec fn is_symbol_for(symbol: Symbol, node: Node) -> Bool {
-  match node {
-    :failure(event) => symbol is :failure(shown) and shown == event
-    :gate(event, _) => symbol is :gate(shown) and shown == event
-    :transfer(_, triangle) | :more(triangle) => symbol is :triangle(number) and number == triangle
-  }
-}
-
-// Whether the span is just the causes that a node stands for: its own event, or all the rest.
-pub spec fn is_span_for(span: Span, node: Node, tree: Tree, heads: [Head]) -> Bool {
-  causes = tree.causes_of(span.effect)
-  if not 0 <= span.from < causes.size { return false }
-  if node is :more(triangle) {
-    triangle < heads.size and is_span_from(span, heads[triangle], tree)
-  } else {
-    event_in(node) == causes[span.from] and span.to == span.from + 1
-  }
-}
-
-pub spec fn is_span_from(span: Span, head: Head, tree: Tree) -> Bool {
-  span.effect == head.event
-    and span.from == head.first_cause
-    and span.to == tree.causes_of(head.event).size
-}
-
-// Whether the spots from `first` on are those of `nodes`, in order. Each hangs from the gate that
-// it's a cause of, which is either another of them or `effect`'s at `parent`.
-pub spec fn are_spots_for(
-  spots: [Spot],
-  first: Size,
-  nodes: [Node],
-  parent: Size,
-  effect: Size,
-  tree: Tree,
-  heads: [Head],
-) -> Bool {
-  spots.size == first + nodes.size and every index in first..spots.size {
-    (spot, node) = (spots[index], nodes[index - first])
-    is_symbol_for(spot.card.symbol, node)
-      and is_span_for(spot.span, node, tree, heads)
-      and spot.parent is some(above)
-      and ((above == parent and spot.span.effect == effect)
-        or (first <= above < index and spots[above].card.symbol == :gate(spot.span.effect)))
-  }
-}
-
-// Whether the layout has a box for the branch's head, one for each of its nodes, and no other.
-pub spec fn Layout.shows(self, branch: Branch, tree: Tree, heads: [Head]) -> Bool {
-  head = branch.head
-  are_spots_for(@spots, 1, nodes_in(branch.causes), 0, head.event, tree, heads)
-    and @spots[0].card.symbol
-      == (if head.first_cause == 0 { Symbol.gate(head.event) } else { Symbol.nothing })
-    and is_span_from(@spots[0].span, head, tree)
-    and @spots[0].parent is none
-}
-
-// Whether `spots` begins with `earlier`, though these may have moved sideways.
-spec fn keeps(spots: [Spot], earlier: [Spot]) -> Bool {
-  earlier.size <= spots.size and every index, spot in earlier {
-    spots[index].card.symbol == spot.card.symbol
-      and spots[index].span == spot.span
-      and spots[index].parent == spot.parent
-  }
-}
-
-// Whether the nodes are for the causes in `whole`, from its start.
-spec fn fill(nodes: [Node], whole: Span, tree: Tree, heads: [Head]) -> Bool {
-  causes = tree.causes_of(whole.effect)
-  whole.from >= 0
-    and whole.from + nodes.size <= causes.size
-    and whole.to == causes.size
-    and every at, node in nodes {
-      if node is :more(triangle) {
-        triangle < heads.size
-          and heads[triangle].event == whole.effect
-          and heads[triangle].first_cause == whole.from + at
-      } else {
-        event_in(node) == causes[whole.from + at]
-      }
-    }
-}
-
 fn label(text: Str) -> Paragraph { Style.label.wrap(text, box_width - 2 * box_padding) }
 
 fn event_card(tree: Tree, event: Size, symbol: Symbol) -> Card {
@@ -260,10 +178,6 @@ pub fn Layout.of(branch: Branch, branches: [Branch], tree: Tree, repeats: Repeat
   Layout { spots, rows, columns, remark }
 }
 
-pub spec fn Layout.has_triangle(self, number: Int) -> Bool {
-  any spot in @spots { spot.card.symbol is :triangle(shown) and shown == number }
-}
-
 // The numbers of the triangles that lead out of this branch.
 pub fn Layout.triangles(self) -> List<Size> {
   claim every number: Size { result.has(number) == @has_triangle(number) }
@@ -278,4 +192,92 @@ pub fn Layout.heading_height(self, list_height: Int) -> Int {
 
 pub fn Layout.height(self, list_height: Int) -> Int {
   @heading_height(list_height) + @rows[@rows.size - 1].bottom + stem + symbols.height + foot
+}
+
+// The rest of this file defines the terms that the claims use.
+
+pub spec fn Layout.has_triangle(self, number: Int) -> Bool {
+  any spot in @spots { spot.card.symbol is :triangle(shown) and shown == number }
+}
+
+pub spec fn is_symbol_for(symbol: Symbol, node: Node) -> Bool {
+  match node {
+    :failure(event) => symbol is :failure(shown) and shown == event
+    :gate(event, _) => symbol is :gate(shown) and shown == event
+    :transfer(_, triangle) | :more(triangle) => symbol is :triangle(number) and number == triangle
+  }
+}
+
+// Whether the span is just the causes that a node stands for: its own event, or all the rest.
+pub spec fn is_span_for(span: Span, node: Node, tree: Tree, heads: [Head]) -> Bool {
+  causes = tree.causes_of(span.effect)
+  if not 0 <= span.from < causes.size { return false }
+  if node is :more(triangle) {
+    triangle < heads.size and is_span_from(span, heads[triangle], tree)
+  } else {
+    event_in(node) == causes[span.from] and span.to == span.from + 1
+  }
+}
+
+pub spec fn is_span_from(span: Span, head: Head, tree: Tree) -> Bool {
+  span.effect == head.event
+    and span.from == head.first_cause
+    and span.to == tree.causes_of(head.event).size
+}
+
+// Whether the spots from `first` on are those of `nodes`, in order. Each hangs from the gate that
+// it's a cause of, which is either another of them or `effect`'s at `parent`.
+pub spec fn are_spots_for(
+  spots: [Spot],
+  first: Size,
+  nodes: [Node],
+  parent: Size,
+  effect: Size,
+  tree: Tree,
+  heads: [Head],
+) -> Bool {
+  spots.size == first + nodes.size and every index in first..spots.size {
+    (spot, node) = (spots[index], nodes[index - first])
+    is_symbol_for(spot.card.symbol, node)
+      and is_span_for(spot.span, node, tree, heads)
+      and spot.parent is some(above)
+      and ((above == parent and spot.span.effect == effect)
+        or (first <= above < index and spots[above].card.symbol == :gate(spot.span.effect)))
+  }
+}
+
+// Whether the layout has a box for the branch's head, one for each of its nodes, and no other.
+pub spec fn Layout.shows(self, branch: Branch, tree: Tree, heads: [Head]) -> Bool {
+  head = branch.head
+  are_spots_for(@spots, 1, nodes_in(branch.causes), 0, head.event, tree, heads)
+    and @spots[0].card.symbol
+      == (if head.first_cause == 0 { Symbol.gate(head.event) } else { Symbol.nothing })
+    and is_span_from(@spots[0].span, head, tree)
+    and @spots[0].parent is none
+}
+
+// Whether `spots` begins with `earlier`, though these may have moved sideways.
+spec fn keeps(spots: [Spot], earlier: [Spot]) -> Bool {
+  earlier.size <= spots.size and every index, spot in earlier {
+    spots[index].card.symbol == spot.card.symbol
+      and spots[index].span == spot.span
+      and spots[index].parent == spot.parent
+  }
+}
+
+// Whether the nodes are for the causes in `whole`, from its start.
+spec fn fill(nodes: [Node], whole: Span, tree: Tree, heads: [Head]) -> Bool {
+  causes = tree.causes_of(whole.effect)
+  whole.from >= 0
+    and whole.from + nodes.size <= causes.size
+    and whole.to == causes.size
+    and every at, node in nodes {
+      if node is :more(triangle) {
+        triangle < heads.size
+          and heads[triangle].event == whole.effect
+          and heads[triangle].first_cause == whole.from + at
+      } else {
+        event_in(node) == causes[whole.from + at]
+      }
+    }
 }

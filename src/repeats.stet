@@ -1,64 +1,11 @@
 // Detects the branches that a tree repeats. This only shapes the drawing: the findings come from
 // the tree as it was written.
+part proofs/repeats
+
 import ./tree { Logic, Tree, has_an_effect, logic_tells_twins }
 
 // Events with the same gate over the same causes are twins, and the first stands for them all.
 pub type Repeats { drawn_as: List<Size>, twins: Map<Size, List<Size>>, use_counts: List<Int> }
-
-// The event that stands for this one in the drawing. A failure stands for itself.
-pub spec fn first_twin(tree: Tree, event: Int) -> Int {
-  opaque
-
-  claim result == event or (0 <= result < event and tree.are_twins(result, event))
-  claim every earlier in 0..result { not tree.are_twins(earlier, event) }
-
-  range_list(0, event).find_where(other => tree.are_twins(other, event)) else event
-}
-
-pub proof fn twins_share_a_first(tree: Tree, a: Int, b: Int) {
-  require tree.are_twins(a, b)
-
-  claim first_twin(tree, a) == first_twin(tree, b)
-
-  prove tree.are_twins(first_twin(tree, a), b) and tree.are_twins(first_twin(tree, b), a)
-}
-
-// Whether the drawing needs a box for `event` or a twin of it, as cause number `at` of `effect`.
-pub spec fn is_use(tree: Tree, event: Int, effect: Int, at: Int) -> Bool {
-  first_twin(tree, effect) == effect
-    and 0 <= at < tree.causes_of(effect).size
-    and first_twin(tree, tree.causes_of(effect)[at]) == event
-}
-
-// Whether `event` has no twin, and is the cause of just one gate that's drawn.
-pub spec fn is_used_once(tree: Tree, event: Int) -> Bool {
-  event < tree.top()
-    and first_twin(tree, event) == event
-    and every p: Size, i: Size, q: Size, j: Size {
-      if is_use(tree, event, p, i) and is_use(tree, event, q, j) { p == q and i == j }
-    }
-}
-
-// Whether `count` is at least 1 if `event` has a use, and at least 2 if it has several. Only the
-// uses before cause number `at` of `effect` are counted.
-pub spec fn counts_uses(count: Int, tree: Tree, event: Int, effect: Int, at: Int) -> Bool {
-  count >= 0 and every p: Size, i: Size {
-    if is_use(tree, event, p, i) and (p < effect or (p == effect and i < at)) {
-      count >= 1 and every q: Size, j: Size {
-        if is_use(tree, event, q, j) and (q < p or (q == p and j < i)) { count >= 2 }
-      }
-    }
-  }
-}
-
-// Whether these are the repeats of `tree`: all its twins are found, and no second use is missed.
-pub spec fn Repeats.belong_to(self, tree: Tree) -> Bool {
-  size = tree.events.size
-  @drawn_as.size == size
-    and @use_counts.size == size
-    and (every event, drawn in @drawn_as { drawn == first_twin(tree, event) })
-    and (every event, count in @use_counts { counts_uses(count, tree, event, size, 0) })
-}
 
 pub fn detect(tree: Tree) -> Repeats {
   claim result.belong_to(tree)
@@ -120,30 +67,51 @@ pub fn Repeats.twins_of(self, event: Size) -> List<Size> { @twins.get(event) els
 // Whether the event, or a twin of it, has more than one place in the drawing.
 pub fn Repeats.is_repeated(self, event: Size) -> Bool { @use_counts[@drawn_as[event]] > 1 }
 
-// Every event but the top fault is a cause of a gate that's drawn.
-pub proof fn has_a_use(tree: Tree, event: Int) {
-  require 0 <= event < tree.top()
+// The rest of this file defines the terms that the claims use.
 
-  claim any effect in event + 1..tree.events.size {
-    first_twin(tree, effect) == effect and tree.causes_of(effect).has(event)
-  }
+// The event that stands for this one in the drawing. A failure stands for itself.
+pub spec fn first_twin(tree: Tree, event: Int) -> Int {
+  opaque
 
-  has_an_effect(tree, event)
-  if range_list(event + 1, tree.events.size)
-        .first_where(effect => tree.causes_of(effect).has(event))
-      is some(effect) {
-    first = first_twin(tree, effect)
-    twins_share_a_first(tree, first, effect)
+  claim result == event or (0 <= result < event and tree.are_twins(result, event))
+  claim every earlier in 0..result { not tree.are_twins(earlier, event) }
+
+  range_list(0, event).find_where(other => tree.are_twins(other, event)) else event
+}
+
+// Whether the drawing needs a box for `event` or a twin of it, as cause number `at` of `effect`.
+pub spec fn is_use(tree: Tree, event: Int, effect: Int, at: Int) -> Bool {
+  first_twin(tree, effect) == effect
+    and 0 <= at < tree.causes_of(effect).size
+    and first_twin(tree, tree.causes_of(effect)[at]) == event
+}
+
+// Whether `event` has no twin, and is the cause of just one gate that's drawn.
+pub spec fn is_used_once(tree: Tree, event: Int) -> Bool {
+  event < tree.top()
+    and first_twin(tree, event) == event
+    and every p: Size, i: Size, q: Size, j: Size {
+      if is_use(tree, event, p, i) and is_use(tree, event, q, j) { p == q and i == j }
+    }
+}
+
+// Whether `count` is at least 1 if `event` has a use, and at least 2 if it has several. Only the
+// uses before cause number `at` of `effect` are counted.
+pub spec fn counts_uses(count: Int, tree: Tree, event: Int, effect: Int, at: Int) -> Bool {
+  count >= 0 and every p: Size, i: Size {
+    if is_use(tree, event, p, i) and (p < effect or (p == effect and i < at)) {
+      count >= 1 and every q: Size, j: Size {
+        if is_use(tree, event, q, j) and (q < p or (q == p and j < i)) { count >= 2 }
+      }
+    }
   }
 }
 
-pub proof fn unrepeated_is_used_once(repeats: Repeats, tree: Tree, event: Size) {
-  require repeats.belong_to(tree), event < tree.top(), not repeats.is_repeated(event)
-
-  claim is_used_once(tree, event)
-
-  first = first_twin(tree, event)
-  has_a_use(tree, event)
-  has_a_use(tree, first)
-  if first != event { twins_share_a_first(tree, first, event) }
+// Whether these are the repeats of `tree`: all its twins are found, and no second use is missed.
+pub spec fn Repeats.belong_to(self, tree: Tree) -> Bool {
+  size = tree.events.size
+  @drawn_as.size == size
+    and @use_counts.size == size
+    and (every event, drawn in @drawn_as { drawn == first_twin(tree, event) })
+    and (every event, count in @use_counts { counts_uses(count, tree, event, size, 0) })
 }

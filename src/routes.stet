@@ -8,55 +8,6 @@ pub type Routes { singles: Set<(Size, Size)>, pairs: Set<(Size, Size)> }
 
 pub data Marks { has_single: Bool, has_pair: Bool }
 
-// The events that carry `failed` to the top fault are those that occur, and are either the top
-// fault or a cause of an event that carries it. An event that occurs to no effect isn't on the
-// route.
-pub spec fn is_on_route(tree: Tree, failed: [Size], event: Int) -> Bool {
-  decreases tree.events.size - event
-
-  tree.occurs(event, failed)
-    and (event == tree.top() or any effect in event + 1..tree.events.size {
-      tree.causes_of(effect).has(event) and is_on_route(tree, failed, effect)
-    })
-}
-
-// Whether `failed` travels along the line from `cause` up to a drawn gate. Twins share a drawn
-// branch, so its lines carry the routes of them all.
-pub spec fn travels(tree: Tree, failed: [Size], cause: Int, drawn: Int) -> Bool {
-  any effect in 0..tree.events.size {
-    passes(tree, failed, cause, effect) and first_twin(tree, effect) == drawn
-  }
-}
-
-pub spec fn passes(tree: Tree, failed: [Size], cause: Int, effect: Int) -> Bool {
-  tree.causes_of(effect).has(cause)
-    and is_on_route(tree, failed, cause)
-    and is_on_route(tree, failed, effect)
-}
-
-// Whether these are just the lines that the findings travel along.
-pub spec fn Routes.follow(self, found: Findings, tree: Tree) -> Bool {
-  are_lines_of_singles(@singles, found.singles, tree)
-    and are_lines_of_pairs(@pairs, found.pairs, tree)
-}
-
-pub spec fn are_lines_of_singles(lines: Set<(Size, Size)>, singles: [Size], tree: Tree) -> Bool {
-  every effect: Size, cause: Size {
-    lines.has((effect, cause)) == any failure in singles { travels(tree, [failure], cause, effect) }
-  }
-}
-
-pub spec fn are_lines_of_pairs(
-  lines: Set<(Size, Size)>,
-  pairs: [(Size, Size)],
-  tree: Tree,
-) -> Bool {
-  every effect: Size, cause: Size {
-    lines.has((effect, cause))
-      == any pair in pairs { travels(tree, [pair.0, pair.1], cause, effect) }
-  }
-}
-
 // Says which events are on the route of `failed`.
 fn route_of(tree: Tree, failed: [Size]) -> List<Bool> {
   claim result.size == tree.events.size
@@ -89,30 +40,6 @@ fn route_of(tree: Tree, failed: [Size]) -> List<Bool> {
   }
 
   route
-}
-
-// Whether `event` is the top fault, or a cause of an event on the route, from `first` on.
-spec fn leads_on(tree: Tree, event: Int, route: [Bool], first: Size) -> Bool {
-  event == tree.top() or any effect in first..min(route.size, tree.events.size) {
-    route[effect] and tree.events[effect].gate is some(gate) and gate.causes.has(event)
-  }
-}
-
-proof fn route_is_unique(tree: Tree, failed: [Size], route: [Bool], event: Int) {
-  require route.size == tree.events.size, 0 <= event < route.size
-  require every each in 0..route.size {
-    route[each] == (tree.occurs(each, failed) and leads_on(tree, each, route, 0))
-  }
-
-  decreases route.size - event
-
-  claim route[event] == is_on_route(tree, failed, event)
-
-  prove every effect in event + 1..route.size {
-    route[effect] == is_on_route(tree, failed, effect)
-  } by {
-    route_is_unique(tree, failed, route, effect)
-  }
 }
 
 fn add_lines(edit lines: Set<(Size, Size)>, tree: Tree, repeats: Repeats, failed: [Size]) {
@@ -175,5 +102,80 @@ pub fn Routes.marks(self, effect: Size, causes: [Size]) -> Marks {
   Marks {
     has_single: causes.any(cause => @singles.has((effect, cause))),
     has_pair: causes.any(cause => @pairs.has((effect, cause))),
+  }
+}
+
+// The rest of this file defines the terms that the claims use, and proves a lemma about them.
+
+// The events that carry `failed` to the top fault are those that occur, and are either the top
+// fault or a cause of an event that carries it. An event that occurs to no effect isn't on the
+// route.
+pub spec fn is_on_route(tree: Tree, failed: [Size], event: Int) -> Bool {
+  decreases tree.events.size - event
+
+  tree.occurs(event, failed)
+    and (event == tree.top() or any effect in event + 1..tree.events.size {
+      tree.causes_of(effect).has(event) and is_on_route(tree, failed, effect)
+    })
+}
+
+// Whether `failed` travels along the line from `cause` up to a drawn gate. Twins share a drawn
+// branch, so its lines carry the routes of them all.
+pub spec fn travels(tree: Tree, failed: [Size], cause: Int, drawn: Int) -> Bool {
+  any effect in 0..tree.events.size {
+    passes(tree, failed, cause, effect) and first_twin(tree, effect) == drawn
+  }
+}
+
+pub spec fn passes(tree: Tree, failed: [Size], cause: Int, effect: Int) -> Bool {
+  tree.causes_of(effect).has(cause)
+    and is_on_route(tree, failed, cause)
+    and is_on_route(tree, failed, effect)
+}
+
+// Whether these are just the lines that the findings travel along.
+pub spec fn Routes.follow(self, found: Findings, tree: Tree) -> Bool {
+  are_lines_of_singles(@singles, found.singles, tree)
+    and are_lines_of_pairs(@pairs, found.pairs, tree)
+}
+
+pub spec fn are_lines_of_singles(lines: Set<(Size, Size)>, singles: [Size], tree: Tree) -> Bool {
+  every effect: Size, cause: Size {
+    lines.has((effect, cause)) == any failure in singles { travels(tree, [failure], cause, effect) }
+  }
+}
+
+pub spec fn are_lines_of_pairs(
+  lines: Set<(Size, Size)>,
+  pairs: [(Size, Size)],
+  tree: Tree,
+) -> Bool {
+  every effect: Size, cause: Size {
+    lines.has((effect, cause))
+      == any pair in pairs { travels(tree, [pair.0, pair.1], cause, effect) }
+  }
+}
+
+// Whether `event` is the top fault, or a cause of an event on the route, from `first` on.
+spec fn leads_on(tree: Tree, event: Int, route: [Bool], first: Size) -> Bool {
+  event == tree.top() or any effect in first..min(route.size, tree.events.size) {
+    route[effect] and tree.events[effect].gate is some(gate) and gate.causes.has(event)
+  }
+}
+
+proof fn route_is_unique(tree: Tree, failed: [Size], route: [Bool], event: Int) {
+  require route.size == tree.events.size, 0 <= event < route.size
+  require every each in 0..route.size {
+    route[each] == (tree.occurs(each, failed) and leads_on(tree, each, route, 0))
+  }
+
+  decreases route.size - event
+
+  claim route[event] == is_on_route(tree, failed, event)
+
+  prove every effect in event + 1..route.size {
+    route[effect] == is_on_route(tree, failed, effect)
+  } by {
+    route_is_unique(tree, failed, route, effect)
   }
 }
