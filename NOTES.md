@@ -6,8 +6,8 @@
 - Does "a certain number" mean exactly that many? We take it as at least that many, since one more failure never repairs a machine.
 
 ## Rules that must always hold
-1. Every failure that is enough by itself for the top fault is listed, and no other is.
-2. A pair is listed exactly when the two together cause the top fault, and neither does alone.
+1. Every failure that is enough by itself for the top fault is listed once, and no other is.
+2. A pair is listed, once, exactly when the two together cause the top fault, and neither does alone.
 3. A cause used in several branches is always the same event.
 4. Each branch is drawn once, and following the triangles gives back the whole tree that I wrote.
 5. Every triangle leads to exactly one drawn branch, which lists all the pages that refer to it.
@@ -16,7 +16,7 @@
 
 ## Other rules that a user would notice
 - Names also match if they differ only in invisible characters, curly apostrophes, or how an accent was typed. The first spelling is the one shown.
-- These are mistakes, reported with a line number: an event that causes itself, a cause listed twice under one event, a number that's 0 or more than there are causes, a branch that doesn't lead to the top fault, and a control character in a name.
+- These are mistakes, reported with a line number: an event that causes itself, a cause listed twice under one event, a number that's 0 or more than there are causes, a branch that doesn't lead to the top fault, and a control character in a name, which includes a mark that sets the direction of text.
 - Failures are numbered in the order of their first mention, and findings in the order of their failures.
 - A branch has at most 7 boxes across and 4 down. A gate with more causes ends in a dashed box, whose triangle leads to the rest.
 - Only a branch gets a triangle. A repeated failure is drawn at each use, with a second ring.

@@ -53,15 +53,33 @@ for 3,000.
 Proved, for any tree once it has been read:
 - The singles that are found are exactly the failures that cause the top fault alone.
 - The pairs that are found are exactly those that cause it together, where neither does alone.
-- A finding's route has exactly the events that occur and lead on, through others that occur, to the
-  top fault.
-- Given the triangles in each branch, every branch is put on one page, and its list of referring
-  pages has exactly the pages with a triangle for it.
+- No single or pair is found twice, and they're in the order of their failures. The failures in no
+  single or pair are exactly the rest.
+- Each gate is laid out exactly once, with a box for each of its causes. Gates with the same rule
+  and the same causes count as one, and such gates always occur together.
+- Every triangle leads to the one branch that has the causes it stands for, and every branch can be
+  reached from the top fault.
+- Every branch is put on one page, and its list of referring pages has exactly the pages on which a
+  triangle for it is laid out.
+- A box and its line are marked as a single's route, or a pair's, exactly when such a finding
+  travels through them to the top fault. With `--trace`, only a finding with that label counts.
 
-Checked on every run: each cause comes before its effect, so no event causes itself.
+These proofs stop at the plan of the sheets, which says what boxes, triangles and marks each page
+has. They don't cover the text that's printed or the SVG that's written from it, and they don't say
+that a run finishes without a crash.
 
-Only tested: reading the outline and matching its names, detecting repeats, cutting the tree and
-numbering the triangles, turning routes into colored lines, the layout, and all that's printed, drawn
-or saved. One test draws 300 random trees and reads them back from the SVG, by following the lines
-and triangles. It compares the tree, the page lists, the colors and the findings with its own
-answers, and looks for overlaps. The widths of characters outside ASCII are only estimated.
+Checked on every run: each cause comes before its effect, so no event causes itself, and every event
+leads to the top fault.
+
+Only tested:
+- Reading the outline and matching its names. Random trees are written out nested, with copies of
+  branches and many spellings, and have to read the same.
+- The names in the boxes, the second ring, where things go on a page, and all that's printed, drawn
+  or saved. test/read_back.py draws 300 random trees and a few extreme ones, with and without
+  `--trace`, and reads them back from the SVG by following the lines and triangles. It compares the
+  tree, the page lists, the rings, the colors and the findings with its own answers. It also checks
+  that names, headings and findings stay in their box, panel or row, that those don't overlap or
+  leave the page, and that a page is only taller than A4 for a long name or page list.
+
+That test measures text in Liberation Sans. The widths of characters outside ASCII are only
+estimated, and just a few of them are tested.

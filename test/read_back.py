@@ -166,8 +166,7 @@ def check_page(root):
     check_apart_and_inside(text_areas([key]), (30, key_top, width - 30, height - 10))
 
     is_one_row = len({frame[1] for frame in frames}) <= 1
-    has_long_list = any(re.search(r"\d,$|pages?$", text.text) for heading in of_class(body, "heading")
-                        for text in heading.iter(SVG + "text"))
+    has_long_list = any(re.search(r"\d,$|pages?$", line.text) for line in of_class(body, "note"))
     assert (width, height) == A4 or (width == A4[0] and height > A4[1]
                                      and (is_one_row or has_long_list))
 
