@@ -37,6 +37,17 @@ test "invisible characters and curly apostrophes don't make another event" {
   expect mistake_in("T: any of\n \u{200b}") == "2: this event has no name"
 }
 
+test "a word processor's hyphens, quotes and dots don't make another event" {
+  (typed, pasted) = each(
+    ("O-ring splits", "O\u{2011}ring splits"),
+    ("Pump - jammed", "Pump – jammed"),
+    ("3/4\" hose bursts", "3/4” hose bursts"),
+    ("Stuck on Wait...", "Stuck on Wait…"),
+  )
+
+  expect summary("T: all of\n {typed}\n G: any of\n  {pasted}") == "{typed}; G 1 [0]; T 2 [0, 1]"
+}
+
 test "a name can begin with #" {
   expect summary("T: any of\n #\n # note\n #2 pump jams") == "#2 pump jams; T 1 [0]"
 }
