@@ -6,8 +6,17 @@ import ./samples { Model }
 
 // Neighbors differ only slightly, and still have to be different events.
 const names = [
-  "Pump won't start", "Pump wont start", "Fusé blows", "Fuse blows", "Code: E4", "Code E4",
-  "#2 fan jams", "2 fan jams", "Over flow 水位", "Overflow 水位",
+  "3/4\" O-ring...", "3/4' O-ring...", "Pump won't start", "Pump wont start", "Fusé blows",
+  "Fuse blows", "Code: E4", "Code E4", "#2 fan jams", "2 fan jams", "Over flow 水位",
+  "Overflow 水位", "Reads -5", "Reads 5",
+]
+
+// What autocorrect, a typesetter or another language's keyboard may make of each mark.
+const typeset_marks: List<(Text, Text)> = [
+  ("'", "‘’‚‛′ʼ"),
+  ("\"", "“”„\u{201f}\u{2033}«»"),
+  ("-", "\u{2010}\u{2011}\u{2012}–—―−－"),
+  ("...", "…"),
 ]
 
 // A gate is only written again while the outline is shorter than this, as copies multiply.
@@ -83,7 +92,12 @@ fn Typist.spell(edit self, event: Int) -> Text {
   var name = "{names[event % names.size]} {event / names.size}"
   name = @pick([name, unicode.upper(name), unicode.lower(name)])
   name = @pick([name, unicode.nfd(name)])
-  name = name.replace("'", @pick(["'", "‘", "’"]))
+  for (mark, forms) in typeset_marks {
+    if @rng.chance(0.5) {
+      name = name.replace(mark, @pick(unicode.graphemes(forms).list()))
+    }
+  }
+
   name = name.replace("s", @pick(["s", "s", "\u{ad}s"]))
   name = name.replace(" ", @pick([" ", " ", " \u{200b}", " \u{2060} "]))
   _ = @first_spellings.get_or_insert(event, name)
