@@ -7,6 +7,8 @@ import graph
 import unicode
 import ./tree { Event, Gate, Rule, Tree }
 
+const minus_sign: Char = '\u{2212}'
+
 pub data Mistake { line: Int, message: Text }
 
 // One line of the outline. Its causes are indexes of other mentions.
@@ -59,8 +61,13 @@ fn is_comment(content: Str) -> Bool { unicode.words(content).first() == "#" }
 fn name_key(name: Str) -> Text {
   var plain = ""
   for c in name.chars {
-    if not unicode.is_default_ignorable(c) {
-      plain.push_char(if c is '‘' | '’' { '\'' } else { c })
+    if unicode.is_default_ignorable(c) { continue }
+    match c {
+      '‘' | '’' | '‚' | '‛' | '′' | 'ʼ' => plain.add("'")
+      '“' | '”' | '„' | '\u{201f}' | '\u{2033}' | '«' | '»' => plain.add("\"")
+      '…' => plain.add("...")
+      _ if c == minus_sign or unicode.category(c) is :dash_punctuation => plain.add("-")
+      else => plain.push_char(c)
     }
   }
 
