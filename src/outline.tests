@@ -37,6 +37,12 @@ test "invisible characters and curly apostrophes don't make another event" {
   expect mistake_in("T: any of\n \u{200b}") == "2: this event has no name"
 }
 
+test "an invisible character doesn't move a cause, or hide a comment or a rule" {
+  expect summary("T: all of\n  G: any of\n    a\n  \u{200b}  b") == "a; b; G 1 [0, 1]; T 1 [2]"
+  expect summary("T: all of\n a\n \u{feff}# note") == "a; T 1 [0]"
+  expect summary("T: all of\u{200b}\n a") == "a; T 1 [0]"
+}
+
 test "a word processor's hyphens, quotes and dots don't make another event" {
   (typed, pasted) = each(
     ("O-ring splits", "O\u{2011}ring splits"),
