@@ -1,3 +1,4 @@
+import random
 import ./samples { Model, Recipe }
 import ./typist { type_out }
 
@@ -137,4 +138,33 @@ test "a copy of any branch is refused if its rule or one cause differs" (
       expect mistake_in("{start} {other}").contains("has another rule or other causes")
     }
   }
+}
+
+fn chars_where(is_wanted: fn(Char) -> Bool) -> List<Char> {
+  List.filled_by(0x10000, code => u32(code)).filter_map(code => Char.of(code)).filter(is_wanted)
+}
+
+// Marks that set the direction of text are left out, since they're refused.
+const invisible_chars =
+  chars_where(c => unicode.is_default_ignorable(c) and not c.is_unsafe_to_print())
+
+fn ink_in(text: Str) -> Text {
+  text.char_list().filter(c => c != ' ' and not invisible_chars.has(c)).map(c => "{c}").join("")
+}
+
+test "a tree reads the same with invisible characters anywhere in its lines" (
+  failures: u8,
+  recipes: List<Recipe>,
+  seed: u64,
+) {
+  text = type_out(Model.of(failures, recipes), seed).text
+  var rng = random.new(seed), pasted = ""
+  for row in text.lines() {
+    var chars = row.char_list()
+    chars.insert(rng.below(chars.size + 1), invisible_chars[rng.below(invisible_chars.size)])
+    for c in chars { pasted.push_char(c) }
+    pasted.add("\n")
+  }
+
+  expect ink_in(summary(pasted)) == ink_in(summary(text))
 }
