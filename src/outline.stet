@@ -26,7 +26,7 @@ pub fn parse(text: Str) -> Tree {
 
 // Reads a rule such as "any of" or "2 of". Any other text is part of a name.
 fn parse_rule(text: Str, line: Int) -> Rule? {
-  lower = text.trim().lower_ascii()
+  lower = as_seen(text).lower_ascii()
   amount = try lower.strip_suffix(" of")
   if amount == "any" { return :any_of }
   if amount == "all" { return :all_of }
@@ -54,14 +54,32 @@ fn parse_mention(text: Str, line: Int) -> Mention {
 }
 
 // "#2 pump jams" is a name. To skip it would hide a failure.
-fn is_comment(content: Str) -> Bool { unicode.words(content).first() == "#" }
+fn is_comment(content: Str) -> Bool { as_seen(content).words().first() == "#" }
+
+// A mark that sets the direction of text doesn't count, since it changes how the rest looks.
+fn is_invisible(c: Char) -> Bool {
+  unicode.is_default_ignorable(c) and not c.is_unsafe_to_print()
+}
+
+fn is_blank(c: Char) -> Bool { c.is_space() or is_invisible(c) }
+
+fn without_invisible(text: Str) -> Text {
+  var visible = ""
+  for c in text.chars {
+    if not is_invisible(c) { visible.push_char(c) }
+  }
+
+  visible
+}
+
+// The words that a person sees, with single spaces.
+fn as_seen(text: Str) -> Text { unicode.words(without_invisible(text)).join(" ") }
 
 // Names that look alike have to be one event, even if one was pasted from a word processor, or a
 // shared cause would pass for two separate ones.
 fn name_key(name: Str) -> Text {
   var plain = ""
-  for c in name.chars {
-    if unicode.is_default_ignorable(c) { continue }
+  for c in as_seen(name).chars {
     match c {
       '‘' | '’' | '‚' | '‛' | '′' | 'ʼ' => plain.add("'")
       '“' | '”' | '„' | '\u{201f}' | '\u{2033}' | '«' | '»' => plain.add("\"")
@@ -71,17 +89,18 @@ fn name_key(name: Str) -> Text {
     }
   }
 
-  unicode.name_key(unicode.words(plain).join(" "))
+  unicode.name_key(plain)
 }
 
 fn read_mentions(text: Str) -> List<Mention> {
   var mentions = List<Mention>()
-  var open = List<(Str, Size)>()  // The latest mention at each level, with its indentation.
-  for index, row in text.trim_prefix("\u{feff}").lines() {
+  var open = List<(Text, Size)>()  // The latest mention at each level, with its indentation.
+  for index, row in text.lines() {
     line = index + 1
-    (indent, content) = unicode.split_prefix_where(row, c => c.is_space())
+    (margin, content) = unicode.split_prefix_where(row, is_blank)
     if content.is_empty() or is_comment(content) { continue }
 
+    indent = without_invisible(margin)
     if open.find_where(level => level.0 == indent) is some(depth) {
       open.truncate(depth)
     } else if not indent.starts_with(open.last()?.0 else "") or (open.is_empty() and indent != "") {

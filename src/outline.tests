@@ -35,7 +35,8 @@ test "a name is one event, whatever its case, spacing or way of typing an accent
 test "invisible characters and curly apostrophes don't make another event" {
   text = "T: all of\n Pump won't start\n G: any of\n  Pump \u{200b} won’t st\u{ad}art"
   expect summary(text) == "Pump won't start; G 1 [0]; T 2 [0, 1]"
-  expect mistake_in("T: any of\n \u{200b}") == "2: this event has no name"
+  expect mistake_in("T: any of\n \u{200b}: any of") == "2: this event has no name"
+  expect mistake_in("T: any of\n \u{200b}") == "1: \"T\" has no causes below it"
 }
 
 test "an invisible character doesn't move a cause, or hide a comment or a rule" {
