@@ -85,6 +85,16 @@ test mistake_in {
   "T: any of\n a\nT: any of\n b" => "3: \"T\" has another rule or other causes on line 1"
 }
 
+test "a stray line break doesn't join two causes, or hide one in a comment" {
+  advice = "inside it. Use a new line or a space"
+  expect mistake_in("T: all of\n a\u{2028} b") == "2: this line has a break (U+2028) {advice}"
+  expect mistake_in("T: any of\n a\n # note\r b") == "3: this line has a break (U+000D) {advice}"
+}
+
+test "a line break that nothing follows is harmless" {
+  expect summary("T: all of\r\r\n a\u{2028} \n\u{c}\n b\r") == "a; b; T 2 [0, 1]"
+}
+
 test "a line with causes, or with no indentation, needs a rule" {
   advice = "needs a rule after it, such as \": any of\", \": all of\" or \": 2 of\""
   expect mistake_in("T: any of\n G: some of\n  a") == "2: \"G: some of\" {advice}"
