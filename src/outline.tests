@@ -179,3 +179,24 @@ test "a tree reads the same with invisible characters anywhere in its lines" (
 
   expect ink_in(summary(pasted)) == ink_in(summary(text))
 }
+
+const breaking_spaces = chars_where(c => c.is_space() and c.is_unsafe_to_print() and c != '\t')
+
+test "whatever breaks a line, the tree reads the same or that line is refused" (
+  failures: u8,
+  recipes: List<Recipe>,
+  seed: u64,
+) {
+  text = type_out(Model.of(failures, recipes), seed).text
+  rows = text.lines()
+  var rng = random.new(seed)
+  for ending in breaking_spaces {
+    line = 1 + rng.below(rows.size - 1)
+    pasted = "{rows[..line].join("\n")}{ending}{rows[line..].join("\n")}"
+    if ending == '\n' or rows[line].is_blank() {
+      expect summary(pasted) == summary(text)
+    } else {
+      expect mistake_in(pasted).starts_with("{line}: this line has a break")
+    }
+  }
+}
