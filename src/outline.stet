@@ -97,6 +97,7 @@ fn read_mentions(text: Str) -> List<Mention> {
   var open = List<(Text, Size)>()  // The latest mention at each level, with its indentation.
   for index, row in text.lines() {
     line = index + 1
+    refuse_stray_break(row, line)
     (margin, content) = unicode.split_prefix_where(row, is_blank)
     if content.is_empty() or is_comment(content) { continue }
 
@@ -114,6 +115,18 @@ fn read_mentions(text: Str) -> List<Mention> {
   }
 
   mentions
+}
+
+// Some editors show these as a new line and others don't, so either reading could be wrong.
+fn refuse_stray_break(row: Str, line: Int) {
+  (written, _) = unicode.split_suffix_where(row, is_blank)
+  for c in written.chars {
+    if c is '\r' | '\u{b}' | '\u{c}' | '\u{85}' | '\u{2028}' | '\u{2029}' {
+      code = Int(c).hex(4).upper_ascii()
+      message = "this line has a break (U+{code}) inside it. Use a new line or a space"
+      fail Mistake { line, message }
+    }
+  }
 }
 
 fn lacks_rule(mention: Mention) -> Mistake {
