@@ -19,3 +19,17 @@ test "pages that were saved outlast a power cut" {
   Disk.restart(each(0..10))
   expect saved_pages() == pages_of(plan)
 }
+
+test "a power cut at any step leaves whole pages of one tree, and the next run works" {
+  (earlier, later) = (plan_for("Leak"), plan_for("Fire"))
+  save_pages(earlier, "sheets")
+  Disk.power_loss_after = each(0..20)
+  save_pages(later, "sheets") catch io.Error(_) {}
+  Disk.restart(each(0..10))
+
+  left = saved_pages()
+  expect [earlier, later].any(plan => left.all(page => pages_of(plan).has(page)))
+
+  save_pages(later, "sheets")
+  expect saved_pages() == pages_of(later)
+}
