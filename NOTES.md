@@ -25,3 +25,4 @@
 - A shared branch is colored for all its uses together, and each triangle only for its own use. A box on both kinds of route is red.
 - Pages are A4 landscape. Text is never cut short, so very long names or page lists make a page taller.
 - Saving removes the pages that an earlier run left in the folder. No other file is removed or replaced, and if one has a page's name, the run stops before it changes anything.
+- A run that's cut short, by a full disk, a kill or a power cut, may leave pages missing. Those that are left are whole and of one tree, and running it again mends the folder.

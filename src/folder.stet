@@ -33,8 +33,8 @@ pub fn save_pages(plan: Plan, folder: Path) {
     }
   }
 
-  for name in old_pages { io.remove("{folder}/{name}", durable: false) }
+  for name in old_pages { io.remove("{folder}/{name}") }
   for page in 1..=plan.page_count() {
-    io.save("{folder}/{page_file(page)}", sheets.draw(plan, page), durable: false)
+    io.save("{folder}/{page_file(page)}", sheets.draw(plan, page))
   }
 }
