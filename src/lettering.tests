@@ -21,3 +21,8 @@ test "wrapping loses nothing, and only a single letter can overrun a line" (text
     Style.label.measure(line) <= F64(width) or unicode.grapheme_count(line) <= 1
   })
 }
+
+test "a long run of invisible characters doesn't stall the wrapping" {
+  name = "a" + "\u{200b}".repeat(200_000)
+  expect Style.label.wrap(name, 120).lines == [name]
+}
