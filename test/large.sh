@@ -27,3 +27,14 @@ awk 'BEGIN {
 "$PROGRAM" chain > out
 grep -q 'S1  \[F3\] g10000$' out
 grep -q 'P1  \[F1\] x  +  \[F2\] y$' out
+
+# A name takes time in step with its length, whatever it's made of: letters, words, colons, wide
+# letters, accents, zero-width spaces or joiners.
+for piece in 'a' 'a ' ':' '\346\260\264' '\314\201' '\342\200\213' '\342\200\215'; do
+  awk -v piece="$piece" 'BEGIN {
+    printf "T: any of\n a"
+    for (n = 0; n < 300000; n++) printf "%s", piece
+  }' > long_name
+  timeout 30 "$PROGRAM" long_name --out sheets > out
+  grep -qx 'Single failures that are enough by themselves: 1' out
+done
