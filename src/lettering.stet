@@ -26,6 +26,12 @@ fn char_width(c: Char) -> Int {
   }
 }
 
+fn text_width(text: Str) -> Int {
+  var total = 0
+  for c in text.chars { total += char_width(c) }
+  total
+}
+
 // Each style's name is also its class in the style sheet, which has the same sizes.
 pub table Style | size: Int | line_height: Int {
   title         | 21        | 26
@@ -34,11 +40,9 @@ pub table Style | size: Int | line_height: Int {
   note          | 12        | 16
 }
 
-fn Style.measure(self, text: Str) -> F64 {
-  var total = 0
-  for c in text.chars { total += char_width(c) }
-  F64(total * @size) / 1000.0
-}
+fn Style.pixels(self, thousandths: Int) -> F64 { F64(thousandths * @size) / 1000.0 }
+
+fn Style.measure(self, text: Str) -> F64 { @pixels(text_width(text)) }
 
 // Text that has been broken into lines.
 pub type Paragraph { style: Style, pub readonly lines: List<Text> }
@@ -47,13 +51,16 @@ pub type Paragraph { style: Style, pub readonly lines: List<Text> }
 pub fn Style.wrap(self, text: Str, width: Int) -> Paragraph {
   var lines = List<Text>()
   for row in wrapping.at_spaces(text, F64(width), word => @measure(word)) {
-    var line = ""
+    var line = "", line_width = 0
     for letter in unicode.graphemes(row) {
-      if not line.is_empty() and @measure(line + letter) > F64(width) {
+      letter_width = text_width(letter)
+      if not line.is_empty() and @pixels(line_width + letter_width) > F64(width) {
         lines.push(replace(edit line, ""))
+        line_width = 0
       }
 
       line.add(letter)
+      line_width += letter_width
     }
 
     lines.push(line)
