@@ -85,6 +85,9 @@ pub fn Plan.of(take tree: Tree, take traced: Text? = none) -> Plan {
     result.tree == tree and result.found == find(tree) and result.traced == traced
   }
 
+  // No tree is refused, and a label only if no finding has it.
+  claim fails == (traced is some(label) and finding_labeled(label, find(tree)) is none)
+
   found = find(tree)
   repeats = detect(tree)
   colored = if traced is some(label) {
