@@ -92,8 +92,18 @@ fn place_causes(
     heads_of(branches),
   )
 
+  claim has_boxes(spots, parent, whole.from, whole.to)
+  claim gates_have_boxes(spots, (old spots).size, tree)
+
   var middles = List<Int>()
   for at, node in causes {
+    invariant has_boxes(
+      spots,
+      parent,
+      whole.from,
+      if at == causes.size { whole.to } else { whole.from + at },
+    )
+    invariant gates_have_boxes(spots, (old spots).size, tree)
     invariant are_spots_for(
       spots,
       (old spots).size,
@@ -246,6 +256,26 @@ pub spec fn are_spots_for(
   }
 }
 
+// Whether cause number `at` has a box that hangs from `parent`, or is among a dashed one's.
+pub spec fn has_box(spots: [Spot], parent: Int, at: Int) -> Bool {
+  any spot in spots {
+    spot.parent is some(above) and above == parent and spot.span.from <= at < spot.span.to
+  }
+}
+
+pub spec fn has_boxes(spots: [Spot], parent: Int, from: Int, to: Int) -> Bool {
+  every at in from..to { has_box(spots, parent, at) }
+}
+
+// Whether no gate among the spots from `first` on lacks a box for any of its causes.
+pub spec fn gates_have_boxes(spots: [Spot], first: Size, tree: Tree) -> Bool {
+  every index in first..spots.size {
+    if spots[index].card.symbol is :gate(event) {
+      has_boxes(spots, index, 0, tree.causes_of(event).size)
+    }
+  }
+}
+
 // Whether the layout has a box for the branch's head, one for each of its nodes, and no other.
 pub spec fn Layout.shows(self, branch: Branch, tree: Tree, heads: [Head]) -> Bool {
   head = branch.head
@@ -254,6 +284,12 @@ pub spec fn Layout.shows(self, branch: Branch, tree: Tree, heads: [Head]) -> Boo
       == (if head.first_cause == 0 { Symbol.gate(head.event) } else { Symbol.nothing })
     and is_span_from(@spots[0].span, head, tree)
     and @spots[0].parent is none
+    and @has_every_cause(tree)
+}
+
+pub spec fn Layout.has_every_cause(self, tree: Tree) -> Bool {
+  head = @spots.first() else return false
+  has_boxes(@spots, 0, head.span.from, head.span.to) and gates_have_boxes(@spots, 1, tree)
 }
 
 // Whether `spots` begins with `earlier`, though these may have moved sideways.
@@ -265,12 +301,13 @@ spec fn keeps(spots: [Spot], earlier: [Spot]) -> Bool {
   }
 }
 
-// Whether the nodes are for the causes in `whole`, from its start.
+// Whether the nodes are for all the causes in `whole`, in order.
 spec fn fill(nodes: [Node], whole: Span, tree: Tree, heads: [Head]) -> Bool {
   causes = tree.causes_of(whole.effect)
   whole.from >= 0
     and whole.from + nodes.size <= causes.size
     and whole.to == causes.size
+    and (whole.from + nodes.size == causes.size or nodes.last() is some(:more(_)))
     and every at, node in nodes {
       if node is :more(triangle) {
         triangle < heads.size

@@ -1,9 +1,11 @@
 // All that has to be decided about a tree before any of it is drawn.
 part proofs/plan
 
-import ./branches { Branch, Head, Node, are_cut_from, cut, heads_of, nodes_in, times_drawn }
+import ./branches {
+  Branch, Head, Node, are_cut_from, cut, heads_of, is_true_branch, nodes_in, times_drawn,
+}
 import ./findings { Findings, find }
-import ./layout { Layout, Spot, is_symbol_for }
+import ./layout { Layout, Spot, is_span_from, is_symbol_for }
 import ./lettering { Style }
 import ./listing { Listing }
 import ./pages { Extent, Pages, arrange }
@@ -33,6 +35,13 @@ pub type Plan {
       == Int(@tree.is_gate(event) and first_twin(@tree, event) == event)
   }
 
+  // No cause is missing below its gate, and no box is there for anything else.
+  claim every layout in @layouts {
+    layout.has_every_cause(@tree) and every index, spot in layout.spots {
+      if index == 0 { is_whole_head(spot, @tree) } else { is_below_its_effect(spot, layout, @tree) }
+    }
+  }
+
   // Each triangle leads to the branch that has the causes it stands for.
   claim every layout in @layouts {
     every spot in layout.spots { leads_to_its_causes(spot, @layouts, @tree) }
@@ -57,6 +66,35 @@ pub type Plan {
 
 spec fn gates_in(layout: Layout, event: Int) -> Int {
   layout.spots.count(spot => spot.card.symbol is :gate(shown) and shown == event)
+}
+
+// A head that has a gate stands for all that gate's causes.
+spec fn is_whole_head(head: Spot, tree: Tree) -> Bool {
+  if head.card.symbol is :gate(event) {
+    is_span_from(head.span, Head { event }, tree)
+  } else {
+    true
+  }
+}
+
+// A box hangs from its effect's, and shows the cause that it stands for, unless it has a triangle.
+spec fn is_below_its_effect(spot: Spot, layout: Layout, tree: Tree) -> Bool {
+  parent = spot.parent else return false
+  above = layout.spots.get(parent) else return false
+  cause = tree.causes_of(spot.span.effect).get(spot.span.from) else return false
+  is_its_effect = if parent == 0 {
+    above.span.effect == spot.span.effect
+  } else {
+    above.card.symbol == :gate(spot.span.effect)
+  }
+
+  is_its_effect and match spot.card.symbol {
+    :failure(event) =>
+      event == cause and tree.is_failure(event) and spot.span.to == spot.span.from + 1
+    :gate(event) => event == cause and spot.span.to == spot.span.from + 1
+    :triangle(_) => true
+    :nothing => false
+  }
 }
 
 // A triangle leads either to its event's gate, or to a branch that goes on with the same causes.

@@ -16,6 +16,12 @@ proof fn layouts_follow_branches(layouts: [Layout], branches: [Branch], tree: Tr
     triangle_leads_on(layouts, branches, tree, number, index)
   }
 
+  claim every number, layout in layouts {
+    every index in 1..layout.spots.size { is_below_its_effect(layout.spots[index], layout, tree) }
+  } by {
+    box_is_below_its_effect(layout, branches[number], heads_of(branches), tree, index)
+  }
+
   claim every number in 1..layouts.size {
     any earlier in 0..number { layouts[earlier].has_triangle(number) }
   }
@@ -63,4 +69,17 @@ proof fn triangle_leads_on(
   require 0 <= number < layouts.size, 0 <= index < layouts[number].spots.size
 
   claim leads_to_its_causes(layouts[number].spots[index], layouts, tree)
+}
+
+proof fn box_is_below_its_effect(
+  layout: Layout,
+  branch: Branch,
+  heads: [Head],
+  tree: Tree,
+  index: Int,
+) {
+  require is_true_branch(branch, tree, heads), layout.shows(branch, tree, heads)
+  require 1 <= index < layout.spots.size
+
+  claim is_below_its_effect(layout.spots[index], layout, tree)
 }
