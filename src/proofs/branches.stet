@@ -217,7 +217,6 @@ proof fn rows_have_no_more(nodes: [Node], start: Head, heads: [Head], tree: Tree
   rows_have_no_more(rest, start, heads, tree)
   if last is :gate(shown, causes) {
     prove nodes_in([last]) == [last] + nodes_in(causes)
-    prove is_true_node(last, tree, heads)
     rows_have_no_more(causes, Head { event: shown }, heads, tree)
   }
 }
