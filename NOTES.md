@@ -4,6 +4,11 @@
 - The spec gives no input format. We read an indented outline, in which an event is known by its name.
 - Is a branch "repeated" if only its own name differs? We say yes: the same gate over the same causes is drawn once. If an event inside it has another name, it's drawn separately, so that no name is missing from the sheets.
 - Does "a certain number" mean exactly that many? We take it as at least that many, since one more failure never repairs a machine.
+- Should a near miss in a name be warned of? Today a typo, a trailing colon or `# remark`, or a Turkish I in the other case (IŞIK, Işık) makes another failure, which can hide a single one. The alternative is a warning for similar names, or having to declare each failure.
+- Should marks that set the direction of text be allowed in names? We refuse them, since some make a line look unlike what's read. The alternative is to ignore the mild ones, such as U+200E, which pasted Arabic or Hebrew may have.
+- How large can a tree be? We assume up to about 1,000 failures. Twice as many can take eight times as long, so larger trees would need another search.
+- Must every page be exactly A4? A list of referring pages that wraps can add a few millimeters to a full page, and a very long name more. The alternative is to move a branch to the next page, or to shrink the page to fit.
+- Must every character fit its box? Widths outside ASCII are estimates, and a run of very wide ones, such as ⟶, ǆ or ⚠️, crosses the edge, against rule 7. To be exact we'd have to embed a font, or let the viewer squeeze each line.
 
 ## Rules that must always hold
 1. Every failure that is enough by itself for the top fault is listed once, and no other is.
@@ -25,4 +30,4 @@
 - A shared branch is colored for all its uses together, and each triangle only for its own use. A box on both kinds of route is red.
 - Pages are A4 landscape. Text is never cut short, so very long names or page lists make a page taller.
 - Saving removes the pages that an earlier run left in the folder. No other file is removed or replaced, and if one has a page's name, the run stops before it changes anything.
-- A run that's cut short, by a full disk, a kill or a power cut, may leave pages missing. Those that are left are whole and of one tree, and running it again mends the folder.
+- A run that's cut short, by a full disk, a kill or a power cut, may leave pages missing. Those that are left are whole and of one tree, and running it again restores the rest. A hidden file that ends in `.saving~` may stay behind.

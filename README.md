@@ -32,8 +32,9 @@ option or a file that can't be read, and 3 if it can't write.
       Load sensor drifts
 
 - An event needs `any of`, `all of` or at least `N of` its causes. One with no causes is a failure.
-- The same name is always the same event, whatever its case or spacing. A misspelled name is another
-  failure, so look over the printed report, which names every failure.
+- The same name is always the same event, whatever its case, its spacing or the style of its quotes
+  and dashes. A misspelled name is another failure, so look over the printed report, which names
+  every failure.
 - Write a branch's causes at one use, at every use, or after the tree. Copies have to agree.
 - A comment has a line to itself, and begins with `#` and a space.
 
@@ -55,14 +56,17 @@ Proved, for any tree once it has been read:
 - The pairs that are found are exactly those that cause it together, where neither does alone.
 - No single or pair is found twice, and they're in the order of their failures. The failures in no
   single or pair are exactly the rest.
-- Each gate is laid out exactly once, with a box for each of its causes. Gates with the same rule
-  and the same causes count as one, and such gates always occur together.
+- Each gate is laid out exactly once, with a box below it for each of its causes, and none for any
+  other event. Gates with the same rule and the same causes count as one, and such gates always
+  occur together.
 - Every triangle leads to the one branch that has the causes it stands for, and every branch can be
   reached from the top fault.
 - Every branch is put on one page, and its list of referring pages has exactly the pages on which a
   triangle for it is laid out.
 - A box and its line are marked as a single's route, or a pair's, exactly when such a finding
-  travels through them to the top fault. With `--trace`, only a finding with that label counts.
+  travels through them to the top fault, by way of any gate that shares their drawing. With
+  `--trace`, only a finding with that label counts.
+- Planning refuses no tree, and refuses a label only if no finding has it.
 
 These proofs stop at the plan of the sheets, which says what boxes, triangles and marks each page
 has. They don't cover the text that's printed or the SVG that's written from it, and they don't say
@@ -73,7 +77,8 @@ leads to the top fault.
 
 Only tested:
 - Reading the outline and matching its names. Random trees are written out nested, with copies of
-  branches and many spellings, and have to read the same.
+  branches, many spellings and stray invisible characters, and have to read the same.
+- That saving keeps other people's files, and that a power cut leaves only whole pages of one tree.
 - The names in the boxes, the second ring, where things go on a page, and all that's printed, drawn
   or saved. test/read_back.py draws 300 random trees and a few extreme ones, with and without
   `--trace`, and reads them back from the SVG by following the lines and triangles. It compares the
