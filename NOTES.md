@@ -1,13 +1,7 @@
 # Notes
 
 ## Open questions about the spec
-- The spec gives no input format. We read an indented outline, in which an event is known by its name.
-- Is a branch "repeated" if only its own name differs? We say yes: the same gate over the same causes is drawn once. If an event inside it has another name, it's drawn separately, so that no name is missing from the sheets.
-- Does "a certain number" mean exactly that many? We take it as at least that many, since one more failure never repairs a machine.
 - Should a near miss in a name be warned of? Today a typo, a trailing colon or `# remark`, or a Turkish I in the other case (IŞIK, Işık) makes another failure, which can hide a single one. The alternative is a warning for similar names, or having to declare each failure.
-- Should marks that set the direction of text be allowed in names? We refuse them, since some make a line look unlike what's read. The alternative is to ignore the mild ones, such as U+200E, which pasted Arabic or Hebrew may have.
-- How large can a tree be? We assume up to about 1,000 failures. Twice as many can take eight times as long, so larger trees would need another search.
-- Must every page be exactly A4? A list of referring pages that wraps can add a few millimeters to a full page, and a very long name more. The alternative is to move a branch to the next page, or to shrink the page to fit.
 - Must every character fit its box? Widths outside ASCII are estimates, and a run of very wide ones, such as ⟶, ǆ or ⚠️, crosses the edge, against rule 7. To be exact we'd have to embed a font, or let the viewer squeeze each line.
 
 ## Rules that must always hold
@@ -20,6 +14,10 @@
 7. Every page can be read: nothing overlaps, leaves the page or is cut short.
 
 ## Other rules that a user would notice
+- The input is an indented outline, in which an event is known by its name.
+- "N of" means at least N, since one more failure never repairs a machine.
+- The same gate over the same causes is drawn once, whatever its own name. If an event inside it has another name, it's drawn separately, so that no name is missing from the sheets.
+- About 1,000 failures is enough. Larger trees aren't refused, but twice as many can take eight times as long.
 - Names also match if they differ only in invisible characters, the style of an apostrophe, quote, dash or ellipsis, or how an accent was typed. The first spelling is the one shown.
 - Invisible characters don't count in indentation, comments or rules either, so a line that looks blank is blank.
 - These are mistakes, reported with a line number: an event that causes itself, a cause listed twice under one event, a number that's 0 or more than there are causes, a branch that doesn't lead to the top fault, and a control character in a name, which includes a mark that sets the direction of text.
@@ -28,6 +26,6 @@
 - A branch has at most 7 boxes across and 4 down. A gate with more causes ends in a dashed box, whose triangle leads to the rest.
 - Only a branch gets a triangle. A repeated failure is drawn at each use, with a second ring.
 - A shared branch is colored for all its uses together, and each triangle only for its own use. A box on both kinds of route is red.
-- Pages are A4 landscape. Text is never cut short, so very long names or page lists make a page taller.
+- Pages are A4 landscape. Text is never cut short, so a long name or page list may make a page taller.
 - Saving removes the pages that an earlier run left in the folder. No other file is removed or replaced, and if one has a page's name, the run stops before it changes anything.
 - A run that's cut short, by a full disk, a kill or a power cut, may leave pages missing. Those that are left are whole and of one tree, and running it again restores the rest. A hidden file that ends in `.saving~` may stay behind.
