@@ -149,3 +149,71 @@ test "--trace needs a finding that exists, and pages to draw it on" with scenari
     expect result.exit_code == 2 and result.stderr.contains("--trace needs --out")
   })
 }
+
+// An outline in which "Board freezes" is a single failure, if line 7 names it again.
+fn with_line_7(name: Str) -> Text {
+  """
+    Leak: all of
+      Filling goes on: any of
+        Valve sticks
+        Board freezes
+      No drain: any of
+        Pump blocks
+        {name}
+
+    """
+}
+
+test "a colon or a remark after a name is refused, and nothing is saved" with scenarios {
+  (name, message) = each(
+    (
+      "Board freezes:",
+      "a name can't end with a colon. Remove it, or add a rule such as \"any of\"",
+    ),
+    ("Board freezes # same board", misplaced_comment),
+  )
+
+  with_tool(() => {
+    expect run_command(each("", "--out sheets"), input: with_line_7(name))
+      == CommandResult { exit_code: 1, stderr: "fault-sheets: line 7: {message}\n" }
+    expect read_file("sheets/page-001.svg") is none
+  })
+}
+
+const misplaced_comment =
+  "a # in a name needs a digit straight after it. Put a comment on its own line, after \"# \""
+
+test "a comment that lacks its space doesn't become a cause" with scenarios {
+  text = "Leak: any of\n  Seal tears: all of\n    #checked in May\n    Gasket ages\n  Hose bursts\n"
+  with_tool(() => {
+    expect run_command("", input: text)
+      == CommandResult { exit_code: 1, stderr: "fault-sheets: line 3: {misplaced_comment}\n" }
+  })
+}
+
+test "names with a numbered #, an inner colon or another label stay as they are" with scenarios {
+  names = [
+    "#2 pump jams", "Pump #2 jams", "Code: E4", "Pump A jams", "Pump B jams", "Relay K101 welds",
+    "Relay K102 welds",
+  ]
+
+  text = "# Names that stay as they are.\nLeak: any of\n  {names.join("\n  ")}\n"
+  with_tool(() => {
+    expect run_command("", input: text) == CommandResult { stdout: report_of_singles(names) }
+  })
+}
+
+// The report for a leak that any one of these failures causes.
+fn report_of_singles(names: [Str]) -> Text {
+  rows = List.filled_by(names.size, at => "  S{at + 1}  [F{at + 1}] {names[at]}\n")
+  """
+    Top fault: Leak
+
+    Single failures that are enough by themselves: {names.size}
+    {rows.join("")}
+    Pairs in which neither failure is enough alone: 0
+
+    Failures in no single or pair: 0
+
+    """
+}
