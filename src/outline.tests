@@ -200,3 +200,35 @@ test "whatever breaks a line, the tree reads the same or that line is refused" (
     }
   }
 }
+
+// Every text of up to `size` of these pieces.
+fn texts_of(pieces: [Str], size: Int) -> List<Text> {
+  if size == 0 { return [""] }
+  var texts: List<Text> = [""]
+  for rest in texts_of(pieces, size - 1) {
+    for piece in pieces { texts.push(piece + rest) }
+  }
+
+  texts
+}
+
+test "any short name is refused exactly if it has a remark or ends with a colon" {
+  for rest in texts_of(["x", "2", "٢", "#", ":", " ", "\u{a0}", "\u{200b}"], 4) {
+    for name in ["x{rest}", "#{rest}", ":{rest}"] {
+      seen = name.replace("\u{200b}", "").replace("\u{a0}", " ")
+      has_remark = " {seen}".replace("#2", "2").replace("#٢", "٢").contains(" #")
+      for ending in ["", ": any of\n  b"] {
+        mistake = mistake_in("T: any of\n a\n {name}{ending}")
+        if "{seen}{ending} ".starts_with("# ") {
+          expect mistake == mistake_in("T: any of\n a\n # note{ending}")
+        } else if has_remark {
+          expect mistake.starts_with("3: a # in a name needs a digit")
+        } else if seen.trim().ends_with(":") {
+          expect mistake.starts_with("3: a name can't end with a colon")
+        } else {
+          expect mistake == "none"
+        }
+      }
+    }
+  }
+}
