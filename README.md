@@ -37,6 +37,8 @@ option or a file that can't be read, and 3 if it can't write.
   every failure.
 - Write a branch's causes at one use, at every use, or after the tree. Copies have to agree.
 - A comment has a line to itself, and begins with `#` and a space.
+- A name can't end with a colon, or have a `#` at its start or after a space unless a digit comes
+  straight after it. So `#2 pump jams`, `Pump #2 jams` and `Code: E4` are names.
 
 ## Reading the sheets
 

@@ -50,7 +50,28 @@ fn parse_mention(text: Str, line: Int) -> Mention {
   rule = if after is some(ending) { parse_rule(ending, line) } else { none }
   name = if rule is none { tidy[..] } else { before.trim() }
   if name_key(name).is_empty() { fail Mistake { line, message: "this event has no name" } }
+  refuse_leftovers(name, line)
   Mention { line, name, rule }
+}
+
+// A remark or a stray colon would make another event of a name, and could hide a single failure.
+fn refuse_leftovers(name: Str, line: Int) {
+  seen = as_seen(name)
+  if seen.words().any(word => begins_remark(word)) {
+    message =
+      "a # in a name needs a digit straight after it. Put a comment on its own line, after \"# \""
+    fail Mistake { line, message }
+  }
+
+  if seen.ends_with(":") {
+    message = "a name can't end with a colon. Remove it, or add a rule such as \"any of\""
+    fail Mistake { line, message }
+  }
+}
+
+fn begins_remark(word: Str) -> Bool {
+  rest = word.strip_prefix("#") else return false
+  not (rest.chars.first() is some(next) and unicode.is_digit(next))
 }
 
 // "#2 pump jams" is a name. To skip it would hide a failure.

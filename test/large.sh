@@ -34,6 +34,7 @@ for piece in 'a' 'a ' ':' '\346\260\264' '\314\201' '\342\200\213' '\342\200\215
   awk -v piece="$piece" 'BEGIN {
     printf "T: any of\n a"
     for (n = 0; n < 300000; n++) printf "%s", piece
+    if (piece == ":") printf "a"  # A name that ends with a colon is refused.
   }' > long_name
   timeout 30 "$PROGRAM" long_name --out sheets > out
   grep -qx 'Single failures that are enough by themselves: 1' out

@@ -22,12 +22,17 @@ def squeeze(text):
     return "".join(text.split())
 
 
+def run_of(char, size):
+    """A run of # can't begin a word, and a run of colons can't end a name."""
+    return f"x{char * size}x" if char in "#:" else char * size
+
+
 def random_tree(rng):
     """Returns each gate's name with the number that it needs and its causes. The top is last."""
     def name(label):
         words = rng.choices(WORDS, k=rng.choice([0, 1, 2, 2, 3, 9]))
         if rng.random() < 0.1:  # A run of one character shows any error in its width.
-            words.append(rng.choice(string.printable.strip()) * rng.randint(1, 70))
+            words.append(run_of(rng.choice(string.printable.strip()), rng.randint(1, 70)))
         return " ".join([label] + words)
 
     events = [name(f"f{n}") for n in range(rng.randint(2, 30))]
@@ -335,7 +340,7 @@ check({gate: (2, [paired, "q"]), twin: (2, ["q", paired]), top: (1, [gate, twin,
       random.Random(0))
 
 # Every character whose width is known here, in a name that's filled with it.
-runs = [f"f{n} {char * 60}" for n, char in enumerate(svg.WIDTHS["normal"]) if char != " "]
+runs = [f"f{n} {run_of(char, 60)}" for n, char in enumerate(svg.WIDTHS["normal"]) if char != " "]
 check({"top": (1, runs)}, random.Random(0))
 
 # Narrow branches and a failure that are on so many pages that their lists take several lines.
