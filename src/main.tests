@@ -217,3 +217,85 @@ fn report_of_singles(names: [Str]) -> Text {
 
     """
 }
+
+fn warning(line: Int, name: Str, earlier_line: Int, earlier: Str) -> Text {
+  "fault-sheets: warning: line {line}: \"{name}\" is close to \"{earlier}\" on line {earlier_line}"
+    + ", but is another event\n"
+}
+
+test "a full stop after a name is warned of, before the pages are saved" with scenarios {
+  stdout = """
+    Top fault: Leak
+
+    Single failures that are enough by themselves: 0
+
+    Pairs in which neither failure is enough alone: 4
+      P1  [F1] Valve sticks  +  [F3] Pump blocks
+      P2  [F1] Valve sticks  +  [F4] Board freezes.
+      P3  [F2] Board freezes  +  [F3] Pump blocks
+      P4  [F2] Board freezes  +  [F4] Board freezes.
+
+    Failures in no single or pair: 0
+
+    """
+  stderr = warning(7, "Board freezes.", 4, "Board freezes")
+  input = with_line_7("Board freezes.")
+  with_tool(() => {
+    expect run_command("", input: input) == CommandResult { stdout, stderr }
+    expect run_command("--out sheets", input: input)
+      == CommandResult { stdout, stderr: stderr + "Saved 2 pages.\n" }
+    expect page_in("sheets", 1).contains(">Board freezes<")
+    expect page_in("sheets", 1).contains(">Board freezes.<")
+  })
+}
+
+test "a gate's misspelled name is warned of, by the lines of the first mentions" with scenarios {
+  input = """
+    Leak: all of
+      Contorller stops
+      No drain: any of
+        Pump blocks
+        Controller stops
+
+    Controller stops: any of
+      Board freezes
+      Fuse blows
+
+    """
+  stdout = """
+    Top fault: Leak
+
+    Single failures that are enough by themselves: 0
+
+    Pairs in which neither failure is enough alone: 3
+      P1  [F1] Contorller stops  +  [F2] Pump blocks
+      P2  [F1] Contorller stops  +  [F3] Board freezes
+      P3  [F1] Contorller stops  +  [F4] Fuse blows
+
+    Failures in no single or pair: 0
+
+    """
+  stderr = warning(5, "Controller stops", 2, "Contorller stops")
+  with_tool(() => {
+    expect run_command("", input: input) == CommandResult { stdout, stderr }
+  })
+}
+
+test "each warning names the earliest event that's close" with scenarios {
+  names = ["O-ring splits", "O ring splits", "ORING SPLITS"]
+  stderr = warning(3, names[1], 2, names[0]) + warning(4, names[2], 2, names[0])
+  with_tool(() => {
+    expect run_command("", input: "Leak: any of\n  {names.join("\n  ")}\n")
+      == CommandResult { stdout: report_of_singles(names), stderr }
+  })
+}
+
+test "the washer gets no warning, and a tree with a mistake gets only its error" with scenarios {
+  with_tool(() => {
+    expect run_command("washer").stderr == ""
+    expect run_command("", input: "T: any of\n a\n a.\nG: any of\n b") == CommandResult {
+      exit_code: 1,
+      stderr: "fault-sheets: line 4: \"G\" doesn't lead to the top fault\n",
+    }
+  })
+}
