@@ -1,8 +1,10 @@
 // These tests run the real main on a simulated machine.
+import random
 import server/scenarios {
   CommandResult, check_concurrent, read_file, run_command, start_command, write_file,
 }
 import ./samples
+import ./slips
 
 const small = """
   Leak: any of
@@ -297,5 +299,43 @@ test "the washer gets no warning, and a tree with a mistake gets only its error"
       exit_code: 1,
       stderr: "fault-sheets: line 4: \"G\" doesn't lead to the top fault\n",
     }
+  })
+}
+
+// Each event is the cause of an earlier one, and is written out again after the tree if it's a
+// gate.
+test "just the events that are close to an earlier one are warned of, and none is merged" (
+  seed: u64,
+) with scenarios {
+  var rng = random.new(seed)
+  names = slips.draw_names(edit rng)
+  var rows = List<Text>(), firsts = List<(Int, Text)>(), failures = 0
+  for event, name in names {
+    causes = min(names.size - max(firsts.size, 1), rng.below(3) + Int(firsts.size <= event + 1))
+    if causes == 0 {
+      failures += 1
+      continue
+    }
+
+    spelling = name.spell(edit rng)
+    rows.push("{spelling}: any of")
+    if event == 0 { firsts.push((1, spelling)) }
+    for _ in 0..causes {
+      cause = names[firsts.size].spell(edit rng)
+      rows.push("  {cause}")
+      firsts.push((rows.size, cause))
+    }
+  }
+
+  var expected = ""
+  for later, (line, spelling) in firsts {
+    earliest = names[..later].find_where(name => name.is_close_to(names[later])) else continue
+    expected.add(warning(line, spelling, firsts[earliest].0, firsts[earliest].1))
+  }
+
+  with_tool(() => {
+    result = run_command("", input: rows.join("\n"))
+    expect result.stderr == expected
+    expect result.exit_code == 0 and result.stdout.contains("by themselves: {failures}\n")
   })
 }
