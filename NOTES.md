@@ -1,7 +1,6 @@
 # Notes
 
 ## Open questions about the spec
-- Should a near miss in a name be warned of? Today a typo, a trailing colon or `# remark`, or a Turkish I in the other case (IŞIK, Işık) makes another failure, which can hide a single one. The alternative is a warning for similar names, or having to declare each failure.
 - Must every character fit its box? Widths outside ASCII are estimates, and a run of very wide ones, such as ⟶, ǆ or ⚠️, crosses the edge, against rule 7. To be exact we'd have to embed a font, or let the viewer squeeze each line.
 
 ## Rules that must always hold
@@ -12,6 +11,8 @@
 5. Every triangle leads to exactly one drawn branch, which lists all the pages that refer to it.
 6. A line is colored exactly when a listed failure or pair travels along it to the top fault (with `--trace`, the one that I chose).
 7. Every page can be read: nothing overlaps, leaves the page or is cut short.
+8. If two events have close names, I'm warned of the later one, and I'm warned of no other event.
+9. A warning never merges events, or changes the report, the pages or the exit code.
 
 ## Other rules that a user would notice
 - The input is an indented outline, in which an event is known by its name.
@@ -22,6 +23,8 @@
 - Invisible characters don't count in indentation, comments or rules either, so a line that looks blank is blank.
 - These are mistakes, reported with a line number: an event that causes itself, a cause listed twice under one event, a number that's 0 or more than there are causes, a branch that doesn't lead to the top fault, and a control character in a name, which includes a mark that sets the direction of text.
 - A name that ends with a colon is a mistake. So is one with a `#` at its start or after a space, unless a digit comes straight after it. That goes for gates too, and invisible characters don't count.
+- README.md says which names are close. A letter with all its accents is one letter, so another accent is one letter changed. A digit is 0 to 9 in any script, and not ² or ½. Two names with no letters or digits at all are close.
+- Warnings are printed once the tree has been read, so they also come before an error in `--trace` or in saving. A tree with a mistake gets only its error.
 - A line ends with LF or CR LF. Any other break that has text after it, such as a lone CR or a word processor's soft break, is a mistake too, even in a comment.
 - Failures are numbered in the order of their first mention, and findings in the order of their failures.
 - A branch has at most 7 boxes across and 4 down. A gate with more causes ends in a dashed box, whose triangle leads to the rest.

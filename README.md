@@ -33,12 +33,28 @@ option or a file that can't be read, and 3 if it can't write.
 
 - An event needs `any of`, `all of` or at least `N of` its causes. One with no causes is a failure.
 - The same name is always the same event, whatever its case, its spacing or the style of its quotes
-  and dashes. A misspelled name is another failure, so look over the printed report, which names
-  every failure.
+  and dashes.
 - Write a branch's causes at one use, at every use, or after the tree. Copies have to agree.
 - A comment has a line to itself, and begins with `#` and a space.
 - A name can't end with a colon, or have a `#` at its start or after a space unless a digit comes
   straight after it. So `#2 pump jams`, `Pump #2 jams` and `Code: E4` are names.
+
+## Slips in names
+
+A misspelled name is another event, which can hide a single failure. So each event whose name is
+close to an earlier one's gets a warning on standard error, which names the earliest such event:
+
+    fault-sheets: warning: line 7: "Board freezes." is close to "Board freezes" on line 4, but is another event
+
+The lines and spellings are those of first mentions. A warning changes nothing else. A word is a run
+of letters, with their accents, and digits, and two names are close if:
+- they have the same letters and digits in the same order, like "O-ring splits" and "O ring splits."
+- or just one of their words differs, by one letter added, dropped or changed, or by two neighboring
+  letters swapped. Both spellings of that word need at least four letters, and no digit.
+
+**Other slips aren't found.** That includes two typos in one name, a typo in a short word or in one
+with a digit ("Fan" and "Fna", "K101" and "K110"), and a word that's added, missing, moved or
+replaced. So still look over the printed report, which names every failure.
 
 ## Reading the sheets
 

@@ -15,7 +15,7 @@ fn sketch_nodes(nodes: [Node], tree: Tree) -> Text {
 
 // Writes each branch as its head and its nodes, with ^ for a triangle.
 fn sketch(text: Str) -> Text {
-  tree = outline.parse(text)
+  tree = outline.parse(text).tree
   rows = cut(tree, detect(tree)).map(branch => {
     "{tree.events[branch.head.event].name}: {sketch_nodes(branch.causes, tree)}"
   })
@@ -67,7 +67,7 @@ test "every branch fits on a page, has its own head, and has a triangle that lea
   failures: u8,
   recipes: List<Recipe>,
 ) {
-  tree = outline.parse(Model.of(failures, recipes).outline())
+  tree = outline.parse(Model.of(failures, recipes).outline()).tree
   branches = cut(tree, detect(tree))
   expect branches.all(branch => branch.columns() <= 7 and branch.rows() <= 4)
   expect Set.of(branches.map(branch => branch.head)).size == branches.size

@@ -1,7 +1,9 @@
 import ./outline
 import ./samples { words_in }
 
-fn figure_of(text: Str, number: Size) -> Figure { draw(Plan.of(outline.parse(text)), number, 1022) }
+fn figure_of(text: Str, number: Size) -> Figure {
+  draw(Plan.of(outline.parse(text).tree), number, 1022)
+}
 
 const shared = "T: 2 of\n G: all of\n  a\n  b\n H: all of\n  b\n  a\n c"
 
@@ -43,14 +45,14 @@ test "the box for more causes carries their routes" {
 
 test "the head of a continued gate leaves no gap for a symbol" {
   wide = "T: any of\n a\n b\n c\n d\n e\n f\n g\n h"
-  plan = Plan.of(outline.parse(wide))
+  plan = Plan.of(outline.parse(wide).tree)
   rows = plan.layouts[1].rows
   expect rows[1].top - rows[0].bottom == 2 * drop
 }
 
 // The labels of the failures that have a second ring, at each place in all the branches.
 fn ringed_in(text: Str) -> Text {
-  plan = Plan.of(outline.parse(text))
+  plan = Plan.of(outline.parse(text).tree)
   var labels = List<Text>()
   for number, _ in plan.layouts {
     svg = draw(plan, number, 1022).markup.text()

@@ -4,7 +4,7 @@ import ./typist { type_out }
 
 // Each finding as its failures' names. Both the names and the findings are sorted.
 fn found_in(text: Str) -> List<Text> {
-  tree = outline.parse(text)
+  tree = outline.parse(text).tree
   found = find(tree)
   var rows = found.singles.map(failure => tree.events[failure].name)
   for (a, b) in found.pairs {
@@ -32,7 +32,7 @@ test "one failure can cast several votes, through several branches" {
 }
 
 test "a failure that only matters in threes is unlisted" {
-  tree = outline.parse("T: any of\n a\n G: all of\n  b\n  c\n H: all of\n  b\n  d\n  e")
+  tree = outline.parse("T: any of\n a\n G: all of\n  b\n  c\n H: all of\n  b\n  d\n  e").tree
   expect find(tree).unlisted(tree).map(failure => tree.events[failure].name) == ["d", "e"]
 }
 

@@ -4,7 +4,7 @@ import ./outline
 with Fs, Disk, FileInfo, FileControl = FakeDisk.new()
 
 // Each plan has two pages.
-fn plan_for(top_fault: Str) -> Plan { Plan.of(outline.parse("{top_fault}: any of\n a")) }
+fn plan_for(top_fault: Str) -> Plan { Plan.of(outline.parse("{top_fault}: any of\n a").tree) }
 
 fn pages_of(plan: Plan) -> List<Text> { [sheets.draw(plan, 1), sheets.draw(plan, 2)] }
 

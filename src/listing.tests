@@ -2,7 +2,7 @@ import ./outline
 import ./plan { Plan }
 import ./samples { words_in }
 
-fn listing_of(text: Str) -> Listing { Plan.of(outline.parse(text)).listing }
+fn listing_of(text: Str) -> Listing { Plan.of(outline.parse(text).tree).listing }
 
 test "each finding is listed with its failures and their pages" {
   listing = listing_of("T: any of\n a\n G: all of\n  b\n  c")

@@ -6,10 +6,9 @@ import cli
 import io
 import system
 import ./folder
-import ./outline
+import ./outline { Outline }
 import ./plan { Plan }
 import ./report
-import ./tree { Tree }
 
 // Finds the single failures and pairs that cause the top fault of a tree. The tree is an indented
 // outline, in FILE or on standard input, whose gates end with ": any of", ": all of" or ": 2 of".
@@ -26,14 +25,18 @@ Options is cli.Cli {
 // The ways that a run can fail. Each one holds the message for the user.
 type Failure = bad_tree(Text) | bad_option(Text) | read_failed(Text) | write_failed(Text)
 
-fn read_tree(file: cli.File?) -> Tree {
+fn read_outline(file: cli.File?) -> Outline {
   bytes = io.reader_or_stdin(file?.path()).read_all() catch e { fail Failure.read_failed("{e}") }
   text = bytes.utf8() else fail Failure.bad_tree("the outline isn't UTF-8")
   outline.parse(text) catch e { fail Failure.bad_tree("line {e.line}: {e.message}") }
 }
 
 fn run(options: Options) {
-  tree = read_tree(options.file)
+  Outline { tree, warnings } = read_outline(options.file)
+  for warning in warnings {
+    io.print_error("fault-sheets: warning: line {warning.line}: {warning.message}")
+  }
+
   plan = Plan.of(tree, options.trace.map(label => label.upper_ascii())) catch e {
     fail Failure.bad_option("--trace: this tree has no finding {e.label}")
   }

@@ -5,23 +5,30 @@
 //       Level switch fails
 import graph
 import unicode
+import ./close_names { Name }
 import ./tree { Event, Gate, Rule, Tree }
 
 const minus_sign: Char = '\u{2212}'
 
 pub data Mistake { line: Int, message: Text }
 
+// Something that may be a mistake. The tree is still read as it was written.
+pub data Warning { line: Int, message: Text }
+
+pub data Outline { tree: Tree, warnings: List<Warning> }
+
 // One line of the outline. Its causes are indexes of other mentions.
 data Mention { line: Int, name: Text, rule: Rule?, causes: List<Size> = [] }
 
-// An event, with the line that gives its gate or else the first that names it. The gate's causes
-// are indexes of other definitions.
-data Definition { line: Int, event: Event }
+// An event, whose `line` is the one that gives its gate or else the first that names it. The gate's
+// causes are indexes of other definitions.
+data Definition { line: Int, first_line: Int, event: Event }
 
-pub fn parse(text: Str) -> Tree {
+pub fn parse(text: Str) -> Outline {
   definitions = merge_mentions(read_mentions(text))
   if definitions.is_empty() { fail Mistake { line: 1, message: "there's no top fault" } }
-  in_order(definitions, causes_first(definitions))
+  tree = in_order(definitions, causes_first(definitions))
+  Outline { tree, warnings: warn_of_close_names(definitions) }
 }
 
 // Reads a rule such as "any of" or "2 of". Any other text is part of a name.
@@ -187,7 +194,8 @@ fn merge_mentions(mentions: [Mention]) -> List<Definition> {
   for mention in mentions {
     event = by_name.get_or_insert(name_key(mention.name), definitions.size)
     if event == definitions.size {
-      definitions.push(Definition { line: mention.line, event: Event { name: mention.name } })
+      line = mention.line
+      definitions.push(Definition { line, first_line: line, event: Event { name: mention.name } })
     }
 
     event_of.push(event)
@@ -207,6 +215,20 @@ fn merge_mentions(mentions: [Mention]) -> List<Definition> {
   }
 
   definitions
+}
+
+// A slip in a name makes two events of one, which can hide a single failure.
+fn warn_of_close_names(definitions: [Definition]) -> List<Warning> {
+  names = definitions.map(definition => Name.of(name_key(definition.event.name)))
+  var warnings = List<Warning>()
+  for index, earliest in close_names.find(names) {
+    (later, earlier) = (definitions[index], definitions[earliest else continue])
+    other = "\"{earlier.event.name}\" on line {earlier.first_line}"
+    message = "\"{later.event.name}\" is close to {other}, but is another event"
+    warnings.push(Warning { line: later.first_line, message })
+  }
+
+  warnings
 }
 
 // Orders the definitions so that the failures come first, as they were written, and each gate comes

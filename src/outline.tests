@@ -4,7 +4,7 @@ import ./typist { type_out }
 
 // Writes each event on a line, with a gate's causes as indexes.
 fn summary(text: Str) -> Text {
-  rows = parse(text).events.map(event => {
+  rows = parse(text).tree.events.map(event => {
     gate = event.gate else return event.name
     "{event.name} {gate.needed()} {gate.causes}"
   })
@@ -108,7 +108,7 @@ test "a tree reads the same however it's nested, copied and spelled" (
 ) {
   model = Model.of(failures, recipes)
   typed = type_out(model, seed)
-  events = parse(typed.text).events
+  events = parse(typed.text).tree.events
   expect events.size == model.causes.size
   expect events[events.size - 1].name == typed.first_spellings[model.top()]
 
@@ -231,4 +231,35 @@ test "any short name is refused exactly if it has a remark or ends with a colon"
       }
     }
   }
+}
+
+fn are_close(a: Str, b: Str) -> Bool {
+  warnings = parse("T: any of\n {a}\n {b}").warnings.size
+  expect warnings == parse("T: any of\n {b}\n {a}").warnings.size
+  warnings == 1
+}
+
+test are_close {
+  "O-ring splits", "O ring splits."       => true
+  "Relay K101 welds", "Relay K-101 welds" => true
+  "Pump won't start", "Pump wonʼt starts" => true
+  "Pump jams", "Pump, jamms"              => true
+  "Pump jams", "Pumb jams"                => true
+  "Pump jams", "Upmp jams"                => true
+  "Fuse blows", "Fuse\u{301} blows"       => true
+  "IŞIK", "Işık"                          => true
+  "⟶", "?"                                => true
+  "Pump A jams", "Pump B jams"            => false
+  "Relay K101 welds", "Relay K102 welds"  => false
+  "Valve1 sticks", "Vlave1 sticks"        => false
+  "Valve sticks", "Valve2 sticks"         => false
+  "Fan jams", "Fans jams"                 => false
+  "Été sec", "Ête sec"                    => false
+  "q\u{308}at", "q\u{308}it"              => false
+  "Pump jams", "Pumb jamb"                => false
+  "Pump jams", "Ppmu jams"                => false
+  "Pump jams", "Pumped jams"              => false
+  "Pump jams", "Jams pump"                => false
+  "Pump jams", "Pump jams shut"           => false
+  "Over flow", "Overflows"                => false
 }

@@ -2,7 +2,7 @@ import ./outline
 
 // The names of the repeated events, each with the name of the event that's drawn for it.
 fn repeated_in(text: Str) -> Text {
-  tree = outline.parse(text)
+  tree = outline.parse(text).tree
   repeats = detect(tree)
   var rows = List<Text>()
   for index, event in tree.events {

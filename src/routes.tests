@@ -9,7 +9,7 @@ fn named_lines(lines: Set<(Size, Size)>, tree: Tree) -> List<Text> {
 
 // The lines that singles travel along, and then those that pairs do.
 fn traced(text: Str) -> (List<Text>, List<Text>) {
-  tree = outline.parse(text)
+  tree = outline.parse(text).tree
   routes = Routes.of(find(tree), tree, detect(tree))
   (named_lines(routes.singles, tree), named_lines(routes.pairs, tree))
 }
@@ -36,7 +36,7 @@ fn visit(model: Model, event: Int, happened: Set<Int>, edit visited: Set<Text>) 
 
 test "each route matches a plain model" (failures: u8, recipes: List<Recipe>) {
   model = Model.of(failures, recipes)
-  tree = outline.parse(model.outline())
+  tree = outline.parse(model.outline()).tree
   for cut in model.cuts() {
     var expected = Set<Text>()
     visit(model, model.top(), model.spread(cut), edit expected)

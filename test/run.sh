@@ -32,5 +32,19 @@ expect_text err 'no such file or folder'
 expect_exit 3 sh -c '"$PROGRAM" tree > /dev/full'
 expect_text err 'the output is incomplete'
 
+# A warning that can't be written changes neither the report nor the exit code.
+printf 'Leak: all of\n  Valve sticks\n  Valve stikcs\n' > slip
+expect_exit 0 "$PROGRAM" slip
+expect_text err 'warning: line 3: "Valve stikcs" is close to "Valve sticks" on line 2'
+mv out report
+expect_exit 0 sh -c '"$PROGRAM" slip 2> /dev/full'
+cmp out report
+expect_exit 0 python3 -c '
+import os, subprocess, sys
+reader, writer = os.pipe()
+os.close(reader)
+sys.exit(subprocess.run([os.environ["PROGRAM"], "slip"], stderr=writer).returncode)'
+cmp out report
+
 expect_exit 0 "$PROGRAM" --help
 expect_text out usage

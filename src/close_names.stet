@@ -1,0 +1,78 @@
+// Finds names that are so close that one may be a slip for the other.
+import unicode
+
+const min_letters = 4  // Shorter words are often labels, as in "Pump A" and "Pump B".
+
+// A letter with its accents, or a digit.
+data Sign { base: Char, accents: Text = "" }
+
+type Word = List<Sign>
+
+// `signs` has those of all the words, in order.
+pub type Name { words: List<Word>, signs: List<Sign> }
+
+// Takes a name's key, which leaves out all that matching ignores.
+pub fn Name.of(key: Str) -> Name {
+  var words = List<Word>(), word = List<Sign>()
+
+  // The space ends the last word.
+  for c in unicode.nfc("{key} ").chars {
+    if unicode.is_letter(c) or unicode.is_digit(c) {
+      word.push(Sign { base: c })
+    } else if is_accent(c) and edit word.last() is some(last) and unicode.is_letter(last.base) {
+      last.accents.push_char(c)
+    } else if not word.is_empty() {
+      words.push(replace(edit word, []))
+    }
+  }
+
+  Name { signs: words.flat_map(each => each), words }
+}
+
+fn is_accent(c: Char) -> Bool {
+  unicode.category(c) is :nonspacing_mark | :spacing_mark | :enclosing_mark
+}
+
+// For each name, returns the earliest one before it that it's close to.
+pub fn find(names: [Name]) -> List<Size?> {
+  var earliest = List<Size?>()
+  for later, name in names {
+    earliest.push(names[..later].find_where(other => other.is_close_to(name)))
+  }
+
+  earliest
+}
+
+fn Name.is_close_to(self, other: Name) -> Bool {
+  if @signs == other.signs { return true }
+  if @words.size != other.words.size { return false }
+  at = first_difference(@words, other.words)
+  at < @words.size
+    and is_misspelling(@words[at], other.words[at])
+    and @words[at + 1..] == other.words[at + 1..]
+}
+
+fn is_misspelling(a: [Sign], b: [Sign]) -> Bool {
+  if a.size < min_letters or b.size < min_letters { return false }
+  is_slip = if a.size < b.size { is_one_slip(b, a) } else { is_one_slip(a, b) }
+  is_slip and not has_digit(a) and not has_digit(b)
+}
+
+fn has_digit(word: [Sign]) -> Bool { word.any(sign => unicode.is_digit(sign.base)) }
+
+fn is_one_slip(long: [Sign], short: [Sign]) -> Bool {
+  at = first_difference(long, short)
+  if long.size > short.size { return long[at + 1..] == short[at..] }
+  if at == long.size { return false }
+  long[at + 1..] == short[at + 1..]
+    or (long[at] == short[at + 1]
+      and long[at + 1] == short[at]
+      and long[at + 2..] == short[at + 2..])
+}
+
+// How many items the two have in common at their start.
+fn first_difference<T: Equal>(a: [T], b: [T]) -> Size {
+  var at = 0
+  while at < a.size and at < b.size and a[at] == b[at] { at += 1 }
+  at
+}
