@@ -33,14 +33,44 @@ fn is_accent(c: Char) -> Bool {
   unicode.category(c) is :nonspacing_mark | :spacing_mark | :enclosing_mark
 }
 
-// For each name, returns the earliest one before it that it's close to.
+// For each name, returns the earliest one before it that it's close to. To compare every pair would
+// be slow, so a name is only compared with those that share one of its checksums.
 pub fn find(names: [Name]) -> List<Size?> {
-  var earliest = List<Size?>()
+  var found = List<Size?>(), by_checksum = Map<Int, List<Size>>()
   for later, name in names {
-    earliest.push(names[..later].find_where(other => other.is_close_to(name)))
+    var earliest: Size = later
+    for checksum in name.checksums() {
+      edit others = by_checksum.get_or_insert(checksum, [])
+      for other in others {
+        if other < earliest and names[other].is_close_to(name) { earliest = other }
+      }
+
+      others.push(later)
+    }
+
+    found.push(if earliest < later { earliest } else { none })
   }
 
-  earliest
+  found
+}
+
+// The sum of a name's signs, and that sum without each letter that could be a slip. Order doesn't
+// change a sum, so two close names have one of these in common.
+fn Name.checksums(self) -> Set<Int> {
+  total = @signs.sum(sign => sign.weight())
+  var checksums = Set.of([total])
+  for word in @words {
+    if not can_be_misspelled(word) { continue }
+    for sign in word { checksums.add(total - sign.weight()) }
+  }
+
+  checksums
+}
+
+// Scrambles the character, so that different letters seldom have the same sum.
+fn Sign.weight(self) -> Int {
+  mixed = u32(Int(@base)) *% 0x9e3779b1
+  Int((mixed ^ (mixed >> 15)) *% 0x85ebca6b)
 }
 
 fn Name.is_close_to(self, other: Name) -> Bool {
@@ -53,12 +83,13 @@ fn Name.is_close_to(self, other: Name) -> Bool {
 }
 
 fn is_misspelling(a: [Sign], b: [Sign]) -> Bool {
-  if a.size < min_letters or b.size < min_letters { return false }
   is_slip = if a.size < b.size { is_one_slip(b, a) } else { is_one_slip(a, b) }
-  is_slip and not has_digit(a) and not has_digit(b)
+  is_slip and can_be_misspelled(a) and can_be_misspelled(b)
 }
 
-fn has_digit(word: [Sign]) -> Bool { word.any(sign => unicode.is_digit(sign.base)) }
+fn can_be_misspelled(word: [Sign]) -> Bool {
+  word.size >= min_letters and not word.any(sign => unicode.is_digit(sign.base))
+}
 
 fn is_one_slip(long: [Sign], short: [Sign]) -> Bool {
   at = first_difference(long, short)

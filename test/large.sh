@@ -39,3 +39,17 @@ for piece in 'a' 'a ' ':' '\346\260\264' '\314\201' '\342\200\213' '\342\200\215
   timeout 30 "$PROGRAM" long_name --out sheets > out
   grep -qx 'Single failures that are enough by themselves: 1' out
 done
+
+# Close names are found without comparing every pair, which would take minutes for these 30,000
+# gates. Their names have no digits, and share their first 40 words. Only the last two are close.
+awk 'function name(n,    code, word) {
+  for (code = n + 100000; code > 0; code = int(code / 10)) word = word substr("abcdefghij", code % 10 + 1, 1)
+  return start word " " word
+}
+BEGIN {
+  for (n = 0; n < 40; n++) start = start "valve "
+  for (n = 0; n < 30000; n++) print name(n) ": any of\n " name(n + 1)
+  print " " name(n) "s"
+}' > alike
+timeout 60 "$PROGRAM" alike > out 2> err
+test "$(cut -d '"' -f 1 err)" = 'fault-sheets: warning: line 60001: '
