@@ -10,6 +10,7 @@ type Word = List<Sign>
 
 // `signs` has those of all the words, in order.
 pub type Name { words: List<Word>, signs: List<Sign> }
+  claim @signs == signs_in(@words)
 
 // Takes a name's key, which leaves out all that matching ignores.
 pub fn Name.of(key: Str) -> Name {
@@ -74,6 +75,8 @@ fn Sign.weight(self) -> Int {
 }
 
 fn Name.is_close_to(self, other: Name) -> Bool {
+  claim result == are_close(self, other)
+
   if @signs == other.signs { return true }
   if @words.size != other.words.size { return false }
   at = first_difference(@words, other.words)
@@ -83,6 +86,8 @@ fn Name.is_close_to(self, other: Name) -> Bool {
 }
 
 fn is_misspelling(a: [Sign], b: [Sign]) -> Bool {
+  claim result == are_close_words(a, b)
+
   is_slip = if a.size < b.size { is_one_slip(b, a) } else { is_one_slip(a, b) }
   is_slip and can_be_misspelled(a) and can_be_misspelled(b)
 }
@@ -92,6 +97,10 @@ fn can_be_misspelled(word: [Sign]) -> Bool {
 }
 
 fn is_one_slip(long: [Sign], short: [Sign]) -> Bool {
+  proved require long.size >= short.size
+
+  claim result == (drops_one(long, short) or changes_one(long, short) or swaps_two(long, short))
+
   at = first_difference(long, short)
   if long.size > short.size { return long[at + 1..] == short[at..] }
   if at == long.size { return false }
@@ -103,7 +112,52 @@ fn is_one_slip(long: [Sign], short: [Sign]) -> Bool {
 
 // How many items the two have in common at their start.
 fn first_difference<T: Equal>(a: [T], b: [T]) -> Size {
+  claim result <= a.size and result <= b.size
+  claim every at in 0..result { a[at] == b[at] }
+  claim result == a.size or result == b.size or a[result] != b[result]
+
   var at = 0
   while at < a.size and at < b.size and a[at] == b[at] { at += 1 }
   at
+}
+
+// The rule for close names, in the terms that README.md gives it.
+spec fn are_close(a: Name, b: Name) -> Bool {
+  signs_in(a.words) == signs_in(b.words) or any at in 0..a.words.size { differ_in_word(a, b, at) }
+}
+
+spec fn signs_in(words: [Word]) -> [Sign] { words.flat_map(word => word) }
+
+spec fn differ_in_word(a: Name, b: Name, at: Int) -> Bool {
+  0 <= at < a.words.size
+    and a.words.size == b.words.size
+    and are_close_words(a.words[at], b.words[at])
+    and every other in 0..a.words.size { other == at or a.words[other] == b.words[other] }
+}
+
+spec fn are_close_words(a: [Sign], b: [Sign]) -> Bool {
+  has_four_letters_and_no_digit(a)
+    and has_four_letters_and_no_digit(b)
+    and (drops_one(a, b) or drops_one(b, a) or changes_one(a, b) or swaps_two(a, b))
+}
+
+spec fn has_four_letters_and_no_digit(word: [Sign]) -> Bool {
+  word.size >= 4 and every sign in word { not unicode.is_digit(sign.base) }
+}
+
+spec fn drops_one(a: [Sign], b: [Sign]) -> Bool {
+  any at in 0..a.size { a.without(at) == b }
+}
+
+spec fn changes_one(a: [Sign], b: [Sign]) -> Bool {
+  a.size == b.size and any at in 0..a.size { a[at] != b[at] and a.without(at) == b.without(at) }
+}
+
+spec fn swaps_two(a: [Sign], b: [Sign]) -> Bool {
+  a.size == b.size and any at in 0..a.size - 1 {
+    a[at] != b[at]
+      and a[at] == b[at + 1]
+      and a[at + 1] == b[at]
+      and every other in 0..a.size { other == at or other == at + 1 or a[other] == b[other] }
+  }
 }
