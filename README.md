@@ -90,12 +90,20 @@ These proofs stop at the plan of the sheets, which says what boxes, triangles an
 has. They don't cover the text that's printed or the SVG that's written from it, and they don't say
 that a run finishes without a crash.
 
+Proved, for any names once they have been split into words and letters:
+- The search for close names picks out exactly those that are close to an earlier one, by the rule
+  in "Slips in names", and for each finds the earliest such name.
+
 Checked on every run: each cause comes before its effect, so no event causes itself, and every event
 leads to the top fault.
 
 Only tested:
 - Reading the outline and matching its names. Random trees are written out nested, with copies of
   branches, many spellings and stray invisible characters, and have to read the same.
+- Refusing a name for its colon or `#`.
+- Splitting names into words and letters, printing a warning for each close name with the right
+  lines and spellings, and that a warning changes nothing else. The warnings for random names, a slip
+  or two apart, are compared with a slow model's.
 - That saving keeps other people's files, and that a power cut leaves only whole pages of one tree.
 - The names in the boxes, the second ring, where things go on a page, and all that's printed, drawn
   or saved. test/read_back.py draws 300 random trees and a few extreme ones, with and without

@@ -1,4 +1,6 @@
 // Finds names that are so close that one may be a slip for the other.
+part proofs/close_names
+
 import unicode
 
 const min_letters = 4  // Shorter words are often labels, as in "Pump A" and "Pump B".
@@ -9,8 +11,9 @@ data Sign { base: Char, accents: Text = "" }
 type Word = List<Sign>
 
 // `signs` has those of all the words, in order.
-pub type Name { words: List<Word>, signs: List<Sign> }
+pub type Name { words: List<Word>, signs: List<Sign>, checksums: List<Int> }
   claim @signs == signs_in(@words)
+  claim are_all_checksums(@checksums, @words)
 
 // Takes a name's key, which leaves out all that matching ignores.
 pub fn Name.of(key: Str) -> Name {
@@ -27,7 +30,7 @@ pub fn Name.of(key: Str) -> Name {
     }
   }
 
-  Name { signs: words.flat_map(each => each), words }
+  Name { signs: words.flat_map(each => each), checksums: checksums_of(words), words }
 }
 
 fn is_accent(c: Char) -> Bool {
@@ -37,35 +40,83 @@ fn is_accent(c: Char) -> Bool {
 // For each name, returns the earliest one before it that it's close to. To compare every pair would
 // be slow, so a name is only compared with those that share one of its checksums.
 pub fn find(names: [Name]) -> List<Size?> {
+  claim result.size == names.size
+  claim every later in 0..names.size { is_earliest_close(result[later], names, later) }
+
+  // No slip goes unreported, and there's no false alarm.
+  claim every later in 0..names.size {
+    (result[later] is not none) == any other in 0..later { are_close(names[other], names[later]) }
+  }
+
   var found = List<Size?>(), by_checksum = Map<Int, List<Size>>()
   for later, name in names {
-    var earliest: Size = later
-    for checksum in name.checksums() {
-      edit others = by_checksum.get_or_insert(checksum, [])
-      for other in others {
-        if other < earliest and names[other].is_close_to(name) { earliest = other }
-      }
+    invariant found.size == later
+    invariant every done in 0..later { is_earliest_close(found[done], names, done) }
+    invariant is_index(by_checksum, names, later)
 
-      others.push(later)
+    found.push(earliest_close(names, later, by_checksum))
+    for at, checksum in name.checksums {
+      invariant is_index(by_checksum, names, later)
+      invariant every added in name.checksums[..at] { is_listed(by_checksum, added, later) }
+
+      by_checksum.get_or_insert(checksum, []).push(later)
     }
-
-    found.push(if earliest < later { earliest } else { none })
   }
 
   found
 }
 
-// The sum of a name's signs, and that sum without each letter that could be a slip. Order doesn't
-// change a sum, so two close names have one of these in common.
-fn Name.checksums(self) -> Set<Int> {
-  total = @signs.sum(sign => sign.weight())
-  var checksums = Set.of([total])
-  for word in @words {
-    if not can_be_misspelled(word) { continue }
-    for sign in word { checksums.add(total - sign.weight()) }
+fn earliest_close(names: [Name], later: Size, by_checksum: Map<Int, List<Size>>) -> Size? {
+  proved require later < names.size and is_index(by_checksum, names, later)
+
+  claim is_earliest_close(result, names, later)
+
+  name = names[later]
+  var earliest = later
+  for done, checksum in name.checksums {
+    invariant earliest == later or (earliest < later and are_close(names[earliest], name))
+    invariant every other in 0..earliest {
+      every tried in name.checksums[..done] {
+        if is_listed(by_checksum, tried, other) { not are_close(names[other], name) }
+      }
+    }
+
+    others = by_checksum.get(checksum) else continue
+    spec before = earliest
+    for at, other in others {
+      invariant earliest == before or (earliest < before and are_close(names[earliest], name))
+      invariant every seen in others[..at] { seen >= earliest or not are_close(names[seen], name) }
+
+      if other < earliest and names[other].is_close_to(name) { earliest = other }
+    }
   }
 
-  checksums
+  prove every other in 0..earliest { not are_close(names[other], name) } by {
+    close_names_share_a_checksum(names[other], name)
+  }
+
+  if earliest < later { earliest } else { none }
+}
+
+// The sum of a name's signs, and that sum without each letter that could be a slip. Order doesn't
+// change a sum, so two close names have one of these in common.
+fn checksums_of(words: [Word]) -> List<Int> {
+  claim are_all_checksums(result, words)
+
+  total = words.sum(word => word.sum(sign => sign.weight()))
+  var checksums = Set.of([total])
+  for done, word in words {
+    invariant checksums.has(total)
+    invariant every earlier in words[..done] {
+      if has_four_letters_and_no_digit(earlier) {
+        every sign in earlier { checksums.has(total - sign.weight()) }
+      }
+    }
+
+    if can_be_misspelled(word) { checksums.extend(word.map(sign => total - sign.weight())) }
+  }
+
+  checksums.keys()
 }
 
 // Scrambles the character, so that different letters seldom have the same sum.
@@ -160,4 +211,10 @@ spec fn swaps_two(a: [Sign], b: [Sign]) -> Bool {
       and a[at + 1] == b[at]
       and every other in 0..a.size { other == at or other == at + 1 or a[other] == b[other] }
   }
+}
+
+spec fn is_earliest_close(found: Size?, names: [Name], later: Int) -> Bool {
+  0 <= later < names.size
+    and (if found is some(first) { first < later and are_close(names[first], names[later]) })
+    and every other in 0..(found else later) { not are_close(names[other], names[later]) }
 }
