@@ -35,8 +35,10 @@ spec fn share_a_checksum(a: Name, b: Name) -> Bool {
 proof fn close_names_share_a_checksum(a: Name, b: Name) {
   claim if are_close(a, b) { share_a_checksum(a, b) }
 
+  // Names with the same signs have the same total, however those are split into words.
   weigh_by_words(a.words)
-  weigh_by_words(b.words)
+  weigh_by_words(b.words)  // The same for the other name.
+
   prove every at in 0..a.words.size {
     if differ_in_word(a, b, at) { share_a_checksum(a, b) }
   } by {
