@@ -339,3 +339,11 @@ test "just the events that are close to an earlier one are warned of, and none i
     expect result.exit_code == 0 and result.stdout.contains("by themselves: {failures}\n")
   })
 }
+
+test "names of very wide characters are reported as they were written" with scenarios {
+  names = ["⟶".repeat(18) + " a", "⚠\u{fe0f}".repeat(14) + " b", "ǆ".repeat(20)]
+  with_tool(() => {
+    expect run_command("--out sheets", input: "Leak: any of\n  {names.join("\n  ")}\n")
+      == CommandResult { stdout: report_of_singles(names), stderr: "Saved 2 pages.\n" }
+  })
+}

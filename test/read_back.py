@@ -343,6 +343,9 @@ check({gate: (2, [paired, "q"]), twin: (2, ["q", paired]), top: (1, [gate, twin,
 runs = [f"f{n} {run_of(char, 60)}" for n, char in enumerate(svg.WIDTHS["normal"]) if char != " "]
 check({"top": (1, runs)}, random.Random(0))
 
+# Runs of very wide characters, side by side.
+check({"Leak": (1, ["⟶" * 18 + " a", "⚠\ufe0f" * 14 + " b", "ǆ" * 20])}, random.Random(0))
+
 # Narrow branches and a failure that are on so many pages that their lists take several lines.
 shared = {f"s{n}": (2, ["x", f"y{n}"]) for n in range(3)}
 users = {f"g{n}": (2, [*shared, "x", "a", "b", f"f{n}"]) for n in range(70)}

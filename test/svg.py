@@ -13,6 +13,8 @@ REGULAR = {
     389: "*", 469: "^", 500: "Jcksvxyz", 556: "#$0123456789?L_abdeghnopquü", 584: "+<=>~",
     611: "FTZ", 667: "&ABEKPSVXY", 722: "CDHNRUw", 750: "ю", 778: "GOQ", 781: "ωώ", 802: "ш",
     812: "њ", 823: "щф", 833: "Mm", 889: "%æǽ", 906: "љ", 944: "Wœ", 1000: "水位", 1015: "@"}
+# That font lacks these, so they're as wide as Chromium draws them in its other fonts.
+REGULAR |= {0: "\ufe0f", 1154: "ǆ", 1248: "⚠", 1434: "⟶"}
 BOLD = {
     278: " ijl", 333: ":ft", 389: "r", 549: "≥", 556: "0123456789aceksvy", 584: "+",
     611: "FLbdghnopqu", 667: "PSY", 722: "AN", 778: "w", 889: "m"}
