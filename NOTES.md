@@ -1,7 +1,7 @@
 # Notes
 
 ## Open questions about the spec
-- Must every character fit its box? Widths outside ASCII are estimates, and a run of very wide ones, such as ⟶, ǆ or ⚠️, crosses the edge, against rule 7. To be exact we'd have to embed a font, or let the viewer squeeze each line.
+None.
 
 ## Rules that must always hold
 1. Every failure that is enough by itself for the top fault is listed once, and no other is.
@@ -10,7 +10,7 @@
 4. Each branch is drawn once, and following the triangles gives back the whole tree that I wrote.
 5. Every triangle leads to exactly one drawn branch, which lists all the pages that refer to it.
 6. A line is colored exactly when a listed failure or pair travels along it to the top fault (with `--trace`, the one that I chose).
-7. Every page can be read: nothing overlaps, leaves the page or is cut short.
+7. Every page can be read: nothing overlaps, leaves the page or is cut short, within README.md's limit on wide characters.
 8. If two events have close names, I'm warned of the later one, and I'm warned of no other event.
 9. A warning never merges events, or changes the report, the pages or the exit code.
 

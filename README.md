@@ -64,6 +64,12 @@ replaced. So still look over the printed report, which names every failure.
 - A failure keeps its number, such as F3, wherever it's drawn.
 - The last pages list the singles (S1, S2, …) and the pairs (P1, P2, …), with their pages.
 
+The viewer picks the font, so widths outside ASCII are guesses. Everyday Latin, Greek, Cyrillic,
+Hebrew, Arabic, Devanagari, Thai and East Asian text, and most emoji, get from 0.72 to 1.25 times the
+font's size for each character. Any other character, such as ⟶, ⚠️ or ǆ, gets at least 1.75 times, so
+its lines may look short. Text can still cross an edge where a font is wider than the guess, as many
+are for ﷽, or where one letter has a long run of marks, since a letter is never broken.
+
 Every pair is tried on the whole tree. That takes about 2 seconds for 1,000 failures, and 20 or more
 for 3,000.
 
@@ -112,5 +118,7 @@ Only tested:
   that names, headings and findings stay in their box, panel or row, that those don't overlap or
   leave the page, and that a page is only taller than A4 for a long name or page list.
 
-That test measures text in Liberation Sans. The widths of characters outside ASCII are only
-estimated, and just a few of them are tested.
+That test measures text by a table of widths, mostly Liberation Sans's. test/in_browser.py has
+Chromium check that long runs of the widest characters, from each block of Unicode's first two
+planes, stay inside their boxes and rows. It only sees the fonts that are installed, and is skipped
+if there's no Chromium.

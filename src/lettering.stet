@@ -16,14 +16,33 @@ const ascii_widths = [
 // The small letters of the Latin, Greek and Cyrillic alphabets that are as wide as capitals.
 const wide_small_letters = "æǽœωώфшщюљњ"
 
-// Other characters get a generous guess.
+// The viewer picks the font for any other character, so it gets a generous guess.
 fn char_width(c: Char) -> Int {
   if c is ' '..='~' { return ascii_widths[Int(c) - 32] }
+  if c is '\u{fe0f}' | '\u{20e3}' { return 700 }  // These widen the one before into an emoji.
   match unicode.char_width(c) {
     0 => 0
-    1 => if unicode.is_lower(c) and not wide_small_letters.chars.has(c) { 720 } else { 1000 }
+    1 if is_everyday(c) => if unicode.is_lower(c) and not wide_small_letters.chars.has(c) {
+      720
+    } else {
+      1000
+    }
+    1 => 1750
     else => 1250
   }
+}
+
+// Ordinary text would be hard to read if these got the widest guess. The sheets' own dots and
+// quotes are among them.
+table is_everyday(c: Char) -> Bool {
+  '\u{a0}'..='\u{17f}'    => true  // Latin
+  '\u{384}'..='\u{3ce}'   => true  // Greek
+  '\u{400}'..='\u{45f}'   => true  // Cyrillic
+  '\u{5d0}'..='\u{64a}'   => true  // Hebrew and Arabic
+  '\u{900}'..='\u{97f}'   => true  // Devanagari
+  '\u{e01}'..='\u{e5b}'   => true  // Thai
+  '\u{2010}'..='\u{2027}' => true  // Dashes, quotes and dots
+  else                    => false
 }
 
 fn text_width(text: Str) -> Int {

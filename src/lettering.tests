@@ -26,3 +26,12 @@ test "a long run of invisible characters doesn't stall the wrapping" {
   name = "a" + "\u{200b}".repeat(200_000)
   expect Style.label.wrap(name, 120).lines == [name]
 }
+
+test "everyday text isn't given the room that a rare character is" {
+  expect Style.label.wrap("Шланг лопнул", 120).lines == ["Шланг лопнул"]
+  expect Style.label.wrap("⟶".repeat(7), 120).lines == ["⟶".repeat(5), "⟶⟶"]
+}
+
+test "the sheets' own marks keep their widths, so trees in ASCII keep their pages" {
+  expect text_width(each("·", "“", "”")) == 1000
+}

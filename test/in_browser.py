@@ -14,11 +14,14 @@ import sys
 LIMIT = 1.75  # README.md only promises room for a character up to this many times the font's size.
 
 # The widest character of each sort in each block of 64, among those that take room of their own.
+# A run of some, such as Thai's sara am, makes one huge letter, which is beyond the limit too.
 FIND_WIDEST = r"""
 const pen = document.createElement("canvas").getContext("2d");
 pen.font = '100px "Liberation Sans", Arial, Helvetica, sans-serif';
 const widest = new Map();
+const letters = new Intl.Segmenter();
 function consider(group, text) {
+  if ([...letters.segment(text + text)].length < 2) return;
   const width = pen.measureText(text).width / 100;
   if (width <= LIMIT && width > (widest.get(group)?.width ?? 0.6)) widest.set(group, {text, width});
 }
