@@ -23,7 +23,7 @@ None.
 - Invisible characters don't count in indentation, comments or rules either, so a line that looks blank is blank.
 - These are mistakes, reported with a line number: an event that causes itself, a cause listed twice under one event, a number that's 0 or more than there are causes, a branch that doesn't lead to the top fault, and a control character in a name, which includes a mark that sets the direction of text.
 - A name that ends with a colon is a mistake. So is one with a `#` at its start or after a space, unless a digit comes straight after it. That goes for gates too, and invisible characters don't count.
-- README.md says which names are close. A letter with all its accents is one letter, so another accent is one letter changed. A digit is 0 to 9 in any script, and not ² or ½. Two names with no letters or digits at all are close.
+- README.md says which names are close. A letter with all its accents is one letter, so another accent is one letter changed. Since ß matches ss, it counts as two. A digit is 0 to 9 in any script, and not ² or ½. Two names with no letters or digits at all are close.
 - Warnings are printed once the tree has been read, so they also come before an error in `--trace` or in saving. A tree with a mistake gets only its error.
 - A line ends with LF or CR LF. Any other break that has text after it, such as a lone CR or a word processor's soft break, is a mistake too, even in a comment.
 - Failures are numbered in the order of their first mention, and findings in the order of their failures.

@@ -43,7 +43,7 @@ pub fn find(names: [Name]) -> List<Size?> {
   claim result.size == names.size
   claim every later in 0..names.size { is_earliest_close(result[later], names, later) }
 
-  // No slip goes unreported, and there's no false alarm.
+  // No close name is missed, and there's no false alarm.
   claim every later in 0..names.size {
     (result[later] is not none) == any other in 0..later { are_close(names[other], names[later]) }
   }

@@ -22,12 +22,8 @@ fn char_width(c: Char) -> Int {
   if c is '\u{fe0f}' | '\u{20e3}' { return 700 }  // These widen the one before into an emoji.
   match unicode.char_width(c) {
     0 => 0
-    1 if is_everyday(c) => if unicode.is_lower(c) and not wide_small_letters.chars.has(c) {
-      720
-    } else {
-      1000
-    }
-    1 => 1750
+    1 if not is_everyday(c) => 1750
+    1 => if unicode.is_lower(c) and not wide_small_letters.chars.has(c) { 720 } else { 1000 }
     else => 1250
   }
 }
