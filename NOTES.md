@@ -13,6 +13,9 @@ None.
 7. Every page can be read: nothing overlaps, leaves the page or is cut short, within README.md's limit on wide characters.
 8. If two events have close names, I'm warned of the later one, and I'm warned of no other event.
 9. A warning never merges events, or changes the report, the pages or the exit code.
+10. Every chance and share shown is the true one, rounded, with a shared cause counted as one event.
+11. An event shows the same chance wherever it appears, on the sheets and in the report.
+12. Chances, even 0 or 1, never change the singles, the pairs, their labels or the colored routes.
 
 ## Other rules that a user would notice
 - The input is an indented outline, in which an event is known by its name.
@@ -23,8 +26,12 @@ None.
 - Invisible characters don't count in indentation, comments or rules either, so a line that looks blank is blank.
 - These are mistakes, reported with a line number: an event that causes itself, a cause listed twice under one event, a number that's 0 or more than there are causes, a branch that doesn't lead to the top fault, and a control character in a name, which includes a mark that sets the direction of text.
 - A name that ends with a colon is a mistake. So is one with a `#` at its start or after a space, unless a digit comes straight after it. That goes for gates too, and invisible characters don't count.
+- These are mistakes too: the word "chance" straight after a line's last colon without a proper number, a chance on an event that has causes or after a rule, and a second, different chance for a failure. If nothing else is wrong and only some failures have a chance, the first without one is reported, at its first mention.
+- A chance has a space before it, and no sign or space inside it, apart from an exponent's sign. So `.5` and `2e-1%` are chances, and `+0.5` and `5 %` are mistakes. "chances" and "chance2" are other words, and stay part of a name, as does anything before the last colon.
+- A finding's chance is that all its failures happen. Both ranked lists go by the printed value, largest first. Ties put singles before pairs, and then lower numbers first.
+- A value within one part in a billion of halfway may round either way. If the top fault's chance is 0, every share is 0.00%.
 - README.md says which names are close. A letter with all its accents is one letter, so another accent is one letter changed. Since ß matches ss, it counts as two. A digit is 0 to 9 in any script, and not ² or ½. Two names with no letters or digits at all are close.
-- Warnings are printed once the tree has been read, so they also come before an error in `--trace` or in saving. A tree with a mistake gets only its error.
+- Warnings are printed once the tree has been read, so they also come before an error in `--trace` or in saving, or the refusal of a tree that's too tangled. A tree with a mistake gets only its error.
 - A line ends with LF or CR LF. Any other break that has text after it, such as a lone CR or a word processor's soft break, is a mistake too, even in a comment.
 - Failures are numbered in the order of their first mention, and findings in the order of their failures.
 - A branch has at most 7 boxes across and 4 down. A gate with more causes ends in a dashed box, whose triangle leads to the rest.
