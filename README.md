@@ -63,6 +63,7 @@ replaced. So still look over the printed report, which names every failure.
 - Routes of single failures are red, and routes of pairs are dashed blue. A line can be both.
 - A failure keeps its number, such as F3, wherever it's drawn.
 - The last pages list the singles (S1, S2, …) and the pairs (P1, P2, …), with their pages.
+- Each page number in that table, and in a branch's heading, is a link too.
 
 The viewer picks the font, so widths outside ASCII are guesses. Everyday Latin, Greek, Cyrillic,
 Hebrew, Arabic, Devanagari, Thai and East Asian text, and most emoji, get from 0.72 to 1.25 times the

@@ -1,22 +1,24 @@
 // Draws one branch, with its heading.
 import markup
 import ./layout { Layout, Row, Spot, Symbol, box_width, drop, heading_padding, stem }
-import ./lettering { Style }
-import ./pages { page_file, page_list }
+import ./lettering { Paragraph, Style }
+import ./pages { page_file, page_list, wrap_with_links }
 import ./paper { Figure }
 import ./plan { Plan }
 import ./report { failure_label }
 import ./symbols
 
-fn heading(plan: Plan, number: Size) -> Text {
-  if number == 0 { return "Top fault" }
-  "Branch {number} · referred to from {page_list(plan.pages.referring_pages[number])}"
+fn heading(plan: Plan, number: Size, width: Int) -> Paragraph {
+  if number == 0 { return Style.note.wrap("Top fault", width) }
+  referring = plan.pages.referring_pages[number]
+  text = "Branch {number} · referred to from {page_list(referring)}"
+  wrap_with_links(text, referring, Style.note, width)
 }
 
 // Draws the branch in the middle of `width`, which has to leave room for its columns.
 pub fn draw(plan: Plan, number: Size, width: Int) -> Figure {
   layout = plan.layouts[number]
-  title = Style.note.wrap(heading(plan, number), width - 2 * heading_padding)
+  title = heading(plan, number, width - 2 * heading_padding)
   var notes = title.draw(heading_padding, heading_padding)
   if layout.remark is some(remark) {
     notes.add(remark.draw(heading_padding, heading_padding + title.height()))

@@ -59,8 +59,8 @@ fn Style.pixels(self, thousandths: Int) -> F64 { F64(thousandths * @size) / 1000
 
 fn Style.measure(self, text: Str) -> F64 { @pixels(text_width(text)) }
 
-// Text that has been broken into lines.
-pub type Paragraph { style: Style, pub readonly lines: List<Text> }
+// Text that has been broken into lines. `markup` has the same lines, with any links.
+pub type Paragraph { style: Style, pub readonly lines: List<Text>, markup: List<Html> }
 
 // Breaks text at its spaces, and inside a word only if that's too long for a line. Nothing is lost.
 pub fn Style.wrap(self, text: Str, width: Int) -> Paragraph {
@@ -81,7 +81,26 @@ pub fn Style.wrap(self, text: Str, width: Int) -> Paragraph {
     lines.push(line)
   }
 
-  Paragraph { style: self, lines }
+  Paragraph { style: self, markup: lines.map(line => escaped(line)), lines }
+}
+
+fn escaped(text: Str) -> Html { "{text}" }
+
+// Makes links of the paragraph's last numbers, one for each of these files, in order.
+pub fn Paragraph.link_last_numbers(edit self, take files: List<Text>) {
+  for index, line in reverse @lines {
+    if files.is_empty() { return }
+
+    var unread = line[..], pieces = List<Html>()
+    while unread.bytes.find_last_where(byte => byte.is_digit()) is some(last) {
+      file = files.pop() else break
+      (before, number) = unicode.split_suffix_where(unread[..last + 1], c => c is '0'..='9')
+      pieces.push("<a href='./{file}'>{number}</a>{unread[last + 1..]}")
+      unread = before
+    }
+
+    @markup[index] = "{unread}{pieces.reversed()}"
+  }
 }
 
 pub fn Paragraph.height(self) -> Int { @lines.size * @style.line_height }
@@ -89,7 +108,7 @@ pub fn Paragraph.height(self) -> Int { @lines.size * @style.line_height }
 // `x` is the middle of a label, and the left edge of any other style.
 pub fn Paragraph.draw(self, x: Int, top: Int) -> Html {
   var rows = List<Html>()
-  for index, line in @lines {
+  for index, line in @markup {
     baseline = top + index * @style.line_height + @style.size
     rows.push("<text class='{@style.name}' x='{x}' y='{baseline}'>{line}</text>")
   }

@@ -35,3 +35,10 @@ test "everyday text isn't given the room that a rare character is" {
 test "the sheets' own marks keep their widths, so trees in ASCII keep their pages" {
   expect text_width(each("·", "“", "”")) == 1000
 }
+
+test "just the last numbers become links, even over several lines" {
+  var paragraph = Style.note.wrap("<a> (page 7) (pages 2, 15)", 130)
+  paragraph.link_last_numbers(["b.svg", "c.svg"])
+  expect paragraph.markup.map(line => "{line.text()}")
+    == ["&lt;a&gt; (page 7) (pages <a href='./b.svg'>2</a>,", "<a href='./c.svg'>15</a>)"]
+}

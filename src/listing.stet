@@ -3,7 +3,7 @@ import markup
 import ./findings { Findings }
 import ./layout { Layout }
 import ./lettering { Paragraph, Style }
-import ./pages { Pages, page_list }
+import ./pages { Pages, page_list, wrap_with_links }
 import ./paper { Figure, content_width }
 import ./report { failure_label, pair_label, single_label }
 import ./tree { Tree }
@@ -31,7 +31,7 @@ fn describe_failures(tree: Tree, layouts: [Layout], pages: Pages) -> Map<Size, P
   var cells = Map<Size, Paragraph>()
   for event, on in drawn_on {
     text = "{failure_label(event)} · {tree.events[event].name} ({page_list(on)})"
-    cells[event] = Style.cell.wrap(text, cell_width - 30)
+    cells[event] = wrap_with_links(text, on, Style.cell, cell_width - 30)
   }
 
   cells

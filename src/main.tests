@@ -84,7 +84,8 @@ test "with --out, the pages are saved as well" with scenarios {
     page = page_in("new/sheets", 1)
     expect page.starts_with("<svg ") and page.ends_with("</svg>\n")
     expect page.contains(">Page 1 of 2<") and page.count(">Valve sticks<") == 2
-    expect page_in("new/sheets", 2).contains(">F2 · Valve sticks (page 1)<")
+    expect page_in("new/sheets", 2)
+      .contains(">F2 · Valve sticks (page <a href='./page-001.svg'>1</a>)<")
   })
 }
 

@@ -1,5 +1,6 @@
 // Puts the branches on pages, and works out which pages refer to each.
 import ./branches { max_columns }
+import ./lettering { Paragraph, Style }
 import ./paper { gap }
 
 // A page holds shelves from top to bottom, and a shelf holds branches from left to right. Pages are
@@ -121,4 +122,11 @@ pub fn page_file(page: Int) -> Text { "page-{page.zero_pad(3)}.svg" }
 pub fn page_list(pages: [Int]) -> Text {
   noun = if pages.size == 1 { "page" } else { "pages" }
   "{noun} {pages.map(page => "{page}").join(", ")}"
+}
+
+// Wraps a text that has no number after its `page_list(pages)`, and links each page in that list.
+pub fn wrap_with_links(text: Str, pages: [Int], style: Style, width: Int) -> Paragraph {
+  var paragraph = style.wrap(text, width)
+  paragraph.link_last_numbers(pages.map(page => page_file(page)))
+  paragraph
 }

@@ -78,8 +78,14 @@ pub fn Model.cuts(self) -> List<List<Int>> {
   cuts
 }
 
-// All the text that a drawing shows, in order.
+// All the text that a drawing shows, in order. A link doesn't split its line.
 pub fn words_in(drawing: Html) -> Text {
-  pieces = drawing.text().split('<').filter_map(piece => piece.cut('>').1)
+  var pieces = List<Text>()
+  for piece in drawing.text().split('<') {
+    (tag, some(text)) = piece.cut('>') else continue
+    is_link = tag.starts_with("a ") or tag == "/a"
+    if is_link and edit pieces.last() is some(last) { last.add(text) } else { pieces.push(text) }
+  }
+
   pieces.filter(piece => not piece.is_blank()).join("|")
 }

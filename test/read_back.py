@@ -81,7 +81,8 @@ def of_class(element, name):
 
 
 def text_of(elements):
-    return " ".join(text.text for element in elements for text in element.iter(SVG + "text"))
+    return " ".join("".join(text.itertext())
+                    for element in elements for text in element.iter(SVG + "text"))
 
 
 def numbers(text):
@@ -171,9 +172,17 @@ def check_page(root):
     check_apart_and_inside(text_areas([key]), (30, key_top, width - 30, height - 10))
 
     is_one_row = len({frame[1] for frame in frames}) <= 1
-    has_long_list = any(re.search(r"\d,$|pages?$", line.text) for line in of_class(body, "note"))
+    has_long_list = any(re.search(r"\d,$|pages?$", text_of([line]))
+                        for line in of_class(body, "note"))
     assert (width, height) == A4 or (width == A4[0] and height > A4[1]
                                      and (is_one_row or has_long_list))
+
+
+def check_links(element, page_list):
+    """Each number in what the pattern finds is a link to that page, and nothing else is."""
+    pages = numbers(" ".join(re.findall(page_list, text_of([element]))))
+    assert [(link.text, link.get("href")) for link in element.iter(SVG + "a")] == [
+        (str(page), f"./page-{page:03}.svg") for page in pages]
 
 
 def read_pages(folder):
@@ -189,6 +198,10 @@ def read_pages(folder):
             assert branch.number not in branches, "two branches have one number"
             assert panel.get("id") == f"branch-{branch.number or 0}"
             branches[branch.number] = branch
+        for heading in of_class(body, "heading"):
+            check_links(heading, r"referred to from pages? ([\d, ]+)")
+        for row in of_class(body, "finding"):
+            check_links(row, r"\(pages? ([\d, ]+)\)")
         rows += [squeeze(text_of([row])) for row in of_class(body, "finding")]
         folios.append(text_of(of_class(root, "folio")))
     return branches, rows, folios

@@ -52,7 +52,7 @@ def bounds_of(element):
         return (x, y, x + int(element.get("width")), y + int(element.get("height")))
     size = int(element.get("font-size").removesuffix("px"))
     widths = WIDTHS[element.get("font-weight", "normal")]
-    width = sum(widths[char] for char in element.text) * size / 1000
+    width = sum(widths[char] for char in "".join(element.itertext())) * size / 1000
     left = x - width * {"start": 0, "middle": 0.5, "end": 1}[element.get("text-anchor", "start")]
     return (left, y - 0.9 * size, left + width, y + 0.22 * size)
 
