@@ -33,7 +33,7 @@ pub fn Name.of(key: Str) -> Name {
   Name { signs: words.flat_map(each => each), checksums: checksums_of(words), words }
 }
 
-fn is_accent(c: Char) -> Bool {
+pub fn is_accent(c: Char) -> Bool {
   unicode.category(c) is :nonspacing_mark | :spacing_mark | :enclosing_mark
 }
 

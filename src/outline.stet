@@ -1,10 +1,11 @@
 // Reads a tree from an indented outline, in which each event's causes are listed below it:
 //
 //     Tub overflows: all of
-//       Inlet valve sticks open
-//       Level switch fails
+//       Inlet valve sticks open: chance 0.002
+//       Level switch fails: chance 1%
 import graph
 import unicode
+import ./chance { Chance, decimal_places }
 import ./close_names { Name }
 import ./tree { Event, Gate, Rule, Tree }
 
@@ -15,20 +16,22 @@ pub data Mistake { line: Int, message: Text }
 // Something that may be a mistake. The tree is still read as it was written.
 pub data Warning { line: Int, message: Text }
 
-pub data Outline { tree: Tree, warnings: List<Warning> }
+// The failures are the tree's first events, and `chances` has an item for each. They're kept out of
+// the tree, so that they can't affect the findings or the routes.
+pub data Outline { tree: Tree, chances: List<Chance>?, warnings: List<Warning> }
 
 // One line of the outline. Its causes are indexes of other mentions.
-data Mention { line: Int, name: Text, rule: Rule?, causes: List<Size> = [] }
+data Mention { line: Int, name: Text, rule: Rule?, chance: Chance?, causes: List<Size> = [] }
 
-// An event, whose `line` is the one that gives its gate or else the first that names it. The gate's
-// causes are indexes of other definitions.
-data Definition { line: Int, first_line: Int, event: Event }
+// An event, whose `line` is the first that gives its gate or its chance, or else the first that
+// names it. The gate's causes are indexes of other definitions.
+data Definition { line: Int, first_line: Int, event: Event, chance: Chance? = none }
 
 pub fn parse(text: Str) -> Outline {
   definitions = merge_mentions(read_mentions(text))
   if definitions.is_empty() { fail Mistake { line: 1, message: "there's no top fault" } }
   tree = in_order(definitions, causes_first(definitions))
-  Outline { tree, warnings: warn_of_close_names(definitions) }
+  Outline { tree, chances: chances_of(definitions), warnings: warn_of_close_names(definitions) }
 }
 
 // Reads a rule such as "any of" or "2 of". Any other text is part of a name.
@@ -47,6 +50,22 @@ fn parse_rule(text: Str, line: Int) -> Rule? {
   :at_least(Size.of(count) else fail Mistake { line, message: "{digits} is too many" })
 }
 
+// Reads an ending such as "chance 0.002". Text that begins with another word is part of a name.
+fn parse_chance(text: Str, line: Int) -> Chance? {
+  lower = as_seen(text).lower_ascii()
+  rest = try lower.strip_prefix("chance")
+  if rest.chars.first() is some(next) and continues_word(next) { return none }
+  if rest.strip_prefix(" ") is some(number) and chance.parse(number) is some(value) { return value }
+
+  message = "after \"chance\", write a space and a number from 0 to 1 with at most "
+    + "{decimal_places} decimal places, such as 0.002, 2e-3 or 0.2%, and nothing more"
+  fail Mistake { line, message }
+}
+
+fn continues_word(c: Char) -> Bool {
+  unicode.is_letter(c) or unicode.is_digit(c) or close_names.is_accent(c)
+}
+
 fn parse_mention(text: Str, line: Int) -> Mention {
   tidy = unicode.words(text).join(" ")
   if tidy.chars.any(c => c.is_unsafe_to_print()) {
@@ -55,10 +74,17 @@ fn parse_mention(text: Str, line: Int) -> Mention {
 
   (before, after) = tidy.cut_last(':')
   rule = if after is some(ending) { parse_rule(ending, line) } else { none }
-  name = if rule is none { tidy[..] } else { before.trim() }
+  given = if after is some(ending) { parse_chance(ending, line) } else { none }
+  name = if rule is none and given is none { tidy[..] } else { before.trim() }
   if name_key(name).is_empty() { fail Mistake { line, message: "this event has no name" } }
   refuse_leftovers(name, line)
-  Mention { line, name, rule }
+
+  // "Pump stops: any of: chance 0.1" mustn't become a failure with a rule in its name.
+  if given is not none and name.cut_last(':') is (gate, some(ending)) {
+    if parse_rule(ending, line) is not none { fail chance_on_gate(gate.trim(), line) }
+  }
+
+  Mention { line, name, rule, chance: given }
 }
 
 // A remark or a stray colon would make another event of a name, and could hide a single failure.
@@ -157,9 +183,18 @@ fn refuse_stray_break(row: Str, line: Int) {
   }
 }
 
+fn chance_on_gate(name: Str, line: Int) -> Mistake {
+  message = "\"{name}\" has causes, so its chance is worked out. Give chances only to failures"
+  Mistake { line, message }
+}
+
 fn lacks_rule(mention: Mention) -> Mistake {
-  message =
+  var message =
     "\"{mention.name}\" needs a rule after it, such as \": any of\", \": all of\" or \": 2 of\""
+  if mention.chance is not none {
+    message.add(", and not a chance. Give a chance only where a failure is listed as a cause")
+  }
+
   Mistake { line: mention.line, message }
 }
 
@@ -214,7 +249,37 @@ fn merge_mentions(mentions: [Mention]) -> List<Definition> {
     known.event.gate = gate
   }
 
+  for index, mention in mentions { note_chance(edit definitions[event_of[index]], mention) }
+
   definitions
+}
+
+fn note_chance(edit known: Definition, mention: Mention) {
+  given = mention.chance else return
+  if known.event.gate is not none { fail chance_on_gate(mention.name, mention.line) }
+  if known.chance is none {
+    known.line = mention.line
+    known.chance = given
+  } else if known.chance != given {
+    message =
+      "\"{mention.name}\" has another chance on line {known.line}. Make them equal, or remove one"
+    fail Mistake { line: mention.line, message }
+  }
+}
+
+// Either every failure has a chance, or none does.
+fn chances_of(definitions: [Definition]) -> List<Chance>? {
+  chances = definitions.filter_map(definition => definition.chance)
+  if chances.is_empty() { return none }
+  for definition in definitions {
+    if definition.event.gate is none and definition.chance is none {
+      message = "\"{definition.event.name}\" has no chance, though other failures do. "
+        + "Add one after it, such as \": chance 0.002\""
+      fail Mistake { line: definition.first_line, message }
+    }
+  }
+
+  chances
 }
 
 // A slip in a name makes two events of one, which can hide a single failure.

@@ -263,3 +263,86 @@ test are_close {
   "Pump jams", "Pump jams shut"           => false
   "Over flow", "Overflows"                => false
 }
+
+test "a chance is no part of the name, and can be at any of a failure's uses" {
+  (first, second) = each(
+    (": chance 0.5", ""),
+    ("", ":CHANCE\t 5.0E-01 "),
+    (" : chance 50%", ": ch\u{ad}ance\u{a0}0.\u{200b}50"),
+  )
+
+  text = "T: all of\n Code: E4{first}\n G: any of\n  b: chance 0\n  code: e4{second}"
+  expect summary(text) == "Code: E4; b; G 1 [1, 0]; T 2 [0, 2]"
+  expect parse(text).chances == [chance.certain / 2, 0]
+}
+
+test "only the word \"chance\" after the last colon begins a chance" {
+  name = each(
+    "a: chances 1",
+    "a: chance2",
+    "a: chance\u{301}",
+    "a: by chance",
+    "chance 1",
+    "a: 0.1",
+    "a: chance: 1",
+  )
+  expect summary("T: any of\n {name}") == "{name}; T 1 [0]"
+  expect parse("T: any of\n {name}").chances is none
+}
+
+test "\"chance\" needs a proper number after it" {
+  rest = each("", " 1.5", " of rain", "=0.1", ".5", " 0.1 a year", " 0.1 # guess", " 1e-19")
+  expect mistake_in("T: any of\n a: chance 0.01\n b: chance{rest}")
+    == "3: after \"chance\", write a space and a number from 0 to 1 with at most 18 decimal "
+      + "places, such as 0.002, 2e-3 or 0.2%, and nothing more"
+}
+
+test "a name before a chance follows the rules for names" {
+  expect mistake_in("T: any of\n : chance 1") == "2: this event has no name"
+  expect mistake_in("T: any of\n a:: chance 1").starts_with("2: a name can't end with a colon")
+  expect mistake_in("T: any of\n a # b: chance 1").starts_with("2: a # in a name")
+}
+
+test "a chance on an event that has causes is refused at its own line" {
+  message = "\"G\" has causes, so its chance is worked out. Give chances only to failures"
+  expect mistake_in("T: any of\n G: chance 1\nG: any of\n a") == "2: {message}"
+  expect mistake_in("T: any of\n G: any of\n  a\n H: any of\n  G: chance 1") == "5: {message}"
+  expect mistake_in("T: any of\n G: any of: chance 1{each("", "\n  a")}") == "2: {message}"
+}
+
+test "a chance can't take the place of a rule" {
+  mistake = mistake_in("T: any of\n a\n{each(" G: chance 1\n  b", "a: chance 1")}")
+  expect mistake.starts_with("3: ") and mistake.contains("\": 2 of\", and not a chance. Give")
+}
+
+test "two chances for one failure are refused, however near they are" {
+  text = "T: all of\n a\n G: any of\n  a: chance 0.5\n H: any of\n  A: chance 0.500000000000000001"
+  expect mistake_in(text) == "6: \"A\" has another chance on line 4. Make them equal, or remove one"
+}
+
+test "a failure without a chance is reported at its first mention, if nothing else is wrong" {
+  text = "T: all of\n a\n b\n G: any of\n  c\n  b\n  a: chance 0"
+  expect mistake_in(text)
+    == "3: \"b\" has no chance, though other failures do. "
+      + "Add one after it, such as \": chance 0.002\""
+  expect mistake_in("{text}\nH: any of\n a") == "8: \"H\" doesn't lead to the top fault"
+}
+
+test "a tree reads the same with chances at some of each failure's uses" (
+  failures: u8,
+  recipes: List<Recipe>,
+  seed: u64,
+) {
+  model = Model.of(failures, recipes)
+  var rng = random.new(seed), rows = model.outline().lines().map(row => "{row}")
+  for failure in 0..model.failures() {
+    var uses = List.filled_by(rows.size, at => at).filter(at => rows[at] == "  e{failure}")
+    rng.shuffle(edit uses)
+    for at in uses[..1 + rng.below(uses.size)] { rows[at].add(": chance {failure}e-18") }
+  }
+
+  text = rows.join("\n")
+  expect summary(text) == summary(model.outline())
+  Outline { tree, chances, .. } = parse(text)
+  expect chances?.map(units => "e{units}") == tree.events[..model.failures()].map(each => each.name)
+}
