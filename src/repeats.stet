@@ -1,5 +1,5 @@
-// Detects the branches that a tree repeats. This only shapes the drawing: the findings come from
-// the tree as it was written.
+// Detects the branches that a tree repeats. This shapes the drawing, and saves work on the chances.
+// The findings come from the tree as it was written.
 part proofs/repeats
 
 import ./tree { Logic, Tree, has_an_effect, logic_tells_twins }
