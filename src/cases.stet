@@ -1,0 +1,143 @@
+// Works out the chance of every event, with a shared cause counted as one event.
+//
+// Going gate by gate is only right if each gate's causes are independent, and they are once it's
+// settled which shared events occur. So on reaching a shared event that's still open, the work
+// splits into two cases, which are weighted by that event's odds. A group has at most 2^n cases for
+// n shared events, and also for n inputs, since no way for those to turn out is in two cases.
+import ./chance { Chance }
+import ./groups { Member, split }
+import ./real { Real, one, zero }
+import ./repeats { detect }
+import ./tree { Logic, Tree }
+import ./votes { Odds, Vote }
+
+// `chances` has an item for each event. For each failure, `gains` has how much the top fault's
+// chance would fall if it never happened.
+pub data Solution { chances: List<Real>, gains: List<Real> }
+
+// What the case in hand says of an event.
+type State = absent | present | open
+
+// How much a cause sways its effect, in the case in hand.
+data Link { cause: Size, effect: Size, sway: Real }
+
+// All the lists but `links` have an item for each event.
+type Solver {
+  states: List<State>,
+  odds: List<Odds>,     // Of an open event, in the case in hand.
+  chances: List<Real>,  // Added up over the cases.
+  sways: List<Real>,    // How much the chance of the group's head moves with this event's.
+  links: List<Link> = [],
+}
+
+// `given` has the chance of each failure, and they're the tree's first events.
+pub fn solve(tree: Tree, given: [Chance]) -> Solution {
+  size = tree.events.size
+  var solver = Solver {
+    states: List.filled(size, State.absent),
+    odds: List.filled(size, Odds.of(0)),
+    chances: List.filled(size, zero),
+    sways: List.filled(size, zero),
+  }
+
+  for failure, chance in given { solver.make_input(failure, Odds.of(chance)) }
+
+  groups = split(tree)
+  for group in groups {
+    odds = solver.explore(group.members, one)
+    solver.make_input(group.head, odds)
+  }
+
+  // An input only sways the top fault by way of its group's head.
+  Solver { chances, sways, .. } = take solver
+  var on_top = List.filled(size, one)
+  for group in reverse groups {
+    for input in group.inputs { on_top[input] = sways[input].times(on_top[group.head]) }
+  }
+
+  repeats = detect(tree)
+  Solution {
+    chances: List.filled_by(size, event => chances[repeats.drawn_event(event)]),
+    gains: List.filled_by(given.size, failure => chances[failure].times(on_top[failure])),
+  }
+}
+
+// Even an input that's certain stays open, since its share depends on what happens without it.
+fn Solver.make_input(edit self, event: Size, odds: Odds) {
+  @states[event] = if odds.yes.is_zero() { :absent } else { :open }
+  @odds[event] = odds
+  @chances[event] = odds.yes
+  @sways[event] = zero
+}
+
+// Goes through the rest of a group's members, in a case whose own chance is `weight`, and returns
+// the odds of the group's head in that case.
+fn Solver.explore(edit self, members: [Member], weight: Real) -> Odds {
+  first_link = @links.size
+  var at = 0
+  loop {
+    member = members[at]
+    if member.gate is some(gate) { @work_out(member.event, gate, weight) }
+    if at == members.size - 1 or (member.is_shared and @states[member.event] == :open) { break }
+    at += 1
+  }
+
+  (event, rest) = (members[at].event, members[at + 1..])
+  odds = match @states[event] {
+    :absent => Odds { yes: zero, no: one }
+    :present => Odds { yes: one, no: zero }
+    :open => if rest.is_empty() { @odds[event] } else { @explore_both(event, rest, weight) }
+  }
+
+  // The gates that were worked out here now have all their sway, and pass it on to their causes.
+  if rest.is_empty() { @sways[event] = weight }
+  for link in reverse @links[first_link..] {
+    @sways[link.cause] = @sways[link.cause].plus(@sways[link.effect].times(link.sway))
+  }
+
+  @links.truncate(first_link)
+  odds
+}
+
+// Explores the case in which a shared event occurs, and the one in which it doesn't.
+fn Solver.explore_both(edit self, event: Size, rest: [Member], weight: Real) -> Odds {
+  Odds { yes, no } = @odds[event]
+  @states[event] = :present
+  with_it = @explore(rest, weight.times(yes))
+  @states[event] = :absent
+  without_it = @explore(rest, weight.times(no))
+  @states[event] = :open
+
+  @sways[event] = @sways[event].plus(weight.times(with_it.yes.distance_to(without_it.yes)))
+  Odds {
+    yes: yes.times(with_it.yes).plus(no.times(without_it.yes)),
+    no: yes.times(with_it.no).plus(no.times(without_it.no)),
+  }
+}
+
+// The shared causes are settled by now, so those that are still open are independent.
+fn Solver.work_out(edit self, event: Size, gate: Logic, weight: Real) {
+  var present = 0, open = 0
+  for cause in gate.causes {
+    present += Int(@states[cause] == :present)
+    open += Int(@states[cause] == :open)
+  }
+
+  if present >= gate.needed {
+    @states[event] = :present
+    @chances[event] = @chances[event].plus(weight)
+  } else if present + open < gate.needed {
+    @states[event] = :absent
+  } else {
+    voters = gate.causes.filter(cause => @states[cause] == :open)
+    vote = Vote.of(voters.map(cause => @odds[cause]), gate.needed - present)
+    for at, cause in voters {
+      @links.push(Link { cause, effect: event, sway: vote.sways[at] })
+    }
+
+    @states[event] = :open
+    @odds[event] = vote.odds
+    @chances[event] = @chances[event].plus(weight.times(vote.odds.yes))
+    @sways[event] = zero
+  }
+}

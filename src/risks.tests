@@ -1,0 +1,101 @@
+import big { Nat }
+import random
+import ./chance { certain }
+import ./outline { Outline }
+import ./samples { Model, Recipe }
+
+// Each event's chance, and each failure's share.
+fn risks_in(text: Str) -> Text {
+  Outline { tree, chances, .. } = outline.parse(text)
+  risks = Risks.of(tree, chances else panic("no chances"))
+  var rows = List<Text>()
+  for event, chance in risks.chances { rows.push("{tree.events[event].name} {chance.text()}") }
+  for failure, share in risks.shares { rows[failure].add(" {share.text()}") }
+  rows.join(", ")
+}
+
+test "a shared cause counts as one event" {
+  expect risks_in("T: all of\n s: chance 0.1\n G: any of\n  s\n  a: chance 0.5")
+    == "s 1.00e-1 100.00%, a 5.00e-1 0.00%, G 5.50e-1, T 1.00e-1"
+}
+
+test "twins occur together" {
+  expect risks_in("T: all of\n G: any of\n  a: chance 0.5\n  b: chance 0.5\n H: 1 of\n  b\n  a")
+    == "a 5.00e-1 33.33%, b 5.00e-1 33.33%, G 7.50e-1, H 7.50e-1, T 7.50e-1"
+}
+
+test "a failure that's certain still has its share" {
+  expect risks_in("T: any of\n s: chance 1\n G: any of\n  s\n  a: chance 0.25")
+    == "s 1.00e0 75.00%, a 2.50e-1 0.00%, G 1.00e0, T 1.00e0"
+}
+
+fn whole(number: Int) -> Nat { Nat.from_u64(u64(number)) }
+
+// Tries every way that the failures can turn out. Each event's chance is returned exactly, in units
+// of 10^-18 to the power of the number of failures.
+fn exact_chances(tree: Tree, given: [Chance]) -> List<Nat> {
+  var totals = List.filled(tree.events.size, Nat.zero())
+  for bits in 0..1 << given.size {
+    var failed = List<Size>(), weight = whole(1)
+    for failure, chance in given {
+      has_failed = ((bits >> failure) & 1) == 1
+      if has_failed { failed.push(failure) }
+      weight = weight.mul(whole(if has_failed { chance } else { certain - chance }))
+    }
+
+    for event, occurs in tree.outcome(failed) {
+      if occurs { totals[event] = totals[event].add(weight) }
+    }
+  }
+
+  totals
+}
+
+// Whether part / total rounds to `shown`, or is within one part in a billion of doing so.
+fn rounds_to(shown: Int, part: Nat, total: Nat) -> Bool {
+  doubled = part.mul(whole(2_000_000_000))
+  (shown == 0 or total.mul(whole((2 * shown - 1) * 999_999_999)).compare(doubled) <= 0)
+    and doubled.compare(total.mul(whole((2 * shown + 1) * 1_000_000_001))) <= 0
+}
+
+fn draw_chance(edit rng: random.Rng) -> Chance {
+  small = (1 + rng.below(999)) * 10.pow(rng.below(16))
+  match rng.below(10) {
+    0 => 0
+    1 => certain
+    2 | 3 => small
+    4 => certain - small
+    else => (1 + rng.below(19)) * (certain / 20)
+  }
+}
+
+// The model's time doubles with each failure, so these trees have up to 7.
+type ExtraFailures = u8 where it % 14 <= 5
+
+test "every chance and share is the exact one, rounded" (
+  failures: ExtraFailures,
+  recipes: List<Recipe>,
+  seed: u64,
+) {
+  model = Model.of(failures, recipes)
+  tree = outline.parse(model.outline()).tree
+  var rng = random.new(seed)
+  given = List<Chance>.filled_by(model.failures(), _ => draw_chance(edit rng))
+  risks = Risks.of(tree, given)
+
+  exact = exact_chances(tree, given)
+  for event, shown in risks.chances {
+    expect if exact[event].is_zero() { shown.text() == "0" } else { 100 <= shown.digits <= 999 }
+    scaled = exact[event].mul(whole(10).pow(2 - shown.exponent))
+    expect rounds_to(shown.digits, scaled, whole(certain).pow(given.size))
+  }
+
+  top = exact[tree.top()]
+  for failure, share in risks.shares {
+    var mended = copy given
+    mended[failure] = 0
+    gain = top.checked_sub(exact_chances(tree, mended)[tree.top()]) else panic("a repair did harm")
+    expect rounds_to(share.hundredths, gain.mul(whole(10_000)), top)
+    if top.is_zero() { expect share.hundredths == 0 }
+  }
+}
