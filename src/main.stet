@@ -9,9 +9,12 @@ import ./folder
 import ./outline { Outline }
 import ./plan { Plan }
 import ./report
+import ./risks { Risks }
 
 // Finds the single failures and pairs that cause the top fault of a tree. The tree is an indented
 // outline, in FILE or on standard input, whose gates end with ": any of", ": all of" or ": 2 of".
+// If its failures end like ": chance 0.002", it also says how likely the top fault is, and what to
+// fix first.
 data Options {
   file: cli.File?,
   out: cli.File?,  // also draw the tree, as SVG pages in this folder
@@ -32,12 +35,13 @@ fn read_outline(file: cli.File?) -> Outline {
 }
 
 fn run(options: Options) {
-  Outline { tree, warnings, .. } = read_outline(options.file)
+  Outline { tree, chances, warnings } = read_outline(options.file)
   for warning in warnings {
     io.print_error("fault-sheets: warning: line {warning.line}: {warning.message}")
   }
 
-  plan = Plan.of(tree, options.trace.map(label => label.upper_ascii())) catch e {
+  risks = chances.map(given => Risks.of(tree, given))
+  plan = Plan.of(tree, options.trace.map(label => label.upper_ascii()), risks) catch e {
     fail Failure.bad_option("--trace: this tree has no finding {e.label}")
   }
 
@@ -53,7 +57,7 @@ fn run(options: Options) {
     io.print_error("Saved {plan.page_count().with_noun("page")}.")
   }
 
-  io.with_stdout(print => print(report.text(plan.tree, plan.found))) catch e {
+  io.with_stdout(print => print(report.text(plan.tree, plan.found, plan.risks))) catch e {
     fail Failure.write_failed("the output is incomplete: {e.text()}")
   }
 }

@@ -348,3 +348,208 @@ test "names of very wide characters are reported as they were written" with scen
       == CommandResult { stdout: report_of_singles(names), stderr: "Saved 2 pages.\n" }
   })
 }
+
+test "with chances, the report goes on to rank the findings and the failures" with scenarios {
+  input = """
+    Leak: all of
+      Filling goes on: any of
+        Valve sticks: chance 0.1
+        Board freezes: chance 0.01
+      No drain: any of
+        Pump blocks: chance 0.2
+        Board freezes
+
+    """
+  stdout = """
+    Top fault: Leak
+
+    Single failures that are enough by themselves: 1
+      S1  [F2] Board freezes
+
+    Pairs in which neither failure is enough alone: 1
+      P1  [F1] Valve sticks  +  [F3] Pump blocks
+
+    Failures in no single or pair: 0
+
+    Chance of the top fault: 2.98e-2
+
+    Singles and pairs, likeliest first:
+      2.00e-2  P1  [F1] Valve sticks  +  [F3] Pump blocks
+      1.00e-2  S1  [F2] Board freezes
+
+    What to fix first:
+      66.44%  [F1] Valve sticks
+      66.44%  [F3] Pump blocks
+      32.89%  [F2] Board freezes
+
+    """
+  with_tool(() => {
+    expect run_command("", input: input) == CommandResult { stdout }
+  })
+}
+
+test "three failures together count, and --trace changes no number" with scenarios {
+  input = """
+    Leak: any of
+      Gasket tears: chance 1e-4
+      Tub overflows: all of
+        Valve sticks: chance 5%
+        Level is misread
+      Door opens: all of
+        Latch wears: Chance 2.0E-01
+        Level is misread
+      Supply leaks: all of
+        Valve sticks: chance 0.050
+        Guard seizes: chance 0.004
+
+    Level is misread: 2 of
+      Switch sticks: chance 0.1
+      Meter reads low: chance 0.1
+      Sensor drifts: chance 0.3
+
+    """
+  stdout = """
+    Top fault: Leak
+
+    Single failures that are enough by themselves: 1
+      S1  [F1] Gasket tears
+
+    Pairs in which neither failure is enough alone: 1
+      P1  [F2] Valve sticks  +  [F4] Guard seizes
+
+    Failures in no single or pair: 4
+      [F3] Latch wears
+      [F5] Switch sticks
+      [F6] Meter reads low
+      [F7] Sensor drifts
+
+    Chance of the top fault: 1.56e-2
+
+    Singles and pairs, likeliest first:
+      2.00e-4  P1  [F2] Valve sticks  +  [F4] Guard seizes
+      1.00e-4  S1  [F1] Gasket tears
+
+    What to fix first:
+      82.76%  [F7] Sensor drifts
+      77.71%  [F3] Latch wears
+      52.11%  [F5] Switch sticks
+      52.11%  [F6] Meter reads low
+      17.56%  [F2] Valve sticks
+      1.20%  [F4] Guard seizes
+      0.63%  [F1] Gasket tears
+
+    """
+  with_tool(() => {
+    expect run_command("--out sheets --trace P1", input: input)
+      == CommandResult { stdout, stderr: "Saved 2 pages.\n" }
+  })
+}
+
+test "tiny chances keep their digits, and a finding with no chance is still listed" with scenarios {
+  input = """
+    Leak: any of
+      Hose bursts: chance 1e-18
+      Code: E4: chance 3e-18
+      Tub drains: all of
+        Power is on: chance 1
+        Seam opens: chance 0
+
+    """
+  stdout = """
+    Top fault: Leak
+
+    Single failures that are enough by themselves: 2
+      S1  [F1] Hose bursts
+      S2  [F2] Code: E4
+
+    Pairs in which neither failure is enough alone: 1
+      P1  [F3] Power is on  +  [F4] Seam opens
+
+    Failures in no single or pair: 0
+
+    Chance of the top fault: 4.00e-18
+
+    Singles and pairs, likeliest first:
+      3.00e-18  S2  [F2] Code: E4
+      1.00e-18  S1  [F1] Hose bursts
+      0  P1  [F3] Power is on  +  [F4] Seam opens
+
+    What to fix first:
+      75.00%  [F2] Code: E4
+      25.00%  [F1] Hose bursts
+      0.00%  [F3] Power is on
+      0.00%  [F4] Seam opens
+
+    """
+  with_tool(() => {
+    expect run_command("", input: input) == CommandResult { stdout }
+  })
+}
+
+test "if the top fault can't happen, every share is 0, and an empty list keeps its heading"
+    with scenarios {
+  input = """
+    Leak: all of
+      Hose bursts: chance 0.5
+      Guard seizes: chance 0
+      Tray cracks: chance 100%
+
+    """
+  stdout = """
+    Top fault: Leak
+
+    Single failures that are enough by themselves: 0
+
+    Pairs in which neither failure is enough alone: 0
+
+    Failures in no single or pair: 3
+      [F1] Hose bursts
+      [F2] Guard seizes
+      [F3] Tray cracks
+
+    Chance of the top fault: 0
+
+    Singles and pairs, likeliest first:
+
+    What to fix first:
+      0.00%  [F1] Hose bursts
+      0.00%  [F2] Guard seizes
+      0.00%  [F3] Tray cracks
+
+    """
+  with_tool(() => {
+    expect run_command("", input: input) == CommandResult { stdout }
+  })
+}
+
+test "a mistake in the chances is refused at its line, and nothing is saved" with scenarios {
+  (input, start) = each(
+    (
+      "Leak: any of\n  Hose bursts\n  Seal tears: 0.02\n  Tub overflows: all of\n"
+        + "    Hose bursts: chance 0.01\n    Pump blocks\n",
+      "line 3: \"Seal tears: 0.02\" has no chance",
+    ),
+    (
+      "Leak: all of\n  Filling goes on: any of\n    Valve sticks: chance 0.1\n"
+        + "    Board freezes: chance 0.01\n  No drain: any of\n    Pump blocks: chance 0.2\n"
+        + "    BOARD FREEZES: chance 0.01%\n",
+      "line 7: \"BOARD FREEZES\" has another chance on line 4",
+    ),
+    (
+      "Leak: any of\n  Hose bursts: chance 0.01\n  No drain: chance 0.1\n\n"
+        + "No drain: any of\n  Pump blocks: chance 0.2\n  Board freezes: chance 0.01\n",
+      "line 3: \"No drain\" has causes",
+    ),
+    (
+      "Leak: any of\n  Hose bursts: chance 0.01\n  Seal tears: chance 1.5\n",
+      "line 3: after \"chance\", write a space and a number from 0 to 1",
+    ),
+  )
+
+  with_tool(() => {
+    result = run_command(each("", "--out sheets"), input: input)
+    expect result.exit_code == 1 and result.stdout == ""
+    expect result.stderr.starts_with("fault-sheets: {start}")
+    expect read_file("sheets/page-001.svg") is none
+  })
+}

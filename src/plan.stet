@@ -12,6 +12,7 @@ import ./pages { Extent, Pages, arrange }
 import ./paper
 import ./repeats { Repeats, detect, first_twin }
 import ./report { finding_labeled, is_choice }
+import ./risks { Risks }
 import ./routes { Marks, Routes, travels }
 import ./tree { Tree }
 
@@ -20,6 +21,7 @@ import ./tree { Tree }
 pub type Plan {
   pub readonly tree: Tree,
   pub readonly found: Findings,
+  pub readonly risks: Risks?,
   pub readonly repeats: Repeats,
   // The label of the only finding that's colored, or none for them all.
   pub readonly traced: Text?,
@@ -118,7 +120,7 @@ spec fn has_triangle_on(page: Int, number: Int, layouts: [Layout], pages: Pages)
 
 pub data NoSuchFinding { label: Text }
 
-pub fn Plan.of(take tree: Tree, take traced: Text? = none) -> Plan {
+pub fn Plan.of(take tree: Tree, take traced: Text? = none, take risks: Risks? = none) -> Plan {
   claim if succeeds {
     result.tree == tree and result.found == find(tree) and result.traced == traced
   }
@@ -149,6 +151,7 @@ pub fn Plan.of(take tree: Tree, take traced: Text? = none) -> Plan {
   Plan {
     tree,
     found,
+    risks,
     repeats,
     traced,
     layouts,

@@ -1,5 +1,6 @@
 // Writes the findings as plain text.
 import ./findings { Findings }
+import ./risks { Finding, Risks }
 import ./tree { Tree }
 
 // The label of a failure, both here and on the sheets. The outline puts failures first.
@@ -36,24 +37,47 @@ pub fn finding_labeled(label: Str, found: Findings) -> Findings? {
   none
 }
 
-pub fn text(tree: Tree, found: Findings) -> Text {
+pub fn text(tree: Tree, found: Findings, risks: Risks?) -> Text {
   var lines: List<Text> = ["Top fault: {tree.events[tree.top()].name}"]
 
   lines.push("\nSingle failures that are enough by themselves: {found.singles.size}")
-  for index, failure in found.singles {
-    lines.push("  {single_label(index)}  {named(tree, failure)}")
-  }
+  for index, _ in found.singles { lines.push("  {described(:single(index), tree, found)}") }
 
   lines.push("\nPairs in which neither failure is enough alone: {found.pairs.size}")
-  for index, (first, second) in found.pairs {
-    lines.push("  {pair_label(index)}  {named(tree, first)}  +  {named(tree, second)}")
-  }
+  for index, _ in found.pairs { lines.push("  {described(:pair(index), tree, found)}") }
 
   unlisted = found.unlisted(tree)
   lines.push("\nFailures in no single or pair: {unlisted.size}")
   for failure in unlisted { lines.push("  {named(tree, failure)}") }
 
+  if risks is some(known) { lines.append(risk_lines(tree, found, known)) }
   lines.join("\n") + "\n"
+}
+
+fn risk_lines(tree: Tree, found: Findings, risks: Risks) -> List<Text> {
+  var lines: List<Text> = ["\nChance of the top fault: {risks.chances[tree.top()].text()}"]
+
+  lines.push("\nSingles and pairs, likeliest first:")
+  for (finding, chance) in risks.rank_findings(found) {
+    lines.push("  {chance.text()}  {described(finding, tree, found)}")
+  }
+
+  lines.push("\nWhat to fix first:")
+  for (failure, share) in risks.rank_failures() {
+    lines.push("  {share.text()}  {named(tree, failure)}")
+  }
+
+  lines
+}
+
+fn described(finding: Finding, tree: Tree, found: Findings) -> Text {
+  match finding {
+    :single(index) => "{single_label(index)}  {named(tree, found.singles[index])}"
+    :pair(index) => {
+      (first, second) = found.pairs[index]
+      "{pair_label(index)}  {named(tree, first)}  +  {named(tree, second)}"
+    }
+  }
 }
 
 fn named(tree: Tree, failure: Size) -> Text {

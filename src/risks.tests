@@ -99,3 +99,22 @@ test "every chance and share is the exact one, rounded" (
     if top.is_zero() { expect share.hundredths == 0 }
   }
 }
+
+test "the ranks go by the printed values, and ties by the labels" {
+  text = """
+    T: any of
+      G: all of
+        a: chance 0.1
+        b: chance 0.10004
+      c: chance 0
+      d: chance 0.009996
+      e: chance 0.010001
+      f: chance 0.002
+      g2: chance 0.5
+    """
+  Outline { tree, chances, .. } = outline.parse(text)
+  risks = Risks.of(tree, chances else panic("no chances"))
+  expect risks.rank_findings(findings.find(tree)).map(ranked => ranked.0)
+    == [:single(4), :single(1), :single(2), :pair(0), :single(3), :single(0)]
+  expect risks.rank_failures().map(ranked => ranked.0) == [6, 0, 1, 3, 4, 5, 2]
+}
