@@ -47,6 +47,26 @@ pub inline fn Real.times(self, other: Real) -> Real {
   normalized(@mantissa.mul_high(other.mantissa), @exponent + other.exponent + 64)
 }
 
+// Multiplies the first of `rising` by the last of `falling`, and so on, and adds up the products.
+// This is several times as fast as `times` and `plus`, since it only normalizes once.
+pub fn sum_of_products(rising: [Real], falling: [Real]) -> Real {
+  require rising.size == falling.size
+
+  var largest = 2 * zero.exponent, total: i128 = 0
+  for at, a in rising {
+    largest = max(largest, a.exponent + falling[falling.size - 1 - at].exponent)
+  }
+
+  for at, a in rising {
+    b = falling[falling.size - 1 - at]
+    shift = largest - (a.exponent + b.exponent)
+    if shift < 64 { total += a.mantissa.mul_high(b.mantissa) >> shift }
+  }
+
+  excess = Int(total >> 64).bit_width()
+  normalized(u64(total >> excess), largest + 64 + excess)
+}
+
 pub fn Real.over(self, divisor: Real) -> Real {
   require not divisor.is_zero()
 

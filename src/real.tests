@@ -30,3 +30,12 @@ test "floor drops the fraction" {
   expect Real.of(7).over(Real.of(2)).floor() == 3
   expect zero.floor() == 0 and Real.of_chance(1).floor() == 0 and Real.of_chance(certain) == one
 }
+
+test "a sum of products is right to 61 bits for each term" (terms: List<(u64, i8, u64, i8)>) {
+  rising = terms.map(term => normalized(term.0, term.1))
+  others = terms.map(term => normalized(term.2, term.3))
+  var sum = Nat.zero()
+  for at, factor in rising { sum = sum.add(exact(factor).mul(exact(others[at]))) }
+  found = exact(sum_of_products(rising, others.reversed())).shl(1000)
+  expect is_near(found, sum, sum.mul(Nat.from_u64(u64(terms.size))))
+}
