@@ -15,8 +15,26 @@ import ./votes { Odds, Vote }
 // chance would fall if it never happened.
 pub data Solution { chances: List<Real>, gains: List<Real> }
 
-// What the case in hand says of an event.
-type State = absent | present | open
+pub data TooTangled {}
+
+// Work is counted and not timed, so that every machine refuses the same trees. A step is one look
+// at a cause, and the other costs were measured against that.
+const steps_per_visit = 20
+const steps_per_split = 60
+const steps_per_voter = 500
+const steps_per_count = 20
+
+// This has to be enough for any 20 failures and 100 gates, which have at most 6,950 causes in all.
+// Each of the 2^20 ways for those to fail costs at most 9,410 steps to visit and split them. A case
+// with n open causes covers 2^n ways, so each way adds at most 4,475 for links and 4,940 for votes.
+pub const max_steps = 20_000_000_000
+
+// What the case in hand says of an event. One sum counts both the present causes and the open ones.
+table State | counts_as: Int {
+  absent    | 0
+  present   | 1
+  open      | 1 << 32
+}
 
 // How much a cause sways its effect, in the case in hand.
 data Link { cause: Size, effect: Size, sway: Real }
@@ -28,16 +46,18 @@ type Solver {
   chances: List<Real>,  // Added up over the cases.
   sways: List<Real>,    // How much the chance of the group's head moves with this event's.
   links: List<Link> = [],
+  steps_left: Int,
 }
 
 // `given` has the chance of each failure, and they're the tree's first events.
-pub fn solve(tree: Tree, given: [Chance]) -> Solution {
+pub fn solve(tree: Tree, given: [Chance], steps: Int = max_steps) -> Solution {
   size = tree.events.size
   var solver = Solver {
     states: List.filled(size, State.absent),
     odds: List.filled(size, Odds.of(0)),
     chances: List.filled(size, zero),
     sways: List.filled(size, zero),
+    steps_left: steps,
   }
 
   for failure, chance in given { solver.make_input(failure, Odds.of(chance)) }
@@ -76,6 +96,7 @@ fn Solver.explore(edit self, members: [Member], weight: Real) -> Odds {
   first_link = @links.size
   var at = 0
   loop {
+    @spend(steps_per_visit)
     member = members[at]
     if member.gate is some(gate) { @work_out(member.event, gate, weight) }
     if at == members.size - 1 or (member.is_shared and @states[member.event] == :open) { break }
@@ -101,6 +122,7 @@ fn Solver.explore(edit self, members: [Member], weight: Real) -> Odds {
 
 // Explores the case in which a shared event occurs, and the one in which it doesn't.
 fn Solver.explore_both(edit self, event: Size, rest: [Member], weight: Real) -> Odds {
+  @spend(steps_per_split)
   Odds { yes, no } = @odds[event]
   @states[event] = :present
   with_it = @explore(rest, weight.times(yes))
@@ -117,11 +139,10 @@ fn Solver.explore_both(edit self, event: Size, rest: [Member], weight: Real) -> 
 
 // The shared causes are settled by now, so those that are still open are independent.
 fn Solver.work_out(edit self, event: Size, gate: Logic, weight: Real) {
-  var present = 0, open = 0
-  for cause in gate.causes {
-    present += Int(@states[cause] == :present)
-    open += Int(@states[cause] == :open)
-  }
+  @spend(gate.causes.size)
+  var counts = 0
+  for cause in gate.causes { counts += @states[cause].counts_as }
+  (present, open) = (counts % State.open.counts_as, counts / State.open.counts_as)
 
   if present >= gate.needed {
     @states[event] = :present
@@ -129,15 +150,32 @@ fn Solver.work_out(edit self, event: Size, gate: Logic, weight: Real) {
   } else if present + open < gate.needed {
     @states[event] = :absent
   } else {
-    voters = gate.causes.filter(cause => @states[cause] == :open)
-    vote = Vote.of(voters.map(cause => @odds[cause]), gate.needed - present)
-    for at, cause in voters {
-      @links.push(Link { cause, effect: event, sway: vote.sways[at] })
-    }
-
+    odds = @vote(event, gate.causes, gate.needed - present)
     @states[event] = :open
-    @odds[event] = vote.odds
-    @chances[event] = @chances[event].plus(weight.times(vote.odds.yes))
+    @odds[event] = odds
+    @chances[event] = @chances[event].plus(weight.times(odds.yes))
     @sways[event] = zero
   }
+}
+
+// Returns the odds that `needed` of an event's open causes occur, and links each of them to it.
+fn Solver.vote(edit self, effect: Size, causes: [Size], needed: Size) -> Odds {
+  @spend(steps_per_visit + causes.size)
+  first_link = @links.size
+  for cause in causes {
+    if @states[cause] == :open { @links.push(Link { cause, effect, sway: one }) }
+  }
+
+  voters = @links.size - first_link
+  if voters == 1 { return @odds[@links[first_link].cause] }
+
+  @spend(steps_per_voter * voters + steps_per_count * needed * (voters - needed + 1))
+  Vote { odds, sways } = Vote.of(@links[first_link..].map(link => @odds[link.cause]), needed)
+  for at, sway in sways { @links[first_link + at].sway = sway }
+  odds
+}
+
+fn Solver.spend(edit self, steps: Int) {
+  if steps > @steps_left { fail TooTangled {} }
+  @steps_left -= steps
 }

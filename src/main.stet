@@ -5,6 +5,7 @@
 import cli
 import io
 import system
+import ./cases { TooTangled }
 import ./folder
 import ./outline { Outline }
 import ./plan { Plan }
@@ -40,7 +41,12 @@ fn run(options: Options) {
     io.print_error("fault-sheets: warning: line {warning.line}: {warning.message}")
   }
 
-  risks = chances.map(given => Risks.of(tree, given))
+  risks = chances.map(given => Risks.of(tree, given)) catch TooTangled {} {
+    fail Failure.bad_tree(
+      "this tree is too tangled to work out its chances exactly. It still runs without chances"
+    )
+  }
+
   plan = Plan.of(tree, options.trace.map(label => label.upper_ascii()), risks) catch e {
     fail Failure.bad_option("--trace: this tree has no finding {e.label}")
   }
