@@ -78,11 +78,16 @@ fn draw_links(plan: Plan, layout: Layout) -> Html {
 fn draw_spot(plan: Plan, spot: Spot, row: Row) -> Html {
   marks = plan.marks_of(spot)
   color = if marks.has_single { " single" } else if marks.has_pair { " pair" } else { "" }
-  kind = if spot.card.is_event { "event{color}" } else { "more{color}" }
+  kind = if spot.card.event is not none { "event{color}" } else { "more{color}" }
   left = spot.x - box_width / 2
   height = row.bottom - row.top
   box: Html = "<rect x='{left}' y='{row.top}' width='{box_width}' height='{height}' rx='5'/>"
-  text = spot.card.label.draw(spot.x, row.top + (height - spot.card.label.height()) / 2)
+
+  label = spot.card.label
+  chance = plan.chance_of(spot).map(shown => Style.chance.line("chance {shown.text()}"))
+  top = row.top + (height - label.height() - (chance?.height() else 0)) / 2
+  var text = label.draw(spot.x, top)
+  if chance is some(line) { text.add(line.draw(spot.x, top + label.height())) }
   "<g class='{kind}'>{draw_symbol(plan, spot.card.symbol, spot.x, row.bottom)}{box}{text}</g>\n"
 }
 

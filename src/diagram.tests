@@ -1,5 +1,5 @@
 import ./outline
-import ./samples { words_in }
+import ./samples { plan_with_chances, words_in }
 
 fn figure_of(text: Str, number: Size) -> Figure {
   draw(Plan.of(outline.parse(text).tree), number, 1022)
@@ -73,4 +73,22 @@ test "a failure that's drawn in several places has a second ring at each" {
 test "a failure that's drawn once has none, even in a shared branch or under twins" {
   expect ringed_in("T: all of\n G\n H: any of\n  G\n  c\nG: any of\n a\n b") == ""
   expect ringed_in(shared) == ""
+}
+
+test "a failure, a gate and a box above a triangle each show their own chance" {
+  plan = plan_with_chances(
+    "T: 2 of\n G: all of\n  a: chance 0.1\n  b: chance 0.2\n H: any of\n  G\n  c: chance 0.5"
+  )
+
+  expect words_in(draw(plan, 0, 1022).markup)
+    == "Top fault|≥2|T|chance 2.00e-2|1|page 1|G|chance 2.00e-2|ANY|H|chance 5.10e-1|"
+      + "1|page 1|G|chance 2.00e-2|F3|c|chance 5.00e-1"
+  expect words_in(draw(plan, 1, 1022).markup)
+    .ends_with("|G|chance 2.00e-2|F1|a|chance 1.00e-1|F2|b|chance 2.00e-1")
+}
+
+test "a dashed box shows no chance" {
+  plan = plan_with_chances("T: 3 of" + List.filled_by(8, at => "\n f{at}: chance 0").join(""))
+  expect words_in(draw(plan, 0, 1022).markup).ends_with("|f5|chance 0|1|page 1|2 more causes")
+  expect words_in(draw(plan, 1, 1022).markup).ends_with("|“T”|F7|f6|chance 0|F8|f7|chance 0")
 }

@@ -21,7 +21,7 @@ const min_columns = 2  // This leaves room for a heading, and for a triangle bes
 pub type Symbol = gate(event: Size) | failure(event: Size) | triangle(number: Size) | nothing
 
 // A box that's no event of the tree only stands for more causes, and is dashed.
-pub data Card { label: Paragraph, is_event: Bool, symbol: Symbol }
+pub data Card { label: Paragraph, event: Size?, symbol: Symbol }
 
 // The causes whose routes go through a box, as positions among the causes of `effect`.
 pub data Span { effect: Size, from: Int, to: Int }
@@ -38,7 +38,7 @@ pub data Layout { spots: List<Spot>, rows: List<Row>, columns: Int, remark: Para
 fn label(text: Str) -> Paragraph { Style.label.wrap(text, box_width - 2 * box_padding) }
 
 fn event_card(tree: Tree, event: Size, symbol: Symbol) -> Card {
-  Card { label: label(tree.events[event].name), is_event: true, symbol }
+  Card { label: label(tree.events[event].name), event, symbol }
 }
 
 fn remaining_causes(tree: Tree, head: Head) -> Text {
@@ -48,7 +48,7 @@ fn remaining_causes(tree: Tree, head: Head) -> Text {
 fn head_card(tree: Tree, head: Head) -> Card {
   if head.first_cause == 0 { return event_card(tree, head.event, :gate(head.event)) }
   text = "{remaining_causes(tree, head)} of “{tree.events[head.event].name}”"
-  Card { label: label(text), is_event: false, symbol: :nothing }
+  Card { label: label(text), event: none, symbol: :nothing }
 }
 
 fn node_card(tree: Tree, branches: [Branch], node: Node) -> Card {
@@ -58,7 +58,7 @@ fn node_card(tree: Tree, branches: [Branch], node: Node) -> Card {
     :transfer(event, triangle) => event_card(tree, event, :triangle(triangle))
     :more(triangle) => {
       text = remaining_causes(tree, branches[triangle].head)
-      Card { label: label(text), is_event: false, symbol: :triangle(triangle) }
+      Card { label: label(text), event: none, symbol: :triangle(triangle) }
     }
   }
 }
@@ -142,11 +142,13 @@ fn place_causes(
   spots[parent].x = (middles[0] + middles[middles.size - 1]) / 2
 }
 
-// The boxes in a row are all as tall as its longest label needs.
-fn measure_rows(spots: [Spot], count: Int) -> List<Row> {
+// The boxes in a row are all as tall as its longest label needs, with a line for any chance.
+fn measure_rows(spots: [Spot], count: Int, has_chances: Bool) -> List<Row> {
   var heights = List.filled(count, min_box_height)
   for spot in spots {
-    heights[spot.row] = max(heights[spot.row], spot.card.label.height() + 2 * box_padding)
+    var needed = spot.card.label.height() + 2 * box_padding
+    if has_chances and spot.card.event is not none { needed += Style.chance.line_height }
+    heights[spot.row] = max(heights[spot.row], needed)
   }
 
   var rows = List<Row>(), top = 0
@@ -168,7 +170,13 @@ fn remark_on(head: Head, tree: Tree, repeats: Repeats) -> Text? {
   if twins.is_empty() { none } else { "Also stands for {twins.join(", ")}" }
 }
 
-pub fn Layout.of(branch: Branch, branches: [Branch], tree: Tree, repeats: Repeats) -> Layout {
+pub fn Layout.of(
+  branch: Branch,
+  branches: [Branch],
+  tree: Tree,
+  repeats: Repeats,
+  has_chances: Bool,
+) -> Layout {
   proved require is_true_branch(branch, tree, heads_of(branches))
 
   claim result.shows(branch, tree, heads_of(branches))
@@ -179,7 +187,7 @@ pub fn Layout.of(branch: Branch, branches: [Branch], tree: Tree, repeats: Repeat
   var next_x = (1 - branch.columns()) * column_width / 2
   place_causes(tree, branches, branch.causes, span, 0, edit spots, edit next_x)
 
-  rows = measure_rows(spots, branch.rows())
+  rows = measure_rows(spots, branch.rows(), has_chances)
   columns = max(branch.columns(), min_columns)
   remark = remark_on(branch.head, tree, repeats).map(text => {
     Style.note.wrap(text, columns * column_width - 2 * heading_padding)

@@ -51,6 +51,7 @@ fn text_width(text: Str) -> Int {
 pub table Style | size: Int | line_height: Int {
   title         | 21        | 26
   label         | 12        | 15
+  chance        | 11        | 15
   cell          | 13        | 16
   note          | 12        | 16
 }
@@ -84,6 +85,11 @@ pub fn Style.wrap(self, text: Str, width: Int) -> Paragraph {
   Paragraph { style: self, markup: lines.map(line => escaped(line)), lines }
 }
 
+// Text that's known to be short enough for one line.
+pub fn Style.line(self, text: Str) -> Paragraph {
+  Paragraph { style: self, lines: [text], markup: [escaped(text)] }
+}
+
 fn escaped(text: Str) -> Html { "{text}" }
 
 // Makes links of the paragraph's last numbers, one for each of these files, in order.
@@ -105,7 +111,7 @@ pub fn Paragraph.link_last_numbers(edit self, take files: List<Text>) {
 
 pub fn Paragraph.height(self) -> Int { @lines.size * @style.line_height }
 
-// `x` is the middle of a label, and the left edge of any other style.
+// `x` is the middle of a label or a chance, and the left edge of any other style.
 pub fn Paragraph.draw(self, x: Int, top: Int) -> Html {
   var rows = List<Html>()
   for index, line in @markup {

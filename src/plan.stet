@@ -13,6 +13,7 @@ import ./paper
 import ./repeats { Repeats, detect, first_twin }
 import ./report { finding_labeled, is_choice }
 import ./risks { Risks }
+import ./rounding { Rounded }
 import ./routes { Marks, Routes, travels }
 import ./tree { Tree }
 
@@ -138,7 +139,7 @@ pub fn Plan.of(take tree: Tree, take traced: Text? = none, take risks: Risks? = 
 
   routes = Routes.of(colored, tree, repeats)
   branches = cut(tree, repeats)
-  layouts = branches.map(branch => Layout.of(branch, branches, tree, repeats))
+  layouts = branches.map(branch => Layout.of(branch, branches, tree, repeats, risks is not none))
   proof layouts_follow_branches(layouts, branches, tree)
 
   // A list of referring pages nearly always fits on one line. If not, its page may grow a little.
@@ -163,6 +164,9 @@ pub fn Plan.of(take tree: Tree, take traced: Text? = none, take risks: Risks? = 
 }
 
 pub fn Plan.page_count(self) -> Int { @pages.count + @listing.page_count() }
+
+// The chance that a box shows, if any.
+pub fn Plan.chance_of(self, spot: Spot) -> Rounded? { (try @risks).chances[try spot.card.event] }
 
 // Which kinds of route color a box, and the line above it.
 pub fn Plan.marks_of(self, spot: Spot) -> Marks {

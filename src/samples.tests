@@ -1,5 +1,8 @@
 // Trees and helpers for the tests of several modules.
 import markup
+import ./outline { Outline }
+import ./plan { Plan }
+import ./risks { Risks }
 
 pub const washer: Str = embed "../examples/washer.txt"
 
@@ -76,6 +79,11 @@ pub fn Model.cuts(self) -> List<List<Int>> {
   }
 
   cuts
+}
+
+pub fn plan_with_chances(text: Str) -> Plan {
+  Outline { tree, chances, .. } = outline.parse(text)
+  Plan.of(tree, risks: Risks.of(tree, chances else panic("the outline has no chances")))
 }
 
 // All the text that a drawing shows, in order. A link doesn't split its line.

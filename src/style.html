@@ -6,6 +6,7 @@ text { font-family: "Liberation Sans", Arial, Helvetica, sans-serif; fill: #1f29
 .note { font-size: 12px; fill: #52606d; }
 .folio { font-size: 13px; fill: #52606d; text-anchor: end; }
 .label { font-size: 12px; text-anchor: middle; }
+.chance { font-size: 11px; font-weight: bold; text-anchor: middle; }
 .caption { font-size: 11px; fill: #52606d; text-anchor: middle; }
 .line, .hook { fill: none; stroke: #8a96a3; stroke-width: 1.4; stroke-linejoin: round; }
 .event rect, .more rect, .gate path, .failure circle, .triangle path {
