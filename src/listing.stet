@@ -6,20 +6,30 @@ import ./lettering { Paragraph, Style }
 import ./pages { Pages, page_list, wrap_with_links }
 import ./paper { Figure, content_width }
 import ./report { failure_label, pair_label, single_label }
+import ./risks { Finding, Risks }
+import ./rounding { Rounded, Share }
 import ./tree { Tree }
 
 const heading_height = 38
 const padding = 4
 const label_width = 84
-const cell_width = (content_width - label_width) / 2
+const number_width = 84  // For a chance or a share, if the tree has chances.
 
-// A finding's row has its index among the singles or the pairs.
-type Row = heading(Text) | single(Size) | pair(Size)
+type Row = heading(Text) | finding(Finding, chance: Rounded?) | fix(failure: Size, Share)
+
+fn cell_width(has_chances: Bool) -> Int {
+  (content_width - label_width - if has_chances { number_width } else { 0 }) / 2
+}
 
 // `cells` describes each failure once, since it may be in a great many pairs.
 pub type Listing { found: Findings, cells: Map<Size, Paragraph>, pages: List<List<Row>> }
 
-fn describe_failures(tree: Tree, layouts: [Layout], pages: Pages) -> Map<Size, Paragraph> {
+fn describe_failures(
+  tree: Tree,
+  layouts: [Layout],
+  pages: Pages,
+  width: Int,
+) -> Map<Size, Paragraph> {
   var drawn_on = Map<Size, List<Int>>()
   for number, layout in layouts {
     for spot in layout.spots {
@@ -31,7 +41,7 @@ fn describe_failures(tree: Tree, layouts: [Layout], pages: Pages) -> Map<Size, P
   var cells = Map<Size, Paragraph>()
   for event, on in drawn_on {
     text = "{failure_label(event)} · {tree.events[event].name} ({page_list(on)})"
-    cells[event] = wrap_with_links(text, on, Style.cell, cell_width - 30)
+    cells[event] = wrap_with_links(text, on, Style.cell, width - 30)
   }
 
   cells
@@ -41,15 +51,35 @@ fn rows_of(found: Findings) -> List<Row> {
   singles = if found.singles.is_empty() { "none" } else { "{found.singles.size}" }
   pairs = if found.pairs.is_empty() { "none" } else { "{found.pairs.size}" }
   var rows: List<Row> = [:heading("Single failures that are enough by themselves: {singles}")]
-  for index, _ in found.singles { rows.push(:single(index)) }
+  for index, _ in found.singles { rows.push(:finding(:single(index), none)) }
   rows.push(:heading("Pairs in which neither failure is enough alone: {pairs}"))
-  for index, _ in found.pairs { rows.push(:pair(index)) }
+  for index, _ in found.pairs { rows.push(:finding(:pair(index), none)) }
   rows
 }
 
-pub fn Listing.of(found: Findings, tree: Tree, layouts: [Layout], pages: Pages) -> Listing {
-  var listing = Listing { found, cells: describe_failures(tree, layouts, pages), pages: [] }
-  rows = rows_of(found)
+fn ranked_rows_of(found: Findings, risks: Risks, tree: Tree) -> List<Row> {
+  ranked = risks.rank_findings(found)
+  var rows: List<Row> = [
+    :heading("Chance of the top fault: {risks.chances[tree.top()].text()}"),
+    :heading("Singles and pairs, likeliest first{if ranked.is_empty() { ": none" } else { "" }}"),
+  ]
+
+  for (finding, chance) in ranked { rows.push(:finding(finding, chance)) }
+  rows.push(:heading("What to fix first"))
+  for (failure, share) in risks.rank_failures() { rows.push(:fix(failure, share)) }
+  rows
+}
+
+pub fn Listing.of(
+  found: Findings,
+  risks: Risks?,
+  tree: Tree,
+  layouts: [Layout],
+  pages: Pages,
+) -> Listing {
+  cells = describe_failures(tree, layouts, pages, cell_width(risks is not none))
+  var listing = Listing { found, cells, pages: [] }
+  rows = if risks is some(known) { ranked_rows_of(found, known, tree) } else { rows_of(found) }
   room = paper.body_height(tree)
   var page = List<Row>(), used = 0
   for index, row in rows {
@@ -81,8 +111,9 @@ fn Listing.cell(self, failure: Size) -> read Paragraph {
 fn Listing.height_of(self, row: Row) -> Int {
   match row {
     :heading(_) => heading_height
-    :single(index) => @cell(@found.singles[index]).height() + 2 * padding
-    :pair(index) => {
+    :fix(failure, _) => @cell(failure).height() + 2 * padding
+    :finding(:single(index), _) => @cell(@found.singles[index]).height() + 2 * padding
+    :finding(:pair(index), _) => {
       (first, second) = @found.pairs[index]
       max(@cell(first).height(), @cell(second).height()) + 2 * padding
     }
@@ -103,22 +134,41 @@ pub fn Listing.draw(self, page: Int) -> Figure {
 fn Listing.draw_row(self, row: Row) -> Html {
   match row {
     :heading(text) => "<text class='section' y='27'>{text}</text>"
-    :single(index) => {
-      cells = @cell(@found.singles[index]).draw(label_width, padding)
-      finding("single", single_label(index), cells, @height_of(row))
+    :finding(finding, chance) => {
+      kind = if finding is :single(_) { "finding single" } else { "finding pair" }
+      on_band(kind, @draw_finding(finding, chance), @height_of(row))
     }
-    :pair(index) => {
-      (first, second) = @found.pairs[index]
-      middle = label_width + cell_width
-      plus: Html = "<text class='tag' x='{middle - 20}' y='17'>+</text>"
-      cells: Html =
-        "{@cell(first).draw(label_width, padding)}{plus}{@cell(second).draw(middle, padding)}"
-      finding("pair", pair_label(index), cells, @height_of(row))
+    :fix(failure, share) => {
+      cell = @cell(failure).draw(number_width + 10, padding)
+      on_band("fix", "{draw_number(share.text())}{cell}", @height_of(row))
     }
   }
 }
 
-fn finding(kind: Str, label: Str, cells: Html, height: Int) -> Html {
+fn Listing.draw_finding(self, finding: Finding, chance: Rounded?) -> Html {
+  number: Html = if chance is some(shown) { draw_number(shown.text()) } else { "" }
+  start = if chance is none { 0 } else { number_width }
+  left = start + label_width
+  match finding {
+    :single(index) => {
+      cell = @cell(@found.singles[index]).draw(left, padding)
+      "{number}{draw_tag(single_label(index), start + 10)}{cell}"
+    }
+    :pair(index) => {
+      (first, second) = @found.pairs[index]
+      middle = left + cell_width(chance is not none)
+      plus = draw_tag("+", middle - 20)
+      cells: Html = "{@cell(first).draw(left, padding)}{plus}{@cell(second).draw(middle, padding)}"
+      "{number}{draw_tag(pair_label(index), start + 10)}{cells}"
+    }
+  }
+}
+
+fn draw_number(text: Str) -> Html { Style.cell.line(text).draw(10, padding) }
+
+fn draw_tag(text: Str, x: Int) -> Html { "<text class='tag' x='{x}' y='17'>{text}</text>" }
+
+fn on_band(kind: Str, contents: Html, height: Int) -> Html {
   band: Html = "<rect width='{content_width}' height='{height - 2}' y='1' rx='4'/>"
-  "<g class='finding {kind}'>{band}<text class='tag' x='10' y='17'>{label}</text>{cells}</g>"
+  "<g class='{kind}'>{band}{contents}</g>"
 }

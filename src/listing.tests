@@ -1,6 +1,6 @@
 import ./outline
 import ./plan { Plan }
-import ./samples { words_in }
+import ./samples { plan_with_chances, words_in }
 
 fn listing_of(text: Str) -> Listing { Plan.of(outline.parse(text).tree).listing }
 
@@ -25,4 +25,17 @@ test "a long list runs over pages, loses no row, and leaves no heading by itself
   for index, page in listing.pages {
     expect listing.draw(index).height <= 664 and page[page.size - 1] is not :heading(_)
   }
+}
+
+test "with chances, the top fault's comes first, then the ranked findings, then what to fix" {
+  text = "T: any of\n a: chance 0.01\n G: all of\n  b: chance 0.1\n  c: chance 0.2"
+  expect words_in(plan_with_chances(text).listing.draw(0).markup)
+    == "Chance of the top fault: 2.98e-2|Singles and pairs, likeliest first|"
+      + "2.00e-2|P1|F2 · b (page 1)|+|F3 · c (page 1)|1.00e-2|S1|F1 · a (page 1)|"
+      + "What to fix first|66.44%|F2 · b (page 1)|66.44%|F3 · c (page 1)|32.89%|F1 · a (page 1)"
+}
+
+test "a tree with chances and no findings says so" {
+  plan = plan_with_chances("T: all of\n a: chance 1\n b: chance 1\n c: chance 1")
+  expect words_in(plan.listing.draw(0).markup).contains("first: none|What to fix first|100.00%|F1")
 }

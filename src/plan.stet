@@ -148,7 +148,7 @@ pub fn Plan.of(take tree: Tree, take traced: Text? = none, take risks: Risks? = 
   })
 
   pages = arrange(extents, layouts.map(layout => layout.triangles()), paper.body_height(tree))
-  listing = Listing.of(found, tree, layouts, pages)
+  listing = Listing.of(found, risks, tree, layouts, pages)
   Plan {
     tree,
     found,

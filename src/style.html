@@ -33,6 +33,7 @@ text { font-family: "Liberation Sans", Arial, Helvetica, sans-serif; fill: #1f29
 .cell { font-size: 13px; }
 .tag { font-size: 13px; font-weight: bold; }
 .finding rect { stroke: none; }
+.fix rect { fill: #eef0f3; }
 .single .tag { fill: #c9281d; }
 .pair .tag { fill: #1659b5; }
 </style>
