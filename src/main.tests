@@ -553,3 +553,11 @@ test "a mistake in the chances is refused at its line, and nothing is saved" wit
     expect read_file("sheets/page-001.svg") is none
   })
 }
+
+test "the washer's chances only add to its report" with scenarios {
+  with_tool(() => {
+    result = run_command("", input: samples.washer_with_chances)
+    expect result.stdout.starts_with(run_command("washer").stdout + "\nChance of the top fault: ")
+    expect result.stderr == ""
+  })
+}

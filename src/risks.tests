@@ -118,3 +118,9 @@ test "the ranks go by the printed values, and ties by the labels" {
     == [:single(4), :single(1), :single(2), :pair(0), :single(3), :single(0)]
   expect risks.rank_failures().map(ranked => ranked.0) == [6, 0, 1, 3, 4, 5, 2]
 }
+
+test "with every failure at 0.001, the washer's chance of a leak is 2.03e-3" {
+  tree = outline.parse(samples.washer).tree
+  risks = Risks.of(tree, List<Chance>.filled(27, certain / 1000))
+  expect risks.chances[tree.top()].text() == "2.03e-3"
+}

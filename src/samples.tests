@@ -5,6 +5,7 @@ import ./plan { Plan }
 import ./risks { Risks }
 
 pub const washer: Str = embed "../examples/washer.txt"
+pub const washer_with_chances: Str = embed "../examples/washer-chances.txt"
 
 // A generated gate. Its numbers are reduced to fit the events that come before it.
 pub data Recipe { needed: u8, first: u8, more: List<u8> }
