@@ -3,13 +3,16 @@
 following the lines and the triangles. What it reads has to be the tree that was written."""
 import glob
 import itertools
+import math
 import os
 import random
 import re
 import string
 import subprocess
+from fractions import Fraction
 from types import SimpleNamespace
 
+import exact
 import svg
 from svg import SVG
 
@@ -53,11 +56,12 @@ def random_tree(rng):
     return gates
 
 
-def outline(gates):
+def outline(gates, chances):
+    endings = {name: f": chance {chance}" for name, chance in chances.items()}
     lines = []
     for name, (needed, causes) in reversed(gates.items()):
         rule = "any" if needed == 1 else "all" if needed == len(causes) else needed
-        lines += [f"{name}: {rule} of"] + [f"  {cause}" for cause in causes]
+        lines += [f"{name}: {rule} of"] + [f"  {cause}{endings.get(cause, '')}" for cause in causes]
     return "\n".join(lines)
 
 
@@ -106,13 +110,14 @@ def check_apart_and_inside(areas, outer):
 
 
 def read_box(group):
-    area, labels = frame_of(group), of_class(group, "label")
-    check_apart_and_inside(text_areas(labels), (area[0] + 3, area[1] + 3, area[2] - 3, area[3] - 3))
+    area, labels, chance = frame_of(group), of_class(group, "label"), of_class(group, "chance")
+    check_apart_and_inside(text_areas(labels + chance),
+                           (area[0] + 3, area[1] + 3, area[2] - 3, area[3] - 3))
     link = group.find(SVG + "a")
     return SimpleNamespace(
         name=squeeze(text_of(labels)), area=area, causes=[], has_line=False, line_colors=set(),
         color=svg.hue_of(group.find(SVG + "rect").get("stroke")),
-        is_more="more" in group.get("class"),
+        is_more="more" in group.get("class"), chance=text_of(chance),
         gate=text_of(of_class(group, "gate")), failure=text_of(of_class(group, "failure")),
         triangle=text_of(of_class(group, "triangle")), caption=text_of(of_class(group, "caption")),
         rings=len({circle.get("r") for circle in group.iter(SVG + "circle")}),
@@ -160,7 +165,7 @@ def read_branch(panel, page):
 def check_page(root):
     """Nothing overlaps or leaves the page, which is only taller than A4 if it has to be."""
     body, key = root.findall(SVG + "g")
-    panels, rows = body.findall(SVG + "g[@id]"), of_class(body, "finding")
+    panels, rows = body.findall(SVG + "g[@id]"), of_class(body, "finding") + of_class(body, "fix")
     width, height = int(root.get("width")), int(root.get("height"))
     assert root.get("viewBox") == f"0 0 {width} {height}"
     for row in rows:
@@ -186,7 +191,7 @@ def check_links(element, page_list):
 
 
 def read_pages(folder):
-    """Returns the branches by their triangles' numbers, the rows of the findings, and the line
+    """Returns the branches by their triangles' numbers, the rows of the table, and the line
     that gives each page's number."""
     branches, rows, folios = {}, [], []
     for page, file in enumerate(sorted(glob.glob(f"{folder}/*")), 1):
@@ -200,9 +205,9 @@ def read_pages(folder):
             branches[branch.number] = branch
         for heading in of_class(body, "heading"):
             check_links(heading, r"referred to from pages? ([\d, ]+)")
-        for row in of_class(body, "finding"):
+        for row in [] if of_class(body, "panel") else body:
             check_links(row, r"\(pages? ([\d, ]+)\)")
-        rows += [squeeze(text_of([row])) for row in of_class(body, "finding")]
+            rows.append(squeeze(text_of([row])))
         folios.append(text_of(of_class(root, "folio")))
     return branches, rows, folios
 
@@ -281,8 +286,8 @@ def check_folios(folios, branches, traced):
         assert folio == f"{note}Page {page} of {len(folios)}"
 
 
-def check_findings(branches, rows, printed, singles, pairs):
-    """Returns each finding's label with its failures."""
+def check_findings(branches, rows, printed, singles, pairs, truth):
+    """Returns each finding's label with its failures. `truth` is None if there are no chances."""
     labels, pages = {}, {}
     for branch in branches.values():
         for box in branch.boxes:
@@ -302,19 +307,55 @@ def check_findings(branches, rows, printed, singles, pairs):
     for letter, cuts in (("S", singles), ("P", pairs)):
         cuts = sorted((sorted(cut, key=order) for cut in cuts), key=lambda cut: list(map(order, cut)))
         expected += [(f"{letter}{n}", cut) for n, cut in enumerate(cuts, 1)]
-    assert rows == [label + "+".join(map(cell, cut)) for label, cut in expected]
+
+    def named(name):
+        return f"[{labels[name]}]{name}"
+
+    def ranked(describe, colon, if_empty):
+        chances = [exact.chance_text(math.prod(map(truth.given.get, cut))) for _, cut in expected]
+        findings = sorted(zip(chances, expected), key=lambda each: -Fraction(each[0]))
+        failures = sorted(labels, key=lambda name: (-float(truth.shares[name][:-1]), order(name)))
+        return [squeeze(row) for row in [
+            f"Chance of the top fault: {truth.chances[branches[''].head.name]}",
+            "Singles and pairs, likeliest first" + (colon if findings else if_empty),
+            *(chance + label + "+".join(map(describe, cut)) for chance, (label, cut) in findings),
+            "What to fix first" + colon,
+            *(truth.shares[name] + describe(name) for name in failures)]]
+
     assert [squeeze(line) for line in printed.splitlines() if re.match(r"  [SP]\d", line)] == [
-        label + "+".join(f"[{labels[name]}]{name}" for name in cut) for label, cut in expected]
+        label + "+".join(map(named, cut)) for label, cut in expected]
+    added = [squeeze(line) for part in printed.split("\n\n")[4:] for line in part.splitlines()]
+    if truth:
+        assert rows == ranked(cell, "", ": none") and added == ranked(named, ":", ":")
+    else:
+        listed = [label + "+".join(map(cell, cut)) for label, cut in expected]
+        assert not added and rows == [squeeze(row) for row in [
+            f"Single failures that are enough by themselves: {len(singles) or 'none'}",
+            *listed[:len(singles)],
+            f"Pairs in which neither failure is enough alone: {len(pairs) or 'none'}",
+            *listed[len(singles):]]]
     return expected
 
 
-def draw(written, *options):
+def check_chances(branches, truth):
+    for branch in branches.values():
+        for box in branch.boxes:
+            is_shown = truth and not box.is_more
+            assert box.chance == (f"chance {truth.chances[box.name]}" if is_shown else "")
+
+
+def random_chance(rng):
+    return rng.choice([rng.choice(["0", "1", "1e-18", "0.999999999999999999", "0.1235"]),
+                       f"{rng.randint(1, 99)}e-2", f"{rng.randint(1, 9999)}e-{rng.randint(4, 8)}"])
+
+
+def draw(text, *options):
     """Returns what the program prints."""
     return subprocess.run([os.environ["PROGRAM"], "--out", "sheets", *options], check=True,
-                          input=outline(written), encoding="utf-8", capture_output=True).stdout
+                          input=text, encoding="utf-8", capture_output=True).stdout
 
 
-def check(written, rng):
+def check(written, rng, draw_chance=None):
     gates = {squeeze(name): (needed, [squeeze(cause) for cause in causes])
              for name, (needed, causes) in written.items()}
     failures = {cause for _, causes in gates.values() for cause in causes} - set(gates)
@@ -322,14 +363,23 @@ def check(written, rng):
     others = [failure for failure in failures if [failure] not in singles]
     pairs = [pair for pair in itertools.combinations(others, 2) if route(gates, pair)]
 
+    chances, truth = {}, None
+    if draw_chance:
+        chances = {cause: draw_chance(rng)
+                   for _, causes in written.values() for cause in causes if cause not in written}
+        truth = SimpleNamespace(given={squeeze(name): Fraction(each) for name, each in chances.items()})
+        truth.chances, truth.shares = exact.numbers_for(gates, truth.given)
+    text = outline(written, chances)
+
     def check_run(cuts, traced=None):
-        printed = draw(written, "--trace", traced) if traced else draw(written)
+        printed = draw(text, "--trace", traced) if traced else draw(text)
         branches, rows, folios = read_pages("sheets")
         check_triangles(branches)
         check_tree(gates, branches)
         check_colors(gates, branches, cuts)
         check_folios(folios, branches, traced)
-        return check_findings(branches, rows, printed, singles, pairs)
+        check_chances(branches, truth)
+        return check_findings(branches, rows, printed, singles, pairs, truth)
 
     findings = check_run(singles + pairs)
     for letter in "SP":
@@ -339,10 +389,10 @@ def check(written, rng):
             check_run([cut], label)
 
 
-for seed in range(300):
+for seed in range(450):
     try:
         rng = random.Random(seed)
-        check(random_tree(rng), rng)
+        check(random_tree(rng), rng, random_chance if seed >= 300 else None)
     except Exception:
         print(f"with seed {seed}:")
         raise
@@ -363,3 +413,7 @@ check({"Leak": (1, ["⟶" * 18 + " a", "⚠\ufe0f" * 14 + " b", "ǆ" * 20])}, ra
 shared = {f"s{n}": (2, ["x", f"y{n}"]) for n in range(3)}
 users = {f"g{n}": (2, [*shared, "x", "a", "b", f"f{n}"]) for n in range(70)}
 check({**shared, **users, "top": (1, list(users))}, random.Random(0))
+
+# Chances that have long exponents, in boxes and in the table.
+check({"g": (2, ["a", "b"]), "h": (60, [f"f{n}" for n in range(60)]), "top": (1, ["g", "h"])},
+      random.Random(0), lambda _: "1e-18")

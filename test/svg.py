@@ -16,8 +16,8 @@ REGULAR = {
 # That font lacks these, so they're as wide as Chromium draws them in its other fonts.
 REGULAR |= {0: "\ufe0f", 1154: "ǆ", 1248: "⚠", 1434: "⟶"}
 BOLD = {
-    278: " ijl", 333: ":ft", 389: "r", 549: "≥", 556: "0123456789aceksvy", 584: "+",
-    611: "FLbdghnopqu", 667: "PSY", 722: "AN", 778: "w", 889: "m"}
+    278: " ,.ijl", 333: "-:ft", 389: "r", 549: "≥", 556: "0123456789aceksvxy", 584: "+",
+    611: "FLbdghnopqu", 667: "PSY", 722: "ACN", 778: "w", 889: "m", 944: "W"}
 WIDTHS = {weight: {char: width for width, chars in font.items() for char in chars}
           for weight, font in (("normal", REGULAR), ("bold", BOLD))}
 
