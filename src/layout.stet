@@ -257,6 +257,7 @@ pub spec fn are_spots_for(
   spots.size == first + nodes.size and every index in first..spots.size {
     (spot, node) = (spots[index], nodes[index - first])
     is_symbol_for(spot.card.symbol, node)
+      and spot.card.event == event_in(node)
       and is_span_for(spot.span, node, tree, heads)
       and spot.parent is some(above)
       and ((above == parent and spot.span.effect == effect)
@@ -290,6 +291,7 @@ pub spec fn Layout.shows(self, branch: Branch, tree: Tree, heads: [Head]) -> Boo
   are_spots_for(@spots, 1, nodes_in(branch.causes), 0, head.event, tree, heads)
     and @spots[0].card.symbol
       == (if head.first_cause == 0 { Symbol.gate(head.event) } else { Symbol.nothing })
+    and @spots[0].card.event == (if head.first_cause == 0 { some(head.event) } else { none })
     and is_span_from(@spots[0].span, head, tree)
     and @spots[0].parent is none
     and @has_every_cause(tree)
@@ -304,6 +306,7 @@ pub spec fn Layout.has_every_cause(self, tree: Tree) -> Bool {
 spec fn keeps(spots: [Spot], earlier: [Spot]) -> Bool {
   earlier.size <= spots.size and every index, spot in earlier {
     spots[index].card.symbol == spot.card.symbol
+      and spots[index].card.event == spot.card.event
       and spots[index].span == spot.span
       and spots[index].parent == spot.parent
   }

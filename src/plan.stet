@@ -50,6 +50,11 @@ pub type Plan {
     every spot in layout.spots { leads_to_its_causes(spot, @layouts, @tree) }
   }
 
+  // Each box is for its own event, whose chance it shows, unless it stands for more causes.
+  claim every layout in @layouts {
+    every spot in layout.spots { has_its_event(spot, @layouts, @tree) }
+  }
+
   // Each branch is on one page, and lists just the pages on which a triangle for it is drawn.
   claim @pages.places.size == @layouts.size and @pages.referring_pages.size == @layouts.size
   claim every place in @pages.places { 1 <= place.page <= @pages.count }
@@ -113,6 +118,20 @@ spec fn leads_to_its_causes(spot: Spot, layouts: [Layout], tree: Tree) -> Bool {
   }
 }
 
+// A box above a triangle is for the cause itself, even if the triangle leads to its twin.
+spec fn has_its_event(spot: Spot, layouts: [Layout], tree: Tree) -> Bool {
+  match spot.card.symbol {
+    :failure(event) | :gate(event) => spot.card.event == event
+    :nothing => spot.card.event is none
+    :triangle(number) => {
+      target = layouts.get(number) else return false
+      head = target.spots.first() else return false
+      cause = tree.causes_of(spot.span.effect).get(spot.span.from) else return false
+      if head.card.symbol is :gate(_) { spot.card.event == cause } else { spot.card.event is none }
+    }
+  }
+}
+
 spec fn has_triangle_on(page: Int, number: Int, layouts: [Layout], pages: Pages) -> Bool {
   any source in 0..min(layouts.size, pages.places.size) {
     pages.places[source].page == page and layouts[source].has_triangle(number)
@@ -123,7 +142,10 @@ pub data NoSuchFinding { label: Text }
 
 pub fn Plan.of(take tree: Tree, take traced: Text? = none, take risks: Risks? = none) -> Plan {
   claim if succeeds {
-    result.tree == tree and result.found == find(tree) and result.traced == traced
+    result.tree == tree
+      and result.found == find(tree)
+      and result.traced == traced
+      and result.risks == risks
   }
 
   // No tree is refused, and a label only if no finding has it.
@@ -166,7 +188,15 @@ pub fn Plan.of(take tree: Tree, take traced: Text? = none, take risks: Risks? = 
 pub fn Plan.page_count(self) -> Int { @pages.count + @listing.page_count() }
 
 // The chance that a box shows, if any.
-pub fn Plan.chance_of(self, spot: Spot) -> Rounded? { (try @risks).chances[try spot.card.event] }
+pub fn Plan.chance_of(self, spot: Spot) -> Rounded? {
+  claim if @risks is some(risks) and spot.card.event is some(event) {
+    result == risks.chances[event]
+  } else {
+    result is none
+  }
+
+  (try @risks).chances[try spot.card.event]
+}
 
 // Which kinds of route color a box, and the line above it.
 pub fn Plan.marks_of(self, spot: Spot) -> Marks {

@@ -24,20 +24,73 @@ pub fn Risks.of(tree: Tree, given: [Chance]) -> Risks {
 
 // The findings with their chances, likeliest first. Ties stay in the order of their labels.
 pub fn Risks.rank_findings(self, found: Findings) -> List<(Finding, Rounded)> {
+  claim result.size == found.singles.size + found.pairs.size
+
+  // No finding is left out, and a single shows the same chance as its failure's box.
+  claim every index, failure in found.singles {
+    @chances.get(failure) is some(chance) and result.has((:single(index), chance))
+  }
+
+  claim every index, pair in found.pairs {
+    result.has((:pair(index), @chance_of_both(pair.0, pair.1)))
+  }
+
+  claim every later in 0..result.size {
+    every earlier in 0..later { goes_before(result[earlier], result[later]) }
+  }
+
   var ranked = List<(Finding, Rounded)>()
   for index, failure in found.singles { ranked.push((:single(index), @chances[failure])) }
   for index, (first, second) in found.pairs {
-    ranked.push((:pair(index), Rounded.of(@unrounded[first].times(@unrounded[second]))))
+    invariant ranked.size == found.singles.size + index
+    invariant every at, (finding, _) in ranked {
+      match finding {
+        :single(single) => single == at and at < found.singles.size
+        :pair(pair) => pair == at - found.singles.size
+      }
+    }
+
+    ranked.push((:pair(index), @chance_of_both(first, second)))
   }
 
   ranked.sort_by(((_, chance)) => (chance.digits == 0, -chance.exponent, -chance.digits))
   ranked
 }
 
+fn Risks.chance_of_both(self, first: Size, second: Size) -> Rounded {
+  Rounded.of(@unrounded[first].times(@unrounded[second]))
+}
+
 // The failures with their shares, largest first. Ties stay in the order of their labels.
 pub fn Risks.rank_failures(self) -> List<(Size, Share)> {
+  claim result.size == @shares.size
+  claim every failure, share in @shares { result.has((failure, share)) }
+  claim every later in 0..result.size {
+    every earlier in 0..later {
+      (a, b) = (result[earlier], result[later])
+      if a.1 == b.1 { a.0 < b.0 } else { a.1.hundredths > b.1.hundredths }
+    }
+  }
+
   var ranked = List<(Size, Share)>()
   for failure, share in @shares { ranked.push((failure, share)) }
   ranked.sort_by(((_, share)) => -share.hundredths)
   ranked
+}
+
+// The rest of this file defines the terms that the claims use.
+
+spec fn goes_before(a: (Finding, Rounded), b: (Finding, Rounded)) -> Bool {
+  is_likelier(a.1, b.1) or (not is_likelier(b.1, a.1) and has_earlier_label(a.0, b.0))
+}
+
+spec fn is_likelier(a: Rounded, b: Rounded) -> Bool {
+  a.digits != 0 and (b.digits == 0 or (a.exponent, a.digits) > (b.exponent, b.digits))
+}
+
+spec fn has_earlier_label(a: Finding, b: Finding) -> Bool {
+  match (a, b) {
+    (:single(i), :single(j)) | (:pair(i), :pair(j)) => i < j
+    else => a is :single(_)
+  }
 }

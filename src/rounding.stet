@@ -3,6 +3,7 @@ import ./real { Real, one }
 
 // A chance to three significant digits, so 2.98e-2 has the digits 298. They're 0 for a true zero.
 pub data Rounded { digits: Int, exponent: Int }
+  where 100 <= digits <= 999 or (digits == 0 and exponent == 0)
 
 // A share of the top fault's chance, in hundredths of a percent.
 pub data Share { hundredths: Int }

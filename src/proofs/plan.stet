@@ -11,7 +11,9 @@ proof fn layouts_follow_branches(layouts: [Layout], branches: [Branch], tree: Tr
   }
 
   claim every number, layout in layouts {
-    every index, spot in layout.spots { leads_to_its_causes(spot, layouts, tree) }
+    every index, spot in layout.spots {
+      leads_to_its_causes(spot, layouts, tree) and has_its_event(spot, layouts, tree)
+    }
   } by {
     triangle_leads_on(layouts, branches, tree, number, index)
   }
@@ -69,6 +71,7 @@ proof fn triangle_leads_on(
   require 0 <= number < layouts.size, 0 <= index < layouts[number].spots.size
 
   claim leads_to_its_causes(layouts[number].spots[index], layouts, tree)
+  claim has_its_event(layouts[number].spots[index], layouts, tree)
 }
 
 proof fn box_is_below_its_effect(
