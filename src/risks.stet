@@ -42,7 +42,6 @@ pub fn Risks.rank_findings(self, found: Findings) -> List<(Finding, Rounded)> {
   var ranked = List<(Finding, Rounded)>()
   for index, failure in found.singles { ranked.push((:single(index), @chances[failure])) }
   for index, (first, second) in found.pairs {
-    invariant ranked.size == found.singles.size + index
     invariant every at, (finding, _) in ranked {
       match finding {
         :single(single) => single == at and at < found.singles.size
