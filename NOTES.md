@@ -1,7 +1,7 @@
 # Notes
 
 ## Open questions about the spec
-None.
+- Should `No drain: chance 0.1: any of` be a mistake? Only a line's last colon can begin a chance, so for now it's a gate named "No drain: chance 0.1", as it was before. `No drain: any of: chance 0.1` is refused.
 
 ## Rules that must always hold
 1. Every failure that is enough by itself for the top fault is listed once, and no other is.
@@ -29,7 +29,7 @@ None.
 - These are mistakes too: the word "chance" straight after a line's last colon without a proper number, a chance on an event that has causes or after a rule, and a second, different chance for a failure. If nothing else is wrong and only some failures have a chance, the first without one is reported, at its first mention.
 - A chance has a space before it, and no sign or space inside it, apart from an exponent's sign. So `.5` and `2e-1%` are chances, and `+0.5` and `5 %` are mistakes. "chances" and "chance2" are other words, and stay part of a name, as does anything before the last colon.
 - A finding's chance is that all its failures happen. Both ranked lists go by the printed value, largest first. Ties put singles before pairs, and then lower numbers first.
-- A value within one part in a billion of halfway may round either way. If the top fault's chance is 0, every share is 0.00%.
+- An exact half rounds up, and a value within one part in a billion of it may round either way. If the top fault's chance is 0, every share is 0.00%.
 - README.md says which names are close. A letter with all its accents is one letter, so another accent is one letter changed. Since ß matches ss, it counts as two. A digit is 0 to 9 in any script, and not ² or ½. Two names with no letters or digits at all are close.
 - Warnings are printed once the tree has been read, so they also come before an error in `--trace` or in saving, or the refusal of a tree that's too tangled. A tree with a mistake gets only its error.
 - A line ends with LF or CR LF. Any other break that has text after it, such as a lone CR or a word processor's soft break, is a mistake too, even in a comment.

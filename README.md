@@ -1,15 +1,17 @@
 # fault-sheets
 
 Draws how small failures combine into an appliance fault, on SVG pages, and finds the single
-failures and the pairs that are enough to cause it.
+failures and the pairs that are enough to cause it. Given each failure's chance, it also says how
+likely the fault is, and what to fix first.
 
     stet build                                              # writes tmp/main
     tmp/main examples/washer.txt                            # prints the singles and pairs
     tmp/main examples/washer.txt --out tmp/sheets           # also saves page-001.svg and so on
     tmp/main examples/washer.txt --out tmp/p4 --trace P4    # colors only the route of pair P4
+    tmp/main examples/washer-chances.txt                    # also ranks them, by made-up chances
 
-With no file, it reads standard input. It exits with 1 for a mistake in the tree, 2 for a wrong
-option or a file that can't be read, and 3 if it can't write.
+With no file, it reads standard input. It exits with 1 for a mistake in the tree or one that's too
+tangled, 2 for a wrong option or a file that can't be read, and 3 if it can't write.
 
 ## Writing a tree
 
@@ -39,6 +41,37 @@ option or a file that can't be read, and 3 if it can't write.
 - A name can't end with a colon, or have a `#` at its start or after a space unless a digit comes
   straight after it. So `#2 pump jams`, `Pump #2 jams` and `Code: E4` are names.
 
+## Chances
+
+    Leak: all of
+      Valve sticks: chance 0.002
+      Pump blocks: chance 5%
+
+- A chance is from 0 to 1, and needs at most 18 decimal places. `0.002`, `2e-3` and `0.2%` are equal.
+- Give one to every failure or to none, and never to an event that has causes. It can be at any or
+  all of a failure's uses, and copies have to agree.
+- Different failures are taken to be independent, and a shared cause counts as one event.
+
+The report then goes on with:
+- the top fault's chance, which counts every way that it can happen, even by three or more failures
+- the singles and pairs, likeliest first, each with the chance that all its failures happen
+- what to fix first: each failure, with the share of the top fault's chance that would go if it never
+  happened. Shares overlap, so they can add up to more than 100%.
+
+Chances are rounded to three significant digits, however small they are, and only a true zero is `0`.
+
+### When a tree is too tangled
+
+Nothing is estimated. Each shared event is tried both ways, so each can double the work. **The limit
+is 20 billion steps,** of which one is about a look at one cause of a gate. A tree that needs more is
+refused, usually after 5 to 20 seconds, and still runs without chances.
+- Any tree of up to 20 failures and 100 gates is within the limit. The worst take about 7 seconds.
+- So is a tree of 1,000 failures with ten shared events. Its chances usually add under a second, and
+  about 4 if it has a gate such as `500 of` 1,000.
+- Otherwise, the limit comes at about 16 shared events in a tree of 1,000 failures, and 24 in a small
+  one. A branch that shares none of its causes with the rest of the tree is worked out by itself, so
+  the events that are shared inside it are counted separately.
+
 ## Slips in names
 
 A misspelled name is another event, which can hide a single failure. So each event whose name is
@@ -63,6 +96,8 @@ replaced. So still look over the printed report, which names every failure.
 - Routes of single failures are red, and routes of pairs are dashed blue. A line can be both.
 - A failure keeps its number, such as F3, wherever it's drawn.
 - The last pages list the singles (S1, S2, …) and the pairs (P1, P2, …), with their pages.
+- With chances, each event's box shows its own. The table then begins with the top fault's, has the
+  findings likeliest first, and ends with what to fix first.
 - Each page number in that table, and in a branch's heading, is a link too.
 
 The viewer picks the font, so widths outside ASCII are guesses. Everyday Latin, Greek, Cyrillic,
@@ -92,6 +127,11 @@ Proved, for any tree once it has been read:
   travels through them to the top fault, by way of any gate that shares their drawing. With
   `--trace`, only a finding with that label counts.
 - Planning refuses no tree, and refuses a label only if no finding has it.
+- All of that holds whatever the chances are, so they change no finding, label or route.
+- Each box is given its own event's chance, from one list, and a dashed box is given none. A single
+  is ranked with its failure's chance from the same list.
+- The ranked lists have each finding and each failure once, in the order of their rounded values, and
+  ties are in the order of their labels. That those values are right is only tested.
 
 These proofs stop at the plan of the sheets, which says what boxes, triangles and marks each page
 has. They don't cover the text that's printed or the SVG that's written from it, and they don't say
@@ -108,16 +148,23 @@ Only tested:
 - Reading the outline and matching its names. Random trees are written out nested, with copies of
   branches, many spellings and stray invisible characters, and have to read the same.
 - Refusing a name for its colon or `#`.
+- Reading chances, and refusing mistakes in them.
+- That each chance and share is the true one, rounded. The program works to 64 bits. Random trees of
+  up to 7 failures are compared with an exact sum over every way to fail, those of up to 30 with an
+  exact decision diagram, and a few of the largest with formulas.
+- The limit on tangled trees. That 20 failures and 100 gates always fit is argued in a comment in
+  src/cases.stet, and tried on the densest such tree.
 - Splitting names into words and letters, printing a warning for each close name with the right
   lines and spellings, and that a warning changes nothing else. The warnings for random names, a slip
   or two apart, are compared with a slow model's.
 - That saving keeps other people's files, and that a power cut leaves only whole pages of one tree.
 - The names in the boxes, the second ring, where things go on a page, and all that's printed, drawn
-  or saved. test/read_back.py draws 300 random trees and a few extreme ones, with and without
+  or saved. test/read_back.py draws 450 random trees and a few extreme ones, with and without
   `--trace`, and reads them back from the SVG by following the lines and triangles. It compares the
-  tree, the page lists, the rings, the colors and the findings with its own answers. It also checks
-  that names, headings and findings stay in their box, panel or row, that those don't overlap or
-  leave the page, and that a page is only taller than A4 for a long name or page list.
+  tree, the page lists, the rings, the colors, the links and the findings with its own answers, and
+  so too every chance and share, which a third of the trees have. It also checks that names, chances,
+  headings and findings stay in their box, panel or row, that those don't overlap or leave the page,
+  and that a page is only taller than A4 for a long name or page list.
 
 That test measures text by a table of widths, mostly Liberation Sans's. test/in_browser.py has
 Chromium check that long runs of the widest characters, from each block of Unicode's first two
