@@ -58,7 +58,8 @@ def numbers_for(gates, chances):
     for name, (needed, causes) in gates.items():
         at_least = [1] + [0] * needed
         for cause in causes:
-            at_least[1:] = [choose(node_of[cause], at_least[n + 1], at_least[n]) for n in range(needed)]
+            at_least[1:] = [choose(node_of[cause], at_least[n + 1], at_least[n])
+                            for n in range(needed)]
         node_of[name] = at_least[needed]
 
     top = node_of[list(gates)[-1]]

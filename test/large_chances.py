@@ -23,7 +23,8 @@ def run(gates, chance, *options):
 def check(gates, chance, top, top_without):
     printed = run(gates, chance).stdout
     assert f"\nChance of the top fault: {chance_text(top)}\n" in printed
-    shares = {row.split()[2]: row.split()[0] for row in printed.split("fix first:\n")[1].splitlines()}
+    rows = printed.split("What to fix first:\n")[1].splitlines()
+    shares = {name: share for share, _, name in map(str.split, rows)}
     for failure, rest in top_without.items():
         assert shares[failure] == share_text(top - rest, top), failure
 

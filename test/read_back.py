@@ -367,7 +367,8 @@ def check(written, rng, draw_chance=None):
     if draw_chance:
         chances = {cause: draw_chance(rng)
                    for _, causes in written.values() for cause in causes if cause not in written}
-        truth = SimpleNamespace(given={squeeze(name): Fraction(each) for name, each in chances.items()})
+        given = {squeeze(name): Fraction(each) for name, each in chances.items()}
+        truth = SimpleNamespace(given=given)
         truth.chances, truth.shares = exact.numbers_for(gates, truth.given)
     text = outline(written, chances)
 
