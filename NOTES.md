@@ -1,7 +1,7 @@
 # Notes
 
 ## Open questions about the spec
-- Should `No drain: chance 0.1: any of` be a mistake? Only a line's last colon can begin a chance, so for now it's a gate named "No drain: chance 0.1", as it was before. `No drain: any of: chance 0.1` is refused.
+- Should a branch that shares a cause with the rest of the tree be allowed as a part? For now it's refused, with exit 2 and the cause's name. As one failure it would split that cause into two events, which can hide a single failure and make the chances wrong (rules 1, 3 and 10). On the washer, that rules out "Emergency drain fails", for one, since "Controller can't act" is also used elsewhere.
 
 ## Rules that must always hold
 1. Every failure that is enough by itself for the top fault is listed once, and no other is.
@@ -16,6 +16,7 @@
 10. Every chance and share shown is the true one, rounded, with a shared cause counted as one event.
 11. An event shows the same chance wherever it appears, on the sheets and in the report.
 12. Chances, even 0 or 1, never change the singles, the pairs, their labels or the colored routes.
+13. A part is the same one failure in the report, in the table and in every box. The other rules count it as a failure, and leave out what's inside it, apart from 8 and 9.
 
 ## Other rules that a user would notice
 - The input is an indented outline, in which an event is known by its name.
@@ -26,14 +27,18 @@
 - Invisible characters don't count in indentation, comments or rules either, so a line that looks blank is blank.
 - These are mistakes, reported with a line number: an event that causes itself, a cause listed twice under one event, a number that's 0 or more than there are causes, a branch that doesn't lead to the top fault, and a control character in a name, which includes a mark that sets the direction of text.
 - A name that ends with a colon is a mistake. So is one with a `#` at its start or after a space, unless a digit comes straight after it. That goes for gates too, and invisible characters don't count.
-- These are mistakes too: the word "chance" straight after a line's last colon without a proper number, a chance on an event that has causes or after a rule, and a second, different chance for a failure. If nothing else is wrong and only some failures have a chance, the first without one is reported, at its first mention.
-- A chance has a space before it, and no sign or space inside it, apart from an exponent's sign. So `.5` and `2e-1%` are chances, and `+0.5` and `5 %` are mistakes. "chances" and "chance2" are other words, and stay part of a name, as does anything before the last colon.
+- These are mistakes too: the word "chance" straight after a line's last colon without a proper number, that word straight after any other colon, a chance on an event that has causes or after a rule, and a second, different chance for a failure. If nothing else is wrong and only some failures have a chance, the first without one is reported, at its first mention.
+- A chance has a space before it, and no sign or space inside it, apart from an exponent's sign. So `.5` and `2e-1%` are chances, and `+0.5` and `5 %` are mistakes. "chances" and "chance2" are other words, and stay part of a name.
 - A finding's chance is that all its failures happen. Both ranked lists go by the printed value, largest first. Ties put singles before pairs, and then lower numbers first.
 - An exact half rounds up, and a value within one part in a billion of it may round either way. If the top fault's chance is 0, every share is 0.00%.
 - README.md says which names are close. A letter with all its accents is one letter, so another accent is one letter changed. Since ß matches ss, it counts as two. A digit is 0 to 9 in any script, and not ² or ½. Two names with no letters or digits at all are close.
-- Warnings are printed once the tree has been read, so they also come before an error in `--trace` or in saving, or the refusal of a tree that's too tangled. A tree with a mistake gets only its error.
+- Warnings are printed once the tree has been read, so they also come before an error in `--part`, in `--trace` or in saving, or the refusal of a tree that's too tangled. A tree with a mistake gets only its error.
 - A line ends with LF or CR LF. Any other break that has text after it, such as a lone CR or a word processor's soft break, is a mistake too, even in a comment.
 - Failures are numbered in the order of their first mention, and findings in the order of their failures.
+- A part's first mention is the first line of the whole outline that names it, even if that's where its causes are written out.
+- A branch can't be a part if anything inside it is also used outside it, even by another part, or by the same gate under another name. A part that's inside another may share causes with the rest of the outer one.
+- A failure's name is refused by `--part` even if it's inside another part. Only one wrong name is reported, in the outline's spelling if it has one.
+- A part changes no chance of an event that's still shown, and no other failure's share. Its own share is what would go if its branch never occurred. A tree that's too tangled is still too tangled with parts, and a wrong `--part` is reported first.
 - A branch has at most 7 boxes across and 4 down. A gate with more causes ends in a dashed box, whose triangle leads to the rest.
 - Only a branch gets a triangle. A repeated failure is drawn at each use, with a second ring.
 - A shared branch is colored for all its uses together, and each triangle only for its own use. A box on both kinds of route is red.
