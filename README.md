@@ -50,6 +50,7 @@ tangled, 2 for a wrong option or a file that can't be read, and 3 if it can't wr
 - A chance is from 0 to 1, and needs at most 18 decimal places. `0.002`, `2e-3` and `0.2%` are equal.
 - Give one to every failure or to none, and never to an event that has causes. It can be at any or
   all of a failure's uses, and copies have to agree.
+- The word "chance" can't come straight after any colon but a line's last.
 - Different failures are taken to be independent, and a shared cause counts as one event.
 
 The report then goes on with:

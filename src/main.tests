@@ -544,6 +544,11 @@ test "a mistake in the chances is refused at its line, and nothing is saved" wit
       "Leak: any of\n  Hose bursts: chance 0.01\n  Seal tears: chance 1.5\n",
       "line 3: after \"chance\", write a space and a number from 0 to 1",
     ),
+    (
+      "Leak: all of\n  Valve sticks\n  No drain: chance 0.1: any of\n"
+        + "    Pump blocks\n    Hose kinks\n",
+      "line 3: \"chance\" can only follow a line's last colon. Move",
+    ),
   )
 
   with_tool(() => {

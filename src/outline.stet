@@ -52,14 +52,20 @@ fn parse_rule(text: Str, line: Int) -> Rule? {
 
 // Reads an ending such as "chance 0.002". Text that begins with another word is part of a name.
 fn parse_chance(text: Str, line: Int) -> Chance? {
-  lower = as_seen(text).lower_ascii()
-  rest = try lower.strip_prefix("chance")
-  if rest.chars.first() is some(next) and continues_word(next) { return none }
+  rest = try after_chance(text)
   if rest.strip_prefix(" ") is some(number) and chance.parse(number) is some(value) { return value }
 
   message = "after \"chance\", write a space and a number from 0 to 1 with at most "
     + "{decimal_places} decimal places, such as 0.002, 2e-3 or 0.2%, and nothing more"
   fail Mistake { line, message }
+}
+
+// If the text's first word is "chance", returns the rest in lower case.
+fn after_chance(text: Str) -> Text? {
+  lower = as_seen(text).lower_ascii()
+  rest = try lower.strip_prefix("chance")
+  if rest.chars.first() is some(next) and continues_word(next) { return none }
+  rest
 }
 
 fn continues_word(c: Char) -> Bool {
@@ -84,7 +90,18 @@ fn parse_mention(text: Str, line: Int) -> Mention {
     if parse_rule(ending, line) is not none { fail chance_on_gate(gate.trim(), line) }
   }
 
+  refuse_early_chance(before, line)
   Mention { line, name, rule, chance: given }
+}
+
+// "No drain: chance 0.1: any of" mustn't become a gate with a chance in its name.
+fn refuse_early_chance(before_last_colon: Str, line: Int) {
+  (_, some(middle)) = before_last_colon.cut(':') else return
+  if middle.split(':').any(piece => after_chance(piece) is not none) {
+    message = "\"chance\" can only follow a line's last colon. Move a failure's chance to the end, "
+      + "remove it from an event that has causes, or reword the name"
+    fail Mistake { line, message }
+  }
 }
 
 // A remark or a stray colon would make another event of a name, and could hide a single failure.

@@ -284,10 +284,27 @@ test "only the word \"chance\" after the last colon begins a chance" {
     "a: by chance",
     "chance 1",
     "a: 0.1",
-    "a: chance: 1",
+    "a: chances 1: b",
+    "a: chance2: b",
+    "a: by chance: b",
+    "chance 1: a: b",
   )
   expect summary("T: any of\n {name}") == "{name}; T 1 [0]"
   expect parse("T: any of\n {name}").chances is none
+}
+
+test "the word \"chance\" after an earlier colon is refused, whatever ends the line" {
+  start = each("a", "Code: E4")
+  middle = each(": chance 0.1", ": chance", ":CHANCE=1", " : \u{200b}ch\u{ad}ance of rain: b")
+  ending = each(": any of\n  b", ": chance 0.1", ": 1")
+  expect mistake_in("T: any of\n # note: chance 1: b\n {start}{middle}{ending}")
+    == "3: \"chance\" can only follow a line's last colon. Move a failure's chance to the end, "
+      + "remove it from an event that has causes, or reword the name"
+}
+
+test "a line with another mistake as well as an early chance is refused for the other" {
+  expect mistake_in("T: any of\n a: chance 1:").starts_with("2: a name can't end with a colon")
+  expect mistake_in("T: any of\n a: chance 1: chance 2").starts_with("2: after \"chance\", write")
 }
 
 test "\"chance\" needs a proper number after it" {
