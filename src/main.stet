@@ -36,7 +36,7 @@ fn read_outline(file: cli.File?) -> Outline {
 }
 
 fn run(options: Options) {
-  Outline { tree, chances, warnings } = read_outline(options.file)
+  Outline { tree, chances, warnings, .. } = read_outline(options.file)
   for warning in warnings {
     io.print_error("fault-sheets: warning: line {warning.line}: {warning.message}")
   }

@@ -18,7 +18,12 @@ pub data Warning { line: Int, message: Text }
 
 // The failures are the tree's first events, and `chances` has an item for each. They're kept out of
 // the tree, so that they can't affect the findings or the routes.
-pub data Outline { tree: Tree, chances: List<Chance>?, warnings: List<Warning> }
+pub data Outline {
+  tree: Tree,
+  chances: List<Chance>?,
+  first_lines: List<Int>,  // Where each event is first mentioned.
+  warnings: List<Warning>,
+}
 
 // One line of the outline. Its causes are indexes of other mentions.
 data Mention { line: Int, name: Text, rule: Rule?, chance: Chance?, causes: List<Size> = [] }
@@ -30,8 +35,13 @@ data Definition { line: Int, first_line: Int, event: Event, chance: Chance? = no
 pub fn parse(text: Str) -> Outline {
   definitions = merge_mentions(read_mentions(text))
   if definitions.is_empty() { fail Mistake { line: 1, message: "there's no top fault" } }
-  tree = in_order(definitions, causes_first(definitions))
-  Outline { tree, chances: chances_of(definitions), warnings: warn_of_close_names(definitions) }
+  order = causes_first(definitions)
+  Outline {
+    tree: in_order(definitions, order),
+    chances: chances_of(definitions),
+    first_lines: order.map(index => definitions[index].first_line),
+    warnings: warn_of_close_names(definitions),
+  }
 }
 
 // Reads a rule such as "any of" or "2 of". Any other text is part of a name.

@@ -3,6 +3,7 @@ import markup
 import ./outline { Outline }
 import ./plan { Plan }
 import ./risks { Risks }
+import ./tree { Tree }
 
 pub const washer: Str = embed "../examples/washer.txt"
 pub const washer_with_chances: Str = embed "../examples/washer-chances.txt"
@@ -80,6 +81,10 @@ pub fn Model.cuts(self) -> List<List<Int>> {
   }
 
   cuts
+}
+
+pub fn event_named(name: Str, tree: Tree) -> Size {
+  tree.events.find_where(event => event.name == name) else panic("there's no {name}")
 }
 
 pub fn plan_with_chances(text: Str) -> Plan {
