@@ -11,9 +11,9 @@ import ./repeats { detect }
 import ./tree { Logic, Tree }
 import ./votes { Odds, Vote }
 
-// `chances` has an item for each event. For each failure, `gains` has how much the top fault's
-// chance would fall if it never happened.
-pub data Solution { chances: List<Real>, gains: List<Real> }
+// `chances` has an item for each event. `gains` has how much the top fault's chance would fall if
+// an event never happened, for each failure and each branch that shares no cause with the rest.
+pub data Solution { chances: List<Real>, gains: Map<Size, Real> }
 
 pub data TooTangled {}
 
@@ -70,16 +70,16 @@ pub fn solve(tree: Tree, given: [Chance], steps: Int = max_steps) -> Solution {
 
   // An input only sways the top fault by way of its group's head.
   Solver { chances, sways, .. } = take solver
-  var on_top = List.filled(size, one)
+  var on_top = List.filled(size, one), gains = Map<Size, Real>()
   for group in reverse groups {
-    for input in group.inputs { on_top[input] = sways[input].times(on_top[group.head]) }
+    for input in group.inputs {
+      on_top[input] = sways[input].times(on_top[group.head])
+      gains[input] = chances[input].times(on_top[input])
+    }
   }
 
   repeats = detect(tree)
-  Solution {
-    chances: List.filled_by(size, event => chances[repeats.drawn_event(event)]),
-    gains: List.filled_by(given.size, failure => chances[failure].times(on_top[failure])),
-  }
+  Solution { chances: List.filled_by(size, event => chances[repeats.drawn_event(event)]), gains }
 }
 
 // Even an input that's certain stays open, since its share depends on what happens without it.

@@ -8,6 +8,7 @@ import system
 import ./cases { TooTangled }
 import ./folder
 import ./outline { Outline }
+import ./parts { Folded }
 import ./plan { Plan }
 import ./report
 import ./risks { Risks }
@@ -36,18 +37,19 @@ fn read_outline(file: cli.File?) -> Outline {
 }
 
 fn run(options: Options) {
-  Outline { tree, chances, warnings, .. } = read_outline(options.file)
+  Outline { tree, chances, first_lines, warnings } = read_outline(options.file)
   for warning in warnings {
     io.print_error("fault-sheets: warning: line {warning.line}: {warning.message}")
   }
 
-  risks = chances.map(given => Risks.of(tree, given)) catch TooTangled {} {
+  shown = Folded.of(tree, Set(), first_lines) catch _ { panic("only a part can be refused") }
+  risks = chances.map(given => Risks.of(tree, given, shown)) catch TooTangled {} {
     fail Failure.bad_tree(
       "this tree is too tangled to work out its chances exactly. It still runs without chances"
     )
   }
 
-  plan = Plan.of(tree, options.trace.map(label => label.upper_ascii()), risks) catch e {
+  plan = Plan.of(shown.tree, options.trace.map(label => label.upper_ascii()), risks) catch e {
     fail Failure.bad_option("--trace: this tree has no finding {e.label}")
   }
 

@@ -3,22 +3,26 @@
 import ./cases { Solution, solve }
 import ./chance { Chance }
 import ./findings { Findings }
+import ./parts { Folded }
 import ./real { Real }
 import ./rounding { Rounded, Share }
 import ./tree { Tree }
 
-// `chances` has an item for each event, and the other lists for each failure.
+// `chances` has an item for each event that's shown, and the other lists for each failure.
 pub type Risks { pub readonly chances: List<Rounded>, shares: List<Share>, unrounded: List<Real> }
 
 // A finding's index among the singles or the pairs.
 pub type Finding = single(Size) | pair(Size)
 
-pub fn Risks.of(tree: Tree, given: [Chance]) -> Risks {
-  Solution { chances, gains } = solve(tree, given)
+// Everything is worked out on the whole tree, so a part has its branch's chance, and changes no
+// other number.
+pub fn Risks.of(whole: Tree, given: [Chance], shown: Folded) -> Risks {
+  Solution { chances, gains } = solve(whole, given)
+  failures = shown.sources[..shown.tree.events.count(event => event.gate is none)]
   Risks {
-    chances: chances.map(chance => Rounded.of(chance)),
-    shares: gains.map(gain => Share.of(gain, chances[tree.top()])),
-    unrounded: chances[..given.size],
+    chances: shown.sources.map(event => Rounded.of(chances[event])),
+    shares: failures.map(failure => Share.of(gains[failure], chances[whole.top()])),
+    unrounded: failures.map(failure => chances[failure]),
   }
 }
 

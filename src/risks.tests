@@ -2,12 +2,12 @@ import big { Nat }
 import random
 import ./chance { certain }
 import ./outline { Outline }
-import ./samples { Model, Recipe }
+import ./samples { Model, Recipe, risks_of }
 
 // Each event's chance, and each failure's share.
 fn risks_in(text: Str) -> Text {
   Outline { tree, chances, .. } = outline.parse(text)
-  risks = Risks.of(tree, chances else panic("no chances"))
+  risks = risks_of(tree, chances else panic("no chances"))
   var rows = List<Text>()
   for event, chance in risks.chances { rows.push("{tree.events[event].name} {chance.text()}") }
   for failure, share in risks.shares { rows[failure].add(" {share.text()}") }
@@ -81,7 +81,7 @@ test "every chance and share is the exact one, rounded" (
   tree = outline.parse(model.outline()).tree
   var rng = random.new(seed)
   given = List<Chance>.filled_by(model.failures(), _ => draw_chance(edit rng))
-  risks = Risks.of(tree, given)
+  risks = risks_of(tree, given)
 
   exact = exact_chances(tree, given)
   for event, shown in risks.chances {
@@ -100,6 +100,42 @@ test "every chance and share is the exact one, rounded" (
   }
 }
 
+test "a part has its branch's exact chance and share, and changes no other number" (
+  failures: ExtraFailures,
+  recipes: List<Recipe>,
+  seed: u64,
+) {
+  model = Model.of(failures, recipes)
+  tree = outline.parse(model.outline()).tree
+  var rng = random.new(seed)
+  given = List<Chance>.filled_by(model.failures(), _ => draw_chance(edit rng))
+  (plain, top) = (risks_of(tree, given), exact_chances(tree, given)[tree.top()])
+
+  for branch in model.failures()..tree.top() {
+    shown = samples.fold(tree, Set<Size>.of([branch])) catch _ { continue }
+    risks = Risks.of(tree, given, shown)
+    expect risks.chances == shown.sources.map(event => plain.chances[event])
+
+    // The branch never occurs if none of the failures inside it does.
+    mended =
+      List<Chance>.filled_by(given.size, at => if shown.sources.has(at) { given[at] } else { 0 })
+    gain = top.checked_sub(exact_chances(tree, mended)[tree.top()]) else panic("a repair did harm")
+    expect rounds_to(risks.shares[risks.shares.size - 1].hundredths, gain.mul(whole(10_000)), top)
+    expect risks.shares[..risks.shares.size - 1]
+      == shown.sources.filter(event => tree.is_failure(event)).map(event => plain.shares[event])
+  }
+}
+
+test "a pair's chance comes from a part's unrounded one, however small that is" {
+  text = "T: all of\n P: all of\n  x: chance 1e-18\n  y: chance 1.0049e-9\n a: chance 0.9"
+  Outline { tree, chances, .. } = outline.parse(text)
+  shown = samples.fold(tree, Set.of([samples.event_named("P", tree)]))
+  risks = Risks.of(tree, chances else panic("no chances"), shown)
+  expect risks.chances.map(chance => chance.text()) == ["9.00e-1", "1.00e-27", "9.04e-28"]
+  expect risks.rank_findings(findings.find(shown.tree)).map(ranked => ranked.1.text())
+    == ["9.04e-28"]
+}
+
 test "the ranks go by the printed values, and ties by the labels" {
   text = """
     T: any of
@@ -113,7 +149,7 @@ test "the ranks go by the printed values, and ties by the labels" {
       g2: chance 0.5
     """
   Outline { tree, chances, .. } = outline.parse(text)
-  risks = Risks.of(tree, chances else panic("no chances"))
+  risks = risks_of(tree, chances else panic("no chances"))
   expect risks.rank_findings(findings.find(tree)).map(ranked => ranked.0)
     == [:single(4), :single(1), :single(2), :pair(0), :single(3), :single(0)]
   expect risks.rank_failures().map(ranked => ranked.0) == [6, 0, 1, 3, 4, 5, 2]
@@ -121,6 +157,6 @@ test "the ranks go by the printed values, and ties by the labels" {
 
 test "with every failure at 0.001, the washer's chance of a leak is 2.03e-3" {
   tree = outline.parse(samples.washer).tree
-  risks = Risks.of(tree, List<Chance>.filled(27, certain / 1000))
+  risks = risks_of(tree, List<Chance>.filled(27, certain / 1000))
   expect risks.chances[tree.top()].text() == "2.03e-3"
 }

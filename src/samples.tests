@@ -1,6 +1,8 @@
 // Trees and helpers for the tests of several modules.
 import markup
+import ./chance { Chance }
 import ./outline { Outline }
+import ./parts { Folded }
 import ./plan { Plan }
 import ./risks { Risks }
 import ./tree { Tree }
@@ -87,9 +89,17 @@ pub fn event_named(name: Str, tree: Tree) -> Size {
   tree.events.find_where(event => event.name == name) else panic("there's no {name}")
 }
 
+// Folds a tree as if its events were first mentioned in their own order.
+pub fn fold(tree: Tree, parts: Set<Size>) -> Folded {
+  Folded.of(tree, parts, List.filled_by(tree.events.size, event => event))
+}
+
+// The risks of a tree with no parts.
+pub fn risks_of(tree: Tree, given: [Chance]) -> Risks { Risks.of(tree, given, fold(tree, Set())) }
+
 pub fn plan_with_chances(text: Str) -> Plan {
   Outline { tree, chances, .. } = outline.parse(text)
-  Plan.of(tree, risks: Risks.of(tree, chances else panic("the outline has no chances")))
+  Plan.of(tree, risks: risks_of(tree, chances else panic("the outline has no chances")))
 }
 
 // All the text that a drawing shows, in order. A link doesn't split its line.
