@@ -1,4 +1,4 @@
-// fault-sheets [FILE] [--out FOLDER [--trace LABEL]]
+// fault-sheets [FILE] [--part NAME]... [--out FOLDER [--trace LABEL]]
 //
 // Reads a fault tree's outline, prints the single failures and pairs that cause its top fault, and
 // saves the tree as SVG pages.
@@ -8,7 +8,7 @@ import system
 import ./cases { TooTangled }
 import ./folder
 import ./outline { Outline }
-import ./parts { Folded }
+import ./parts
 import ./plan { Plan }
 import ./report
 import ./risks { Risks }
@@ -19,12 +19,13 @@ import ./risks { Risks }
 // fix first.
 data Options {
   file: cli.File?,
-  out: cli.File?,  // also draw the tree, as SVG pages in this folder
-  trace: Text?,    // color the route of just this finding, such as S1 or P3
+  parts: List<Text>,  // treat this branch as one failure; may be given several times
+  out: cli.File?,     // also draw the tree, as SVG pages in this folder
+  trace: Text?,       // color the route of just this finding, such as S1 or P3
 } where trace is none or out is not none, "--trace needs --out"
 
 Options is cli.Cli {
-  file as "FILE", out as "-o --out FOLDER", trace as "--trace LABEL"
+  file as "FILE", parts as "--part NAME", out as "-o --out FOLDER", trace as "--trace LABEL"
 }
 
 // The ways that a run can fail. Each one holds the message for the user.
@@ -42,7 +43,10 @@ fn run(options: Options) {
     io.print_error("fault-sheets: warning: line {warning.line}: {warning.message}")
   }
 
-  shown = Folded.of(tree, Set(), first_lines) catch _ { panic("only a part can be refused") }
+  shown = parts.fold_named(tree, options.parts, first_lines) catch e {
+    fail Failure.bad_option("--part: {e.message}")
+  }
+
   risks = chances.map(given => Risks.of(tree, given, shown)) catch TooTangled {} {
     fail Failure.bad_tree(
       "this tree is too tangled to work out its chances exactly. It still runs without chances"

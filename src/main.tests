@@ -566,3 +566,214 @@ test "the washer's chances only add to its report" with scenarios {
     expect result.stderr == ""
   })
 }
+
+const cabinet = """
+  Leak: any of
+    Cabinet leaks: all of
+      Water escapes: any of
+        Seal wears
+        Hose splits
+      Tray fails: any of
+        Float sticks
+        Tray cracks
+    Gasket tears
+
+  """
+
+const cabinet_with_chances = """
+  Leak: any of
+    Cabinet leaks: all of
+      Water escapes: any of
+        Seal wears: chance 0.1
+        Hose splits: chance 0.0271
+      Tray fails: any of
+        Float sticks: chance 0.5
+        Tray cracks: chance 0.6008
+    Gasket tears: chance 1%
+
+  """
+
+test "--part lists a branch as one failure, and numbers the rest afresh" with scenarios {
+  stdout = """
+    Top fault: Leak
+
+    Single failures that are enough by themselves: 1
+      S1  [F4] Gasket tears
+
+    Pairs in which neither failure is enough alone: 2
+      P1  [F1] Water escapes  +  [F2] Float sticks
+      P2  [F1] Water escapes  +  [F3] Tray cracks
+
+    Failures in no single or pair: 0
+
+    """
+  with_tool(() => {
+    expect run_command("--part 'Water escapes'", input: cabinet) == CommandResult { stdout }
+  })
+}
+
+test "parts have chances and shares, and one that's named twice counts once" with scenarios {
+  stdout = """
+    Top fault: Leak
+
+    Single failures that are enough by themselves: 1
+      S1  [F3] Gasket tears
+
+    Pairs in which neither failure is enough alone: 1
+      P1  [F1] Water escapes  +  [F2] Tray fails
+
+    Failures in no single or pair: 0
+
+    Chance of the top fault: 1.09e-1
+
+    Singles and pairs, likeliest first:
+      9.96e-2  P1  [F1] Water escapes  +  [F2] Tray fails
+      1.00e-2  S1  [F3] Gasket tears
+
+    What to fix first:
+      90.79%  [F1] Water escapes
+      90.79%  [F2] Tray fails
+      8.29%  [F3] Gasket tears
+
+    """
+  with_tool(() => {
+    expect run_command(
+      "--part 'tray  FAILS' --part 'Water escapes' --part 'water escapes'",
+      input: cabinet_with_chances,
+    ) == CommandResult { stdout }
+  })
+}
+
+test "a repeated part is drawn as a failure at each use, and traced by its new label"
+    with scenarios {
+  input = """
+    Leak: all of
+      Filling goes on: any of
+        Power is lost
+        Valve sticks
+      No drain: any of
+        Pump blocks
+        Power is lost
+
+    Power is lost: all of
+      Regulator fails
+      Capacitor dries out
+
+    """
+  stdout = """
+    Top fault: Leak
+
+    Single failures that are enough by themselves: 1
+      S1  [F1] Power is lost
+
+    Pairs in which neither failure is enough alone: 1
+      P1  [F2] Valve sticks  +  [F3] Pump blocks
+
+    Failures in no single or pair: 0
+
+    """
+  with_tool(() => {
+    expect run_command("--part 'Power is lost' --out sheets --trace S1", input: input)
+      == CommandResult { stdout, stderr: "Saved 2 pages.\n" }
+    (page, listing) = (page_in("sheets", 1), page_in("sheets", 2))
+    expect page.count(">Power is lost<") == 2 and page.count(">F1<") == 2
+    expect page.count("'event single'") == 5 and listing.contains(">F1 · Power is lost (page ")
+    expect not (page + listing).contains("Regulator") and not (page + listing).contains("Capacitor")
+  })
+}
+
+test "a part inside another goes with the outer one" with scenarios {
+  input = """
+    Leak: all of
+      Guard fails: all of
+        Sensing fails: all of
+          Float sticks: chance 1e-12
+          Probe corrodes: chance 2e-12
+        Valve seizes: chance 0.3
+      Hose bursts: chance 0.02
+
+    """
+  stdout = """
+    Top fault: Leak
+
+    Single failures that are enough by themselves: 0
+
+    Pairs in which neither failure is enough alone: 1
+      P1  [F1] Guard fails  +  [F2] Hose bursts
+
+    Failures in no single or pair: 0
+
+    Chance of the top fault: 1.20e-26
+
+    Singles and pairs, likeliest first:
+      1.20e-26  P1  [F1] Guard fails  +  [F2] Hose bursts
+
+    What to fix first:
+      100.00%  [F1] Guard fails
+      100.00%  [F2] Hose bursts
+
+    """
+  with_tool(() => {
+    expect run_command("--part 'Sensing fails' --part 'Guard fails'", input: input)
+      == CommandResult { stdout }
+  })
+}
+
+test "a part's name matches as in the outline, whose spelling is shown" with scenarios {
+  input = "T: any of\n Fusé won't blow\nFUSÉ WON'T BLOW: any of\n a"
+  with_tool(() => {
+    result = run_command("--part ' fuse\u{301}\u{a0} won’t bl\u{ad}ow'", input: input)
+    expect result.stdout.contains("  S1  [F1] Fusé won't blow\n")
+  })
+}
+
+test "a name that can't be a part is a wrong option, and nothing is saved" with scenarios {
+  (options, message) = each(
+    ("--part 'Motor stalls'", "this tree has no event \"Motor stalls\""),
+    ("--part ''", "this tree has no event \"\""),
+    ("--part 'Water escapes' --part Leak", "\"Leak\" is the top fault. Name a branch below it"),
+    (
+      "--part 'Water escapes' --part 'seal wears'",
+      "\"Seal wears\" is already a failure. Name an event that has causes",
+    ),
+  )
+
+  with_tool(() => {
+    expect run_command(options + each("", " --out sheets"), input: cabinet)
+      == CommandResult { exit_code: 2, stderr: "fault-sheets: --part: {message}\n" }
+    expect read_file("sheets/page-001.svg") is none
+  })
+}
+
+test "a part can't hide a single failure that it shares with another branch" with scenarios {
+  stderr =
+    "fault-sheets: --part: \"No drain\" can't be one part, since \"Board freezes\" is inside "
+      + "it, and is also a cause of \"Filling goes on\". Choose a branch that has all the uses of its "
+      + "causes\n"
+  with_tool(() => {
+    expect run_command("--part 'No drain' --out sheets", input: with_line_7("Board freezes"))
+      == CommandResult { exit_code: 2, stderr }
+    expect read_file("sheets/page-001.svg") is none
+  })
+}
+
+test "mistakes and warnings inside a part are still reported, and come first" with scenarios {
+  part = each("--part 'Water escapes'", "--part 'Motor stalls'")
+  with_tool(() => {
+    result = run_command(part, input: cabinet_with_chances.replace(": chance 0.0271", ""))
+    expect result.exit_code == 1 and result.stdout == ""
+    expect result.stderr.starts_with("fault-sheets: line 5: \"Hose splits\" has no chance")
+
+    slipped = run_command(part, input: cabinet.replace("Hose splits", "Seal waers"))
+    plain = run_command(part, input: cabinet)
+    expect slipped
+      == CommandResult { ..plain, stderr: warning(5, "Seal waers", 4, "Seal wears") + plain.stderr }
+  })
+}
+
+test "with the water that escapes inside as one part, the washer has 7 pairs" with scenarios {
+  with_tool(() => {
+    expect run_command("washer --part 'Water escapes inside'").stdout.contains("enough alone: 7\n")
+    expect run_command("--help").stdout.contains("--part NAME")
+  })
+}

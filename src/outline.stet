@@ -158,7 +158,7 @@ fn as_seen(text: Str) -> Text { unicode.words(without_invisible(text)).join(" ")
 
 // Names that look alike have to be one event, even if one was pasted from a word processor, or a
 // shared cause would pass for two separate ones.
-fn name_key(name: Str) -> Text {
+pub fn name_key(name: Str) -> Text {
   var plain = ""
   for c in as_seen(name).chars {
     match c {

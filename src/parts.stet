@@ -1,4 +1,6 @@
 // Folds branches into parts, each of which is then one failure.
+import arrays
+import ./outline { name_key }
 import ./tree { Event, Gate, Tree }
 
 // The tree that's shown, and for each of its events, that event's index in the whole tree.
@@ -7,6 +9,44 @@ pub type Folded { pub readonly tree: Tree, pub readonly sources: List<Size> }
 // `cause` is inside `branch`, and is also a cause of `outsider`, which isn't. To fold that branch
 // would make two events of one, which can hide a single failure.
 pub data SharedCause { branch: Size, cause: Size, outsider: Size }
+
+pub data NotAPart { message: Text }
+
+// Folds the branches that have these names, which match as they do in the outline.
+pub fn fold_named(whole: Tree, names: [Text], first_lines: [Int]) -> Folded {
+  Folded.of(whole, find_branches(whole, names), first_lines) catch SharedCause(shared) {
+    [branch, cause, outsider] =
+      arrays.map([shared.branch, shared.cause, shared.outsider], event => whole.events[event].name)
+    message = "\"{branch}\" can't be one part, since \"{cause}\" is inside it, and is also a cause "
+      + "of \"{outsider}\". Choose a branch that has all the uses of its causes"
+    fail NotAPart { message }
+  }
+}
+
+fn find_branches(tree: Tree, names: [Text]) -> Set<Size> {
+  var branches = Set<Size>(), by_name = Map<Text, Size>()
+  if names.is_empty() { return branches }
+  for index, event in tree.events { by_name[name_key(event.name)] = index }
+
+  for name in names {
+    event = by_name.get(name_key(name))
+      else fail NotAPart { message: "this tree has no event \"{name}\"" }
+    spelling = tree.events[event].name
+    if tree.is_failure(event) {
+      fail NotAPart {
+        message: "\"{spelling}\" is already a failure. Name an event that has causes",
+      }
+    }
+
+    if event == tree.top() {
+      fail NotAPart { message: "\"{spelling}\" is the top fault. Name a branch below it" }
+    }
+
+    branches.add(event)
+  }
+
+  branches
+}
 
 // `first_lines` has the line of each event's first mention, by which the failures are numbered.
 pub fn Folded.of(whole: Tree, parts: Set<Size>, first_lines: [Int]) -> Folded {
