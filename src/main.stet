@@ -19,7 +19,7 @@ import ./risks { Risks }
 // fix first.
 data Options {
   file: cli.File?,
-  parts: List<Text>,  // treat this branch as one failure; may be given several times
+  parts: List<Text>,  // treat the branch of this name as one failure
   out: cli.File?,     // also draw the tree, as SVG pages in this folder
   trace: Text?,       // color the route of just this finding, such as S1 or P3
 } where trace is none or out is not none, "--trace needs --out"
