@@ -25,8 +25,9 @@ def share_text(part, whole):
 
 
 def numbers_for(gates, chances):
-    """Returns each event's chance and each failure's share, as text. Unlike the program, this makes
-    a decision diagram. Nodes 0 and 1 are "no" and "yes", and each other asks about one failure."""
+    """Returns each event's exact chance, and each failure's share as text. Unlike the program, this
+    makes a decision diagram. Nodes 0 and 1 are "no" and "yes", and each other asks about one
+    failure."""
     failures = list(chances)
     nodes = [(len(failures), 0, 0), (len(failures), 1, 1)]
 
@@ -63,6 +64,6 @@ def numbers_for(gates, chances):
         node_of[name] = at_least[needed]
 
     top = node_of[list(gates)[-1]]
-    return ({name: chance_text(chance_of(node)) for name, node in node_of.items()},
+    return ({name: chance_of(node) for name, node in node_of.items()},
             {name: share_text(chance_of(top) - chance_of(top, name), chance_of(top))
              for name in failures})

@@ -18,6 +18,10 @@ grep -qx 'Single failures that are enough by themselves: 0' out
 grep -qx 'Pairs in which neither failure is enough alone: 2100' out
 test "$(cat sheets/*.svg | grep -c '>power<')" = 101  # 100 triangles, and one branch.
 
+# As a part, the power supply pairs with each of the 700 causes.
+"$PROGRAM" plant --part power --out sheets > out
+grep -qx 'Pairs in which neither failure is enough alone: 2800' out
+
 # A chain that's 20,000 gates deep, in which each gate has two ways to the next.
 awk 'BEGIN {
   for (n = 0; n < 10000; n++) {
@@ -27,6 +31,10 @@ awk 'BEGIN {
 "$PROGRAM" chain > out
 grep -q 'S1  \[F3\] g10000$' out
 grep -q 'P1  \[F1\] x  +  \[F2\] y$' out
+
+# No link of that chain can be a part, since they all share x and y.
+"$PROGRAM" chain --part g5000 2> err && exit 1
+grep -q '"g5000" can.t be one part, since "[xy]" is inside it' err
 
 # A name takes time in step with its length, whatever it's made of: letters, words, colons, wide
 # letters, accents, zero-width spaces or joiners.

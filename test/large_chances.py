@@ -20,8 +20,8 @@ def run(gates, chance, *options):
                           encoding="utf-8", capture_output=True, timeout=60)
 
 
-def check(gates, chance, top, top_without):
-    printed = run(gates, chance).stdout
+def check(gates, chance, top, top_without, parts=()):
+    printed = run(gates, chance, *(f"--part={name}" for name in parts)).stdout
     assert f"\nChance of the top fault: {chance_text(top)}\n" in printed
     rows = printed.split("What to fix first:\n")[1].splitlines()
     shares = {name: share for share, _, name in map(str.split, rows)}
@@ -54,6 +54,17 @@ check(gates, "1%", wide_vote(10, 990), {"s3": wide_vote(9, 990), "f500": wide_vo
 
 # The smallest chance that 1,000 failures can have.
 check({"top": (1000, names("f", 1000))}, "1e-18", Fraction(1, 10 ** 18000), {"f7": 0})
+
+# The same, as one part.
+check({"g": (999, names("f", 999)), "top": (2, ["g", "x"])}, "1e-18", Fraction(1, 10 ** 18000),
+      {"g": 0, "x": 0}, ["g"])
+
+# 1,000 parts, each of ten failures.
+gates = {f"g{n}": (2, names(f"f{n}.", 10)) for n in range(1000)}
+gates["top"] = (2, names("g", 1000))
+p = at_least(2, 10, Fraction(1, 100))
+check(gates, "1%", 1 - exactly(0, 1000, p) - exactly(1, 1000, p),
+      {"g7": 1 - exactly(0, 999, p) - exactly(1, 999, p)}, names("g", 1000))
 
 # 20 failures and 100 gates, each of which has all the earlier events as causes. Every gate occurs
 # just when ten of the failures do.

@@ -312,11 +312,12 @@ def check_findings(branches, rows, printed, singles, pairs, truth):
         return f"[{labels[name]}]{name}"
 
     def ranked(describe, colon, if_empty):
+        top = exact.chance_text(truth.chances[branches[""].head.name])
         chances = [exact.chance_text(math.prod(map(truth.given.get, cut))) for _, cut in expected]
         findings = sorted(zip(chances, expected), key=lambda each: -Fraction(each[0]))
         failures = sorted(labels, key=lambda name: (-float(truth.shares[name][:-1]), order(name)))
         return [squeeze(row) for row in [
-            f"Chance of the top fault: {truth.chances[branches[''].head.name]}",
+            f"Chance of the top fault: {top}",
             "Singles and pairs, likeliest first" + (colon if findings else if_empty),
             *(chance + label + "+".join(map(describe, cut)) for chance, (label, cut) in findings),
             "What to fix first" + colon,
@@ -340,8 +341,8 @@ def check_findings(branches, rows, printed, singles, pairs, truth):
 def check_chances(branches, truth):
     for branch in branches.values():
         for box in branch.boxes:
-            is_shown = truth and not box.is_more
-            assert box.chance == (f"chance {truth.chances[box.name]}" if is_shown else "")
+            text = truth and not box.is_more and exact.chance_text(truth.chances[box.name])
+            assert box.chance == (f"chance {text}" if text else "")
 
 
 def random_chance(rng):
@@ -355,9 +356,39 @@ def draw(text, *options):
                           input=text, encoding="utf-8", capture_output=True).stdout
 
 
-def check(written, rng, draw_chance=None):
-    gates = {squeeze(name): (needed, [squeeze(cause) for cause in causes])
+def reached(gates, start, stops=()):
+    """The events from `start` down, but none below any of `stops`."""
+    found = {start}
+    for name, (_, causes) in reversed(gates.items()):
+        if name in found and name not in stops:
+            found.update(causes)
+    return found
+
+
+def random_parts(written, rng):
+    """Up to three branches that share no cause with the rest, and maybe one that's inside those."""
+    *branches, top = written
+    alone = [name for name in branches
+             if reached(written, name) & reached(written, top, [name]) == {name}]
+    parts = rng.sample(alone, min(len(alone), rng.randint(1, 3)))
+    inside = [name for name in branches if name not in reached(written, top, parts)]
+    return parts + rng.sample(inside, min(len(inside), 1))
+
+
+def check_numbers(branches, text):
+    """Failures are numbered by their first mentions."""
+    labels = {box.name: box.failure for branch in branches.values() for box in branch.boxes}
+    names = (squeeze(re.sub(r": (\w+ of|chance \S+)$", "", line)) for line in text.split("\n"))
+    in_order = [labels[name] for name in dict.fromkeys(names) if labels.get(name)]
+    assert in_order == [f"F{n + 1}" for n in range(len(in_order))]
+
+
+def check(written, rng, draw_chance=None, parts=()):
+    whole = {squeeze(name): (needed, [squeeze(cause) for cause in causes])
              for name, (needed, causes) in written.items()}
+    folded = set(map(squeeze, parts))
+    shown = reached(whole, list(whole)[-1], folded) - folded
+    gates = {name: gate for name, gate in whole.items() if name in shown}
     failures = {cause for _, causes in gates.values() for cause in causes} - set(gates)
     singles = [[failure] for failure in failures if route(gates, [failure])]
     others = [failure for failure in failures if [failure] not in singles]
@@ -368,15 +399,20 @@ def check(written, rng, draw_chance=None):
         chances = {cause: draw_chance(rng)
                    for _, causes in written.values() for cause in causes if cause not in written}
         given = {squeeze(name): Fraction(each) for name, each in chances.items()}
+        if parts:  # As the engineer would by hand, but without rounding.
+            given, _ = exact.numbers_for(whole, given)
+            given = {name: each for name, each in given.items() if name in failures}
         truth = SimpleNamespace(given=given)
         truth.chances, truth.shares = exact.numbers_for(gates, truth.given)
     text = outline(written, chances)
 
     def check_run(cuts, traced=None):
-        printed = draw(text, "--trace", traced) if traced else draw(text)
+        options = [word for name in parts for word in ("--part", name)]
+        printed = draw(text, *options, *(["--trace", traced] if traced else []))
         branches, rows, folios = read_pages("sheets")
         check_triangles(branches)
         check_tree(gates, branches)
+        check_numbers(branches, text)
         check_colors(gates, branches, cuts)
         check_folios(folios, branches, traced)
         check_chances(branches, truth)
@@ -397,6 +433,22 @@ for seed in range(450):
     except Exception:
         print(f"with seed {seed}:")
         raise
+
+# Trees with parts, of which half have chances.
+for seed in range(450, 750):
+    try:
+        rng = random.Random(seed)
+        tree = random_tree(rng)
+        if parts := random_parts(tree, rng):
+            check(tree, rng, random_chance if seed % 2 else None, parts)
+    except Exception:
+        print(f"with seed {seed}:")
+        raise
+
+# A part that's repeated, on several pages.
+users = {f"g{n}": (2, ["part", f"f{n}"]) for n in range(20)}
+check({"part": (2, ["a", "b", "c"]), **users, "top": (1, list(users))}, random.Random(0),
+      lambda _: "0.1235", ["part"])
 
 # Names that are too long for a page, in the title, in a shared branch's twin and in the findings.
 top, gate, twin, single, paired = (f"{label} {'Wobbling ' * 150}".strip() for label in "TGHsp")
