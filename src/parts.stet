@@ -3,7 +3,7 @@ part proofs/parts
 
 import arrays
 import ./outline { name_key }
-import ./tree { Event, Gate, Tree, has_an_effect }
+import ./tree { Event, Gate, Tree }
 
 // The tree that's shown, and for each of its events, that event's index in the whole tree.
 pub type Folded { pub readonly tree: Tree, pub readonly sources: List<Size> }
@@ -53,9 +53,7 @@ fn find_branches(tree: Tree, names: [Text]) -> Set<Size> {
 // `first_lines` has the line of each event's first mention, by which the failures are numbered.
 pub fn Folded.of(whole: Tree, parts: Set<Size>, first_lines: [Int]) -> Folded {
   claim if succeeds { result.is_fold_of(whole, parts) }
-  claim if succeeds { result.sources[result.tree.top()] == whole.top() } by {
-    top_stays_last(result, whole, parts)
-  }
+  claim if succeeds { result.sources[result.tree.top()] == whole.top() }
 
   // Nobody is misled into taking one cause for two, and parts are only refused for that.
   claim if succeeds { result.splits_no_cause(whole) }

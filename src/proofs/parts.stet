@@ -33,16 +33,6 @@ pub proof fn folding_keeps_the_meaning(
   }
 }
 
-proof fn top_stays_last(folded: Folded, whole: Tree, parts: Set<Size>) {
-  require folded.is_fold_of(whole, parts)
-
-  claim folded.sources[folded.tree.top()] == whole.top()
-
-  if folded.sources.find(whole.top()) is some(at) and at < folded.tree.top() {
-    has_an_effect(folded.tree, at)
-  }
-}
-
 proof fn counts_agree(
   a: Tree,
   a_causes: [Size],
@@ -168,7 +158,6 @@ proof fn clash_is_unfit(
 
   if holder_below(insider, holders, parts) is some(branch) {
     holds_all_within(holders, tree, parts, first + 1, branch, outsider)
-    prove is_within(insider, branch, tree) and not is_within(outsider, branch, tree)
     prove every outer in parts { outer == branch or not is_within(branch, outer, tree) } by {
       holds_all_within(holders, tree, parts, first + 1, outer, branch)
       has_causes(tree, outer, branch)
