@@ -9,6 +9,7 @@ likely the fault is, and what to fix first.
     tmp/main examples/washer.txt --out tmp/sheets           # also saves page-001.svg and so on
     tmp/main examples/washer.txt --out tmp/p4 --trace P4    # colors only the route of pair P4
     tmp/main examples/washer-chances.txt                    # also ranks them, by made-up chances
+    tmp/main examples/washer.txt --part "Water escapes inside"    # treats that branch as one failure
 
 With no file, it reads standard input. It exits with 1 for a mistake in the tree or one that's too
 tangled, 2 for a wrong option or a file that can't be read, and 3 if it can't write.
@@ -73,6 +74,26 @@ refused, usually after 5 to 20 seconds, and still runs without chances.
   one. A branch that shares none of its causes with the rest of the tree is worked out by itself, so
   the events that are shared inside it are counted separately.
 
+## Treating a branch as one part
+
+Of the washer's 28 pairs, 24 are the same three guards, for eight ways that water escapes inside.
+With `--part "Water escapes inside"` there are 7, in which those 24 have become:
+
+    P4  [F8] Drain pump is blocked  +  [F12] Water escapes inside
+    P5  [F12] Water escapes inside  +  [F13] Tray float sticks
+    P6  [F12] Water escapes inside  +  [F14] Base tray cracks
+
+- The name matches as it does in the outline, all of which is still checked first.
+- A part is a failure at each of its uses, and what's inside it isn't listed or drawn. Failures are
+  numbered afresh by first mention. Findings are labeled afresh too, and `--trace` takes the new
+  labels.
+- With chances, a part has its branch's chance, unrounded, and its own share.
+- Give `--part` once for each branch. A part inside another goes with the outer one.
+- An unknown name, a failure's or the top fault's is a wrong option.
+- **So is a branch that shares a cause with the rest of the tree,** and the message names that cause.
+  The washer's "Emergency drain fails" can't be a part, since "Controller can't act" is in it and in
+  other branches too. As one failure, it would hide that "Control board freezes" is enough by itself.
+
 ## Slips in names
 
 A misspelled name is another event, which can hide a single failure. So each event whose name is
@@ -88,7 +109,7 @@ of letters, with their accents, and digits, and two names are close if:
 
 **Other slips aren't found.** That includes two typos in one name, a typo in a short word or in one
 with a digit ("Fan" and "Fna", "K101" and "K110"), and a word that's added, missing, moved or
-replaced. So still look over the printed report, which names every failure.
+replaced. So still look over the printed report, which names every failure outside a part.
 
 ## Reading the sheets
 
@@ -107,12 +128,20 @@ font's size for each character. Any other character, such as ⟶, ⚠️ or ǆ, 
 its lines may look short. Text can still cross an edge where a font is wider than the guess, as many
 are for ﷽, or where one letter has a long run of marks, since a letter is never broken.
 
-Every pair is tried on the whole tree. That takes about 2 seconds for 1,000 failures, and 20 or more
-for 3,000.
+Every pair is tried on all of the tree that's shown. That takes about 2 seconds for 1,000 failures,
+and 20 or more for 3,000.
 
 ## What's proved, and what's tested
 
-Proved, for any tree once it has been read:
+Proved, for any tree once it has been read, and its parts have been found by their names:
+- In the tree that's shown, each part is one failure, and every other event keeps its rule and its
+  causes. The top fault and the names stay the same.
+- Whatever fails, if each part is taken to fail just when its branch occurs, every event that's shown
+  occurs just when it does in the whole tree.
+- Nothing inside a part is also shown by itself, or is inside another part that's shown.
+- Those parts are only refused if one that's inside no other shares a cause with an event outside it.
+
+Proved, for the tree that's shown, in which a part counts as a failure:
 - The singles that are found are exactly the failures that cause the top fault alone.
 - The pairs that are found are exactly those that cause it together, where neither does alone.
 - No single or pair is found twice, and they're in the order of their failures. The failures in no
@@ -150,6 +179,8 @@ Only tested:
   branches, many spellings and stray invisible characters, and have to read the same.
 - Refusing a name for its colon or `#`.
 - Reading chances, and refusing mistakes in them.
+- Finding a part by its name, the messages that refuse one, numbering failures by first mention, and
+  that a part's chance and share are its branch's.
 - That each chance and share is the true one, rounded. The program works to 64 bits. Random trees of
   up to 7 failures are compared with an exact sum over every way to fail, those of up to 30 with an
   exact decision diagram, and a few of the largest with formulas.
@@ -160,12 +191,13 @@ Only tested:
   or two apart, are compared with a slow model's.
 - That saving keeps other people's files, and that a power cut leaves only whole pages of one tree.
 - The names in the boxes, the second ring, where things go on a page, and all that's printed, drawn
-  or saved. test/read_back.py draws 450 random trees and a few extreme ones, with and without
-  `--trace`, and reads them back from the SVG by following the lines and triangles. It compares the
-  tree, the page lists, the rings, the colors, the links and the findings with its own answers, and
-  so too every chance and share, which a third of the trees have. It also checks that names, chances,
-  headings and findings stay in their box, panel or row, that those don't overlap or leave the page,
-  and that a page is only taller than A4 for a long name or page list.
+  or saved. test/read_back.py draws about 700 random trees, a third of them with parts, and a few
+  extreme ones, with and without `--trace`, and reads them back from the SVG by following the lines
+  and triangles. It compares the tree, the page lists, the rings, the colors, the links and the
+  findings with its own answers, and so too every chance and share, which over a third of the trees
+  have. It also checks that names, chances, headings and findings stay in their box, panel or row,
+  that those don't overlap or leave the page, and that a page is only taller than A4 for a long name
+  or page list.
 
 That test measures text by a table of widths, mostly Liberation Sans's. test/in_browser.py has
 Chromium check that long runs of the widest characters, from each block of Unicode's first two
