@@ -1,7 +1,6 @@
 // Folds branches into parts, each of which is then one failure.
 part proofs/parts
 
-import arrays
 import ./outline { name_key }
 import ./tree { Event, Gate, Tree }
 
@@ -17,8 +16,9 @@ pub data NotAPart { message: Text }
 // Folds the branches that have these names, which match as they do in the outline.
 pub fn fold_named(whole: Tree, names: [Text], first_lines: [Int]) -> Folded {
   Folded.of(whole, find_branches(whole, names), first_lines) catch SharedCause(shared) {
-    [branch, cause, outsider] =
-      arrays.map([shared.branch, shared.cause, shared.outsider], event => whole.events[event].name)
+    branch = whole.events[shared.branch].name
+    cause = whole.events[shared.cause].name
+    outsider = whole.events[shared.outsider].name
     message = "\"{branch}\" can't be one part, since \"{cause}\" is inside it, and is also a cause "
       + "of \"{outsider}\". Choose a branch that has all the uses of its causes"
     fail NotAPart { message }
