@@ -133,43 +133,46 @@ and 20 or more for 3,000.
 
 ## What's proved, and what's tested
 
-Proved, for any tree once it has been read, and its parts have been found by their names:
-- In the tree that's shown, each part is one failure, and every other event keeps its rule and its
-  causes. The top fault and the names stay the same.
-- Whatever fails, if each part is taken to fail just when its branch occurs, every event that's shown
-  occurs just when it does in the whole tree.
-- Nothing inside a part is also shown by itself, or is inside another part that's shown.
-- Those parts are only refused if one that's inside no other shares a cause with an event outside it.
+The proofs begin once the outline has been read and its names matched. They end at the lists of
+findings, and of what goes on each page. They don't cover the printed text or the SVG, and they don't
+say that a run finishes without a crash.
 
-Proved, for the tree that's shown, in which a part counts as a failure:
-- The singles that are found are exactly the failures that cause the top fault alone.
-- The pairs that are found are exactly those that cause it together, where neither does alone.
-- No single or pair is found twice, and they're in the order of their failures. The failures in no
+Proved about findings, where a part counts as one failure:
+- The singles are exactly the failures that cause the top fault alone.
+- The pairs are exactly those that cause it together, where neither does alone.
+- No single or pair is listed twice, and they're in the order of their failures. The failures in no
   single or pair are exactly the rest.
-- Each gate is laid out exactly once, with a box below it for each of its causes, and none for any
-  other event. Gates with the same rule and the same causes count as one, and such gates always
-  occur together.
+
+Proved about the sheets:
+- Each gate appears exactly once, with a box for each of its causes, and none for any other event.
+  Gates with the same rule and the same causes share one drawing, and always occur together.
 - Every triangle leads to the one branch that has the causes it stands for, and every branch can be
   reached from the top fault.
-- Every branch is put on one page, and its list of referring pages has exactly the pages on which a
-  triangle for it is laid out.
+- Every branch is on one page, and lists exactly the pages that have a triangle for it.
 - A box and its line are marked as a single's route, or a pair's, exactly when such a finding
-  travels through them to the top fault, by way of any gate that shares their drawing. With
-  `--trace`, only a finding with that label counts.
-- Planning refuses no tree, and refuses a label only if no finding has it.
-- All of that holds whatever the chances are, so they change no finding, label or route.
-- Each box is given its own event's chance, from one list, and a dashed box is given none. A single
-  is ranked with its failure's chance from the same list.
-- The ranked lists have each finding and each failure once, in the order of their rounded values, and
-  ties are in the order of their labels. That those values are right is only tested.
+  travels through them to the top fault. A shared drawing has the routes of all its uses.
+- With `--trace`, only the finding with that label is marked. A label is refused only if no finding
+  has it.
 
-These proofs stop at the plan of the sheets, which says what boxes, triangles and marks each page
-has. They don't cover the text that's printed or the SVG that's written from it, and they don't say
-that a run finishes without a crash.
+Proved about parts:
+- Each part that's shown is one failure, and every other event that's shown keeps its rule and its
+  causes. The top fault and the names stay the same.
+- Parts don't change when any event occurs, if a part is taken to fail just when its branch occurs.
+- Nothing inside a part is also shown by itself, or is inside another part that's shown.
+- Parts are refused for a shared cause only if one of them, not itself inside another, does share a
+  cause with an event outside it.
 
-Proved, for any names once they have been split into words and letters:
-- The search for close names picks out exactly those that are close to an earlier one, by the rule
-  in "Slips in names", and for each finds the earliest such name.
+Proved about chances, for a tree that isn't refused as too tangled:
+- They change no finding, label or route.
+- An event has the same chance in all its boxes, and a single is ranked with the chance in its
+  failure's box. A dashed box has none. That it's the right chance for that event is only tested.
+- "Likeliest first" has each finding once, and "What to fix first" has no failure twice. That it
+  leaves no failure out is only tested.
+- Both lists go by their rounded values, largest first, with ties in the order of their labels.
+
+Proved about slips, once the names have been split into words and letters:
+- The search picks out exactly the names that are close to an earlier one, by the rule in "Slips in
+  names", and for each finds the earliest such name.
 
 Checked on every run: each cause comes before its effect, so no event causes itself, and every event
 leads to the top fault.
@@ -178,7 +181,7 @@ Only tested:
 - Reading the outline and matching its names. Random trees are written out nested, with copies of
   branches, many spellings and stray invisible characters, and have to read the same.
 - Refusing a name for its colon or `#`.
-- Reading chances, and refusing mistakes in them.
+- Reading chances without changing the tree, and refusing mistakes in them.
 - Finding a part by its name, the messages that refuse one, numbering failures by first mention, and
   that a part's chance and share are its branch's.
 - That each chance and share is the true one, rounded. The program works to 64 bits. Random trees of
