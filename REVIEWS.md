@@ -71,3 +71,72 @@ These are documented or could be wanted, but each could hurt a user.
 - Looking at pages in Chromium: the washer with chances, parts and `--trace`, right-to-left names and
   wide letters. Only a letter with 40 accents left its box, as README.md warns. There was no font for
   Japanese or ﷽, so I didn't see their real widths.
+
+## 2027-01-08, a second review, at f8404d6
+
+One new bug, in how names are drawn. The code is the same as at the first review, so its two bugs
+are still open.
+
+### Bugs
+
+**3. A Hebrew or Arabic name with a Latin word in it is drawn with its words out of order,** which can
+reverse its meaning. Save this with `--out`, and open the pages in Chromium:
+
+    Top: any of
+      חיישן NTC מקוצר
+      قصر من L إلى N
+      K1 שורף את K2
+      K2 שורף את K1
+
+The four names say "Sensor NTC shorted", "Short from L to N", "K1 burns K2" and "K2 burns K1".
+
+- Right answer: read from the right, each name has its words in the order that they were written.
+  SPEC.md asks for readable pages (also rule 7 in NOTES.md), and README.md names both scripts.
+- The program draws the pieces from left to right. Read from the right, the table on page 2 has F1 as
+  "shorted NTC Sensor", and F2 as "N to L Short from". F1's box on page 1 has yet another order, "NTC
+  Sensor" and then "shorted". F3 reads as F4's name, and F4 as F3's, both in the boxes and in the
+  table. It exits with 0, and gives no warning.
+- The page's title does the same, and so does a name that begins with a number: `2 משאבות חסומות`
+  ("2 pumps blocked") reads "pumps 2 blocked" in its box.
+- A user can't mend it with a right-to-left mark, which is refused as a control character. The
+  findings themselves are right.
+
+**Bug 1 isn't only Turkish.** Greek drops its accents in capitals. In bug 1's tree, "Αντλία μπλοκάρει"
+and "ΑΝΤΛΙΑ ΜΠΛΟΚΑΡΕΙ" are two events, so the single is missed, with no warning. Since accents are
+meant to count, the owner may want this one left.
+
+### For the owner to decide
+
+- **A rule or a chance that's nearly right becomes part of a name, and can hide a single failure
+  silently.** Add `: any` to line 17 of examples/washer.txt, and "Control board freezes" is no longer a
+  single. `: any of.` and `: 1 of 2` after a branch's name make a new failure too, though `: any of`
+  there is refused. In a tree with no proper chance, `Board freezes: 0.002` is another event than
+  `Board freezes`. So is `Board freezes：chance 0.002`, with a full-width colon.
+- **Names that look alike can be two events, with no warning.** "کلید گیر کرد" from a Persian keyboard
+  and "كليد گير كرد" with Arabic's kaf and yeh are. So are "1.1 Board freezes" and "2.1 Board freezes",
+  as in a numbered outline.
+- **Ignoring case can merge two failures.** "R drops to 1 mΩ" and "R drops to 1 MΩ" are one event, so
+  in bug 1's tree they're listed as a single, with no warning.
+- **A page can print on two sheets.** In Chromium, on A4 landscape with the default margins, the
+  washer's first page spills a sliver of its key onto a second sheet. With no margins, it fits.
+- **Ordinary Russian words are broken with no hyphen,** though their boxes have room to spare, as in
+  "Электродвигат" and "ель" for "Электродвигатель" (motor).
+- **A save that can't write even one page still removes all the old ones.** With a small limit on file
+  size, the washer's six pages became none, with exit 3. NOTES.md allows that.
+
+### What I tried
+
+- Names that mix writing directions, with each word's place measured in Chromium.
+- In Chromium too: printing, clicking all 39 links of the washer with a part, and checking 57 pages for
+  text that overlaps, among them some with four-digit triangles and a chance of 1.00e-18000. The links
+  all worked, and no text overlapped. I also looked at `--trace` through a gate that has two names.
+- 6,000 randomly damaged washer outlines. Each was read, or refused with a line number, and none
+  panicked. The pages of the 320 that I saved were all well-formed XML, as were those for names with
+  U+FFFE, U+FFFF and private-use characters.
+- Options in every spelling and order, paths with odd characters or that aren't UTF-8, input from a
+  process substitution, and each standard stream closed.
+- README.md's limits on tangled trees held: 20 failures under 100 dense gates took 6 seconds, and
+  "500 of" about 1,000 with ten shared events took 5. A chain 20,000 gates deep, with chances, took
+  under 1.
+- 1,000 failures in 5,000 small "all of" gates took 15 seconds, where README.md says about 2 for that
+  many failures. 100 failures that are each used in 100 branches took 9, for 12,167 pages.
