@@ -777,3 +777,90 @@ test "with the water that escapes inside as one part, the washer has 7 pairs" wi
     expect run_command("--help").stdout.contains("--part NAME")
   })
 }
+
+test "a Turkish name in capitals is the same event" with scenarios {
+  input = """
+    Top: all of
+      Left: any of
+        Isıtıcı yanar
+        Valve sticks
+      Right: any of
+        ISITICI YANAR
+        Pump blocks
+
+    """
+  stdout = """
+    Top fault: Top
+
+    Single failures that are enough by themselves: 1
+      S1  [F1] Isıtıcı yanar
+
+    Pairs in which neither failure is enough alone: 1
+      P1  [F2] Valve sticks  +  [F3] Pump blocks
+
+    Failures in no single or pair: 0
+
+    """
+  with_tool(() => {
+    expect run_command("", input: input) == CommandResult { stdout }
+  })
+}
+
+test "--part finds a Turkish name by its capitals, and İ matches i" with scenarios {
+  input = """
+    Taşma: all of
+      Su sızar: any of
+        İç conta yırtılır: chance 0.1
+        Hortum patlar: chance 0.2
+      Koruma yok: all of
+        Vana açık: any of
+          Kart kilitlenir: chance 0.01
+          Vana takılır: chance 0.1
+        Tahliye yok: any of
+          KART KİLİTLENİR
+          Pompa tıkanır: chance 0.2
+
+    """
+  stdout = """
+    Top fault: Taşma
+
+    Single failures that are enough by themselves: 0
+
+    Pairs in which neither failure is enough alone: 1
+      P1  [F1] Su sızar  +  [F2] Kart kilitlenir
+
+    Failures in no single or pair: 2
+      [F3] Vana takılır
+      [F4] Pompa tıkanır
+
+    Chance of the top fault: 8.34e-3
+
+    Singles and pairs, likeliest first:
+      2.80e-3  P1  [F1] Su sızar  +  [F2] Kart kilitlenir
+
+    What to fix first:
+      100.00%  [F1] Su sızar
+      66.44%  [F3] Vana takılır
+      66.44%  [F4] Pompa tıkanır
+      32.89%  [F2] Kart kilitlenir
+
+    """
+  with_tool(() => {
+    expect run_command("--part 'SU SIZAR'", input: input) == CommandResult { stdout }
+  })
+}
+
+test "Turkish capitals can be close, and Greek accents and double quotes still count"
+    with scenarios {
+  names = [
+    "Isıtıcı yanar", "ISITICI YANAR.", "Αντλία μπλοκάρει", "ΑΝΤΛΙΑ ΜΠΛΟΚΑΡΕΙ", "5' hose bursts",
+    "5\" hose bursts",
+  ]
+
+  with_tool(() => {
+    expect run_command("", input: "Leak: any of\n  {names.join("\n  ")}\n") == CommandResult {
+      stdout: report_of_singles(names),
+      stderr: warning(3, names[1], 2, names[0]) + warning(7, names[5], 6, names[4]),
+    }
+  })
+}
