@@ -233,6 +233,35 @@ test "any short name is refused exactly if it has a remark or ends with a colon"
   }
 }
 
+test "every character matches its own capital and small forms" {
+  for code in 0..0x20000 {
+    name = "x{Char.of(u32(code)) else continue}"
+    expect name_key(unicode.upper(name)) == name_key(name)
+    expect name_key(unicode.lower(name)) == name_key(name)
+  }
+}
+
+// A dot above, a dot below, an acute, an ogonek, an enclosing circle and another letter.
+const endings_of_i = texts_of(["\u{307}", "\u{323}", "\u{301}", "\u{328}", "\u{20dd}", "z"], 3)
+
+test "I, İ, ı and i are one letter, whatever accents follow and however they're typed" {
+  letter = each("I", "İ", "ı", "i")
+  for ending in endings_of_i {
+    name = "k{letter}{ending}"
+    for typed in [name, unicode.nfc(name), unicode.nfd(name), unicode.lower(name)] {
+      expect name_key(typed) == name_key("ki{ending}")
+    }
+  }
+}
+
+test "any other accent on an i still counts, and so does a dot on anything else" {
+  accents = chars_where(c => close_names.is_accent(c) and not unicode.is_default_ignorable(c))
+  expect accents.filter(accent => name_key("İ{accent}") == name_key("i")) == ['\u{307}']
+  for start in ["z", "iz", "i ", "i-", "í", "i\u{20dd}"] {
+    expect name_key("{start}\u{307}x") != name_key("{start}x")
+  }
+}
+
 fn are_close(a: Str, b: Str) -> Bool {
   warnings = parse("T: any of\n {a}\n {b}").warnings.size
   expect warnings == parse("T: any of\n {b}\n {a}").warnings.size

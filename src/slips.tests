@@ -6,7 +6,7 @@ import unicode
 type Word = List<Text>
 
 // No single character stands for "q\u{308}", and a Korean syllable can be typed as its parts.
-const letters = ["a", "b", "é", "e", "q\u{308}", "q", "ж", "한"]
+const letters = ["a", "b", "é", "e", "q\u{308}", "q", "ж", "한", "i", "î"]
 const digits = ["1", "٢"]
 
 // Names that differ only in these are different events.
@@ -63,7 +63,7 @@ fn Name.text(self) -> Text { @words.map(word => word.join("")).join(@separator) 
 
 // One of the many spellings that match.
 pub fn Name.spell(self, edit rng: random.Rng) -> Text {
-  var text = @text()
+  var text = @text().replace("i", ["I", "İ", "ı", "i"][rng.below(4)])
   if rng.chance(0.5) { text = unicode.upper(text) }
   if rng.chance(0.5) { text = unicode.nfd(text) }
   if rng.chance(0.5) {

@@ -8,7 +8,7 @@ import ./samples { Model }
 const names = [
   "3/4\" O-ring...", "3/4' O-ring...", "Pump won't start", "Pump wont start", "Fusé blows",
   "Fuse blows", "Code: E4", "Code E4", "#2 fan jams", "2 fan jams", "Over flow 水位",
-  "Overflow 水位", "Reads -5", "Reads 5",
+  "Overflow 水位", "Reads -5", "Reads 5", "Isıtıcı kilitli", "Isıtıcı kîlitli",
 ]
 
 // What autocorrect, a typesetter or another language's keyboard may make of each mark.
@@ -88,9 +88,11 @@ fn Typist.rule(edit self, gate: Int) -> Text {
   @pick([way, way.upper_ascii(), way.replace(" ", "  ")])
 }
 
+fn in_turkish_capitals(text: Str) -> Text { unicode.upper(text.replace("i", "İ")) }
+
 fn Typist.spell(edit self, event: Int) -> Text {
   var name = "{names[event % names.size]} {event / names.size}"
-  name = @pick([name, unicode.upper(name), unicode.lower(name)])
+  name = @pick([name, unicode.upper(name), unicode.lower(name), in_turkish_capitals(name)])
   name = @pick([name, unicode.nfd(name)])
   for (mark, forms) in typeset_marks {
     if @rng.chance(0.5) {
