@@ -17,6 +17,7 @@
 11. An event shows the same chance wherever it appears, on the sheets and in the report.
 12. Chances, even 0 or 1, never change the singles, the pairs, their labels or the colored routes.
 13. A part is the same one failure in the report, in the table and in every box. The other rules count it as a failure, and leave out what's inside it, apart from 8 and 9.
+14. Names that differ only in the letters I, İ, ı and i are one event. Names that matched in an earlier version still do.
 
 ## Other rules that a user would notice
 - The input is an indented outline, in which an event is known by its name.
@@ -24,6 +25,7 @@
 - The same gate over the same causes is drawn once, whatever its own name. If an event inside it has another name, it's drawn separately, so that no name is missing from the sheets.
 - About 1,000 failures is enough. Larger trees aren't refused, but twice as many can take eight times as long.
 - Names also match if they differ only in invisible characters, the style of an apostrophe, quote, dash or ellipsis, or how an accent was typed. The first spelling is the one shown.
+- A dot that's typed as an accent on I, İ, ı or i doesn't count, since that's a way to type İ. It does count on top of another accent.
 - Invisible characters don't count in indentation, comments or rules either, so a line that looks blank is blank.
 - These are mistakes, reported with a line number: an event that causes itself, a cause listed twice under one event, a number that's 0 or more than there are causes, a branch that doesn't lead to the top fault, and a control character in a name, which includes a mark that sets the direction of text.
 - A name that ends with a colon is a mistake. So is one with a `#` at its start or after a space, unless a digit comes straight after it. That goes for gates too, and invisible characters don't count.

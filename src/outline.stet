@@ -10,6 +10,7 @@ import ./close_names { Name }
 import ./tree { Event, Gate, Rule, Tree }
 
 const minus_sign: Char = '\u{2212}'
+const dot_above: Char = '\u{307}'
 
 pub data Mistake { line: Int, message: Text }
 
@@ -160,7 +161,7 @@ fn as_seen(text: Str) -> Text { unicode.words(without_invisible(text)).join(" ")
 // shared cause would pass for two separate ones.
 pub fn name_key(name: Str) -> Text {
   var plain = ""
-  for c in as_seen(name).chars {
+  for c in without_case(as_seen(name)).chars {
     match c {
       '‘' | '’' | '‚' | '‛' | '′' | 'ʼ' => plain.add("'")
       '“' | '”' | '„' | '\u{201f}' | '\u{2033}' | '«' | '»' => plain.add("\"")
@@ -170,7 +171,26 @@ pub fn name_key(name: Str) -> Text {
     }
   }
 
-  unicode.name_key(plain)
+  plain
+}
+
+// An outline doesn't give its language, so I, İ, ı and i are one letter. Unicode makes an i and a
+// dot of İ, and that dot is dropped.
+fn without_case(text: Str) -> Text {
+  var folded = "", is_on_i = false
+  for c in unicode.nfd(unicode.name_key(text)).replace("ı", "i").chars {
+    if is_on_i and c == dot_above { continue }
+    is_on_i = c == 'i' or (is_on_i and is_clear_of_dot(c))
+    folded.push_char(c)
+  }
+
+  folded
+}
+
+// Whether this is an accent that goes elsewhere on its letter, such as below, so that it makes no
+// difference which of it and a dot above is typed first.
+fn is_clear_of_dot(c: Char) -> Bool {
+  close_names.is_accent(c) and unicode.nfd("{c}{dot_above}") == unicode.nfd("{dot_above}{c}")
 }
 
 fn read_mentions(text: Str) -> List<Mention> {

@@ -276,7 +276,7 @@ test are_close {
   "Pump jams", "Pumb jams"                => true
   "Pump jams", "Upmp jams"                => true
   "Fuse blows", "Fuse\u{301} blows"       => true
-  "IŞIK", "Işık"                          => true
+  "IŞIK.", "Işık"                         => true
   "⟶", "?"                                => true
   "Pump A jams", "Pump B jams"            => false
   "Relay K101 welds", "Relay K102 welds"  => false
