@@ -864,3 +864,37 @@ test "Turkish capitals can be close, and Greek accents and double quotes still c
     }
   })
 }
+
+test "single angle quotes and full-width quotes don't make another event" with scenarios {
+  input = """
+    Top: all of
+      Left: any of
+        ‹Eco› key sticks
+        Board can＇t act
+        "Start" lamp shorts
+        Valve sticks
+      Right: any of
+        'Eco' key sticks
+        Board can't act
+        \u{ff02}Start\u{ff02} lamp shorts
+        Pump blocks
+
+    """
+  stdout = """
+    Top fault: Top
+
+    Single failures that are enough by themselves: 3
+      S1  [F1] ‹Eco› key sticks
+      S2  [F2] Board can＇t act
+      S3  [F3] "Start" lamp shorts
+
+    Pairs in which neither failure is enough alone: 1
+      P1  [F4] Valve sticks  +  [F5] Pump blocks
+
+    Failures in no single or pair: 0
+
+    """
+  with_tool(() => {
+    expect run_command("", input: input) == CommandResult { stdout }
+  })
+}
