@@ -262,6 +262,22 @@ test "any other accent on an i still counts, and so does a dot on anything else"
   }
 }
 
+fn quotes_like(plain: Str) -> List<Char> {
+  chars_where(c => name_key("x{c}x") == name_key("x{plain}x"))
+}
+
+test "just the quotes that README.md lists match, and single and double ones differ" {
+  expect quotes_like("'") == "'‘’‚‛′ʼ‹›＇".char_list().sorted()
+  expect quotes_like("\"") == "\"“”„\u{201f}\u{2033}«»\u{ff02}".char_list().sorted()
+}
+
+test "each of Unicode's quotation marks matches ' or \", apart from East Asian brackets and ⹂" {
+  ranges = unicode.property_ranges("Quotation_Mark") else panic("Unicode has this property")
+  quotes = chars_where(c => ranges.chunks(2).any(range => range[0] <= Int(c) <= range[1]))
+  unmatched = quotes.filter(c => not ["'", "\""].any(plain => name_key("{c}") == name_key(plain)))
+  expect unmatched == "⹂「」『』\u{301d}\u{301e}\u{301f}﹁﹂﹃﹄｢｣".char_list()
+}
+
 fn are_close(a: Str, b: Str) -> Bool {
   warnings = parse("T: any of\n {a}\n {b}").warnings.size
   expect warnings == parse("T: any of\n {b}\n {a}").warnings.size

@@ -13,8 +13,8 @@ const names = [
 
 // What autocorrect, a typesetter or another language's keyboard may make of each mark.
 const typeset_marks: List<(Text, Text)> = [
-  ("'", "‘’‚‛′ʼ"),
-  ("\"", "“”„\u{201f}\u{2033}«»"),
+  ("'", "‘’‚‛′ʼ‹›＇"),
+  ("\"", "“”„\u{201f}\u{2033}«»\u{ff02}"),
   ("-", "\u{2010}\u{2011}\u{2012}–—―−－"),
   ("...", "…"),
 ]
