@@ -17,7 +17,7 @@
 11. An event shows the same chance wherever it appears, on the sheets and in the report.
 12. Chances, even 0 or 1, never change the singles, the pairs, their labels or the colored routes.
 13. A part is the same one failure in the report, in the table and in every box. The other rules count it as a failure, and leave out what's inside it, apart from 8 and 9.
-14. Names that differ only in the letters I, İ, ı and i are one event. Names that matched in an earlier version still do.
+14. Names that differ only in the letters I, İ, ı and i, or in quotes that match, are one event. Names that matched in an earlier version still do.
 
 ## Other rules that a user would notice
 - The input is an indented outline, in which an event is known by its name.

@@ -39,6 +39,8 @@ tangled, 2 for a wrong option or a file that can't be read, and 3 if it can't wr
   and dashes.
 - An outline doesn't give its language, so I, İ, ı and i are one letter wherever names are compared,
   as in `--part` and in close names. Other accents count.
+- `‘ ’ ‚ ‛ ′ ʼ ‹ › ＇` all match `'`, and `“ ” „ ‟ ″ « » ＂` all match `"`. Single and double quotes
+  differ.
 - Write a branch's causes at one use, at every use, or after the tree. Copies have to agree.
 - A comment has a line to itself, and begins with `#` and a space.
 - A name can't end with a colon, or have a `#` at its start or after a space unless a digit comes

@@ -163,8 +163,8 @@ pub fn name_key(name: Str) -> Text {
   var plain = ""
   for c in without_case(as_seen(name)).chars {
     match c {
-      '‘' | '’' | '‚' | '‛' | '′' | 'ʼ' => plain.add("'")
-      '“' | '”' | '„' | '\u{201f}' | '\u{2033}' | '«' | '»' => plain.add("\"")
+      '‘' | '’' | '‚' | '‛' | '′' | 'ʼ' | '‹' | '›' | '＇' => plain.add("'")
+      '“' | '”' | '„' | '\u{201f}' | '\u{2033}' | '«' | '»' | '\u{ff02}' => plain.add("\"")
       '…' => plain.add("...")
       _ if c == minus_sign or unicode.category(c) is :dash_punctuation => plain.add("-")
       else => plain.push_char(c)
