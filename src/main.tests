@@ -122,6 +122,25 @@ test "someone else's file is never replaced, and stops the run before any change
   })
 }
 
+test "a copy of a page under another number stays, and stops a run that needs its name"
+    with scenarios {
+  noted = samples.old_page.replace("</svg>", "<text x='40' y='500'>Checked in May</text></svg>")
+  clamps = "Leak: any of\n" + List.filled_by(30, at => "  Clamp {at + 1} slips\n").join("")
+  with_tool(() => {
+    write_file("sheets/page-001.svg", samples.old_page)
+    write_file("sheets/page-003.svg", noted)
+    stdout = report_of_singles(["Hose bursts", "Seal tears"])
+    expect run_command("--out sheets", input: "Leak: any of\n  Hose bursts\n  Seal tears\n")
+      == CommandResult { stdout, stderr: "Saved 2 pages.\n" }
+    expect read_file("sheets/page-003.svg") == noted
+
+    before = List.filled_by(3, at => page_in("sheets", at + 1))
+    stderr = "fault-sheets: page-003.svg is in the way, and isn't a page from an earlier run\n"
+    expect run_command("--out sheets", input: clamps) == CommandResult { exit_code: 3, stderr }
+    expect List.filled_by(3, at => page_in("sheets", at + 1)) == before
+  })
+}
+
 test "two runs on one folder act as if one ran after the other" with scenarios {
   with_tool(() => {
     write_file("tiny", "T: any of\n a")

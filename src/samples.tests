@@ -10,6 +10,9 @@ import ./tree { Tree }
 pub const washer: Str = embed "../examples/washer.txt"
 pub const washer_with_chances: Str = embed "../examples/washer-chances.txt"
 
+// Page 1 of 2, just as an earlier version saved it.
+pub const old_page: Str = embed "../test/old_page.svg"
+
 // A generated gate. Its numbers are reduced to fit the events that come before it.
 pub data Recipe { needed: u8, first: u8, more: List<u8> }
 
