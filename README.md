@@ -135,6 +135,16 @@ are for ﷽, or where one letter has a long run of marks, since a letter is neve
 Every pair is tried on all of the tree that's shown. That takes about 2 seconds for 1,000 failures,
 and 20 or more for 3,000.
 
+## Saving again
+
+- **Saving removes an earlier run's pages first, even edited ones.** To keep one, give it another name.
+- A page that you've copied or renamed is yours, and stays, even under another page's number.
+- If a run needs the name of such a page, or of any other file, it stops with exit 3 before it changes
+  anything.
+
+A page holds its own number out of sight. One that an earlier version saved is known by the numbers in
+its `<title>` and in its "Page 1 of 6". If you've made those disagree, or removed both, it stays.
+
 ## What's proved, and what's tested
 
 The proofs begin once the outline has been read and its names matched. They end at the lists of

@@ -4,7 +4,7 @@ import ./pages { page_file }
 import ./plan { Plan }
 import ./sheets
 
-// A file that this program didn't draw has the name that a page needs.
+// A file that this program didn't save there has the name that a page needs.
 pub data NameIsTaken { name: Text }
 
 fn page_named(name: Str) -> Int? {
@@ -12,9 +12,10 @@ fn page_named(name: Str) -> Int? {
   if page >= 1 and page_file(page) == name { page } else { none }
 }
 
-fn is_our_page(file: Path) -> Bool {
+// A page that has been copied or renamed to another number is the user's.
+fn is_our_page(file: Path, page: Int) -> Bool {
   is_file = io.stat(file)?.kind == :file
-  is_file and io.read(file).starts_with(sheets.opening)
+  is_file and sheets.number_of(io.read(file)) == page
 }
 
 // An old page would have other branches under the same numbers. So they're all removed first, and
@@ -26,7 +27,7 @@ pub fn save_pages(plan: Plan, folder: Path) {
   var old_pages = List<Text>()
   for name in io.list_names(folder) {
     page = page_named(name) else continue
-    if is_our_page("{folder}/{name}") {
+    if is_our_page("{folder}/{name}", page) {
       old_pages.push(name)
     } else if page <= plan.page_count() {
       fail NameIsTaken { name }
