@@ -917,3 +917,34 @@ test "single angle quotes and full-width quotes don't make another event" with s
     expect run_command("", input: input) == CommandResult { stdout }
   })
 }
+
+test "Hebrew and Arabic names are reported as they were written" with scenarios {
+  input = """
+    דליפה בדגם X5 החדש: any of
+      חיישן NTC מקוצר
+      قصر من L إلى N
+      K1 שורף את K2
+      ניקוז P2 נכשל: all of
+        K2 שורף את K1
+        2 משאבות חסומות
+
+    """
+  stdout = """
+    Top fault: דליפה בדגם X5 החדש
+
+    Single failures that are enough by themselves: 3
+      S1  [F1] חיישן NTC מקוצר
+      S2  [F2] قصر من L إلى N
+      S3  [F3] K1 שורף את K2
+
+    Pairs in which neither failure is enough alone: 1
+      P1  [F4] K2 שורף את K1  +  [F5] 2 משאבות חסומות
+
+    Failures in no single or pair: 0
+
+    """
+  with_tool(() => {
+    expect run_command("--out sheets", input: input)
+      == CommandResult { stdout, stderr: "Saved 2 pages.\n" }
+  })
+}

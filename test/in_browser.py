@@ -2,14 +2,11 @@
 """Draws long runs of the widest characters of every kind with the built program, $PROGRAM, and has
 Chromium say whether they stay inside their boxes and table rows."""
 import glob
-import html
-import json
 import os
 import pathlib
-import re
-import shutil
 import subprocess
-import sys
+
+import chromium
 
 LIMIT = 1.75  # README.md only promises room for a character up to this many times the font's size.
 
@@ -47,29 +44,16 @@ return [...document.querySelectorAll(".label, .cell")].map(line => {
 });
 """
 
-
-def in_chromium(script, body=""):
-    pathlib.Path("page.html").write_text(
-        f"<meta charset='utf-8'><body>{body}<script>"
-        f"document.body.textContent = JSON.stringify((() => {{{script}}})())</script>", "utf-8")
-    page = subprocess.run(
-        ["chromium", "--headless", "--no-sandbox", f"--user-data-dir={os.getcwd()}/profile",
-         "--dump-dom", "page.html"], check=True, capture_output=True, encoding="utf-8").stdout
-    return json.loads(html.unescape(re.search("<body>(.*)</body>", page, re.S)[1]))
-
-
-if not shutil.which("chromium"):
-    pathlib.Path(os.environ["SKIP_FILE"]).write_text("Chromium isn't installed")
-    sys.exit()
+chromium.skip_if_missing()
 
 # They're all in pairs with x, whose rows have the narrowest cells, and come last in their rows.
-names = [f"f{n} {text * 70}" for n, text in enumerate(in_chromium(FIND_WIDEST) + JOINED)]
+names = [f"f{n} {text * 70}" for n, text in enumerate(chromium.evaluate(FIND_WIDEST) + JOINED)]
 outline = "Leak: all of\n x\n Wide: any of\n" + "".join(f"  {name}\n" for name in names)
 subprocess.run([os.environ["PROGRAM"], "--out", "sheets"], input=outline, encoding="utf-8",
                check=True, capture_output=True)
 
 pages = "".join(pathlib.Path(file).read_text("utf-8") for file in glob.glob("sheets/*.svg"))
-lines = in_chromium(MEASURE_LINES, pages)
+lines = chromium.evaluate(MEASURE_LINES, pages)
 assert len(lines) > 2 * len(names) > 100
 outside = sorted({text[-1] for text, is_inside in lines if not is_inside})
 assert not outside, f"runs of {len(outside)} characters cross an edge: {' '.join(outside)}"

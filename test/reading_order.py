@@ -1,0 +1,53 @@
+#!/usr/bin/env python3
+"""Draws Hebrew and Arabic names with the built program, $PROGRAM, and has Chromium say in which
+order the characters of each line stand."""
+import glob
+import os
+import pathlib
+import re
+import subprocess
+
+import chromium
+
+# Each line's text without invisible marks, and then its characters from left to right.
+MEASURE_LINES = r"""
+return [...document.querySelectorAll("text")].map(line => [
+  line.textContent.replace(/\p{Cf}/gu, ""),
+  [...line.textContent.matchAll(/[^ \p{Cf}]/gu)]
+    .map(found => [found[0], line.getExtentOfChar(found.index)])
+    .sort(([, a], [, b]) => a.x + a.width / 2 - b.x - b.width / 2).map(([char]) => char).join("")]);
+"""
+
+RIGHT_TO_LEFT = "[\u05d0-\u05ea\u0621-\u064a]"
+
+# A run of Latin words, a number, or any other character.
+PIECE = r"[A-Za-z](?: ?[A-Za-z0-9])*|[0-9]+|."
+
+
+def check(outline):
+    """A name with a Hebrew or Arabic letter has its pieces from right to left, on each of its lines.
+    Everything else stands in the order that it was written."""
+    subprocess.run([os.environ["PROGRAM"], "--out", "sheets"], input=outline, encoding="utf-8",
+                   check=True, capture_output=True)
+    pages = "".join(pathlib.Path(file).read_text("utf-8") for file in glob.glob("sheets/*.svg"))
+    written, seen = zip(*chromium.evaluate(MEASURE_LINES, pages))
+
+    names = {line.split(":")[0].replace(" ", "") for line in outline.splitlines()}
+    pattern = "|".join(r"\s*".join(map(re.escape, name)) for name in names if re.search(RIGHT_TO_LEFT, name))
+    expected = re.sub(pattern, lambda name: "\n".join(
+        "".join(reversed(re.findall(PIECE, line))) for line in name[0].split("\n")), "\n".join(written))
+    wrong = [line for line, a, b in zip(written, seen, expected.replace(" ", "").split("\n")) if a != b]
+    assert not wrong, f"{len(wrong)} of {len(written)} lines are out of order, such as {wrong[0]}"
+
+
+chromium.skip_if_missing()
+
+check("""
+דליפה בדגם X5 החדש: any of
+  חיישן NTC מקוצר
+  قصر من L إلى N
+  K1 שורף את K2
+  ניקוז P2 נכשל: all of
+    K2 שורף את K1
+    2 משאבות חסומות
+""")
