@@ -4,6 +4,7 @@ order the characters of each line stand."""
 import glob
 import os
 import pathlib
+import random
 import re
 import subprocess
 
@@ -18,10 +19,11 @@ return [...document.querySelectorAll("text")].map(line => [
     .sort(([, a], [, b]) => a.x + a.width / 2 - b.x - b.width / 2).map(([char]) => char).join("")]);
 """
 
+WORDS = ["חיישן", "שורף", "قصر", "مضخة", "NTC", "K1", "K2", "relay", "2", "230", "-", "+", "<&>", "(חם)"]
 RIGHT_TO_LEFT = "[\u05d0-\u05ea\u0621-\u064a]"
 
-# A run of Latin words, a number, or any other character.
-PIECE = r"[A-Za-z](?: ?[A-Za-z0-9])*|[0-9]+|."
+# Latin text from a letter to its last letter or digit, a number, or any other character.
+PIECE = r"[A-Za-z](?:[ -~]*[A-Za-z0-9])?|[0-9]+|."
 
 
 def check(outline):
@@ -40,6 +42,22 @@ def check(outline):
     assert not wrong, f"{len(wrong)} of {len(written)} lines are out of order, such as {wrong[0]}"
 
 
+def random_outline(rng):
+    """It has names in the title, in boxes, in a continued gate's head, in a list of twins, and in
+    each kind of row of the table."""
+    def name(number):
+        alphabet = rng.choice(["אבגדהוזחטי", "بتثجحخدذرز", "bcdfghjkmq"])
+        own_word = "".join(alphabet[int(digit)] for digit in f"9{number:02}9")
+        words = [own_word] + rng.choices(WORDS, k=rng.choice([0, 1, 2, 3, 5, 16]))
+        return " ".join(rng.sample(words, len(words)))
+
+    top, wide, *rest = map(name, range(15))
+    chance = rng.choice(["", ": chance 0.1"])
+    twins, failures = rest[:3], [f"  {failure}{chance}\n" for failure in rest[3:]]
+    return (f"{top}: any of\n {wide}: any of\n" + "".join(failures[2:])
+            + "".join(f" {twin}: all of\n" + "".join(failures[:2]) for twin in twins))
+
+
 chromium.skip_if_missing()
 
 check("""
@@ -51,3 +69,6 @@ check("""
     K2 שורף את K1
     2 משאבות חסומות
 """)
+
+for seed in range(20):
+    check(random_outline(random.Random(seed)))
