@@ -19,6 +19,7 @@
 13. A part is the same one failure in the report, in the table and in every box. The other rules count it as a failure, and leave out what's inside it, apart from 8 and 9.
 14. Names that differ only in the letters I, İ, ı and i, or in quotes that match, are one event. Names that matched in an earlier version still do.
 15. Saving never removes or replaces a page that I've put under another name.
+16. On the sheets, every name's words read in the order that I wrote them: from the right, on each line, if it has a Hebrew or Arabic letter.
 
 ## Other rules that a user would notice
 - The input is an indented outline, in which an event is known by its name.
@@ -45,6 +46,7 @@
 - A branch has at most 7 boxes across and 4 down. A gate with more causes ends in a dashed box, whose triangle leads to the rest.
 - Only a branch gets a triangle. A repeated failure is drawn at each use, with a second ring.
 - A shared branch is colored for all its uses together, and each triangle only for its own use. A box on both kinds of route is red.
+- Inside a right-to-left name, signs and punctuation go where Unicode's rules put them, as in a word processor. So the minus of "-5" is on the right of the 5.
 - Pages are A4 landscape. Text is never cut short, so a long name or page list may make a page taller.
 - Saving removes the pages that an earlier run left in the folder and that still have their own numbers. An edited one counts so long as its outermost `<svg>` still has `class="fault-sheet"`. No other file is removed or replaced, and if one has a page's name, the run stops before it changes anything.
 - A run that's cut short, by a full disk, a kill or a power cut, may leave pages missing. Those that are left are whole and of one tree, and running it again restores the rest. A hidden file that ends in `.saving~` may stay behind.

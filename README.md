@@ -125,6 +125,10 @@ replaced. So still look over the printed report, which names every failure outsi
 - With chances, each event's box shows its own. The table then begins with the top fault's, has the
   findings likeliest first, and ends with what to fix first.
 - Each page number in that table, and in a branch's heading, is a link too.
+- A name that has any Hebrew or Arabic letter is drawn from right to left, on each of its lines,
+  wherever it is. Latin words and numbers inside it still read from left to right, and so does a run
+  of Latin words. What's around it, such as its failure's number, a pair's "+" and the page links,
+  keeps its order. The printed report has names just as you wrote them.
 
 The viewer picks the font, so widths outside ASCII are guesses. Everyday Latin, Greek, Cyrillic,
 Hebrew, Arabic, Devanagari, Thai and East Asian text, and most emoji, get from 0.72 to 1.25 times the

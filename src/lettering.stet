@@ -47,6 +47,30 @@ fn text_width(text: Str) -> Int {
   total
 }
 
+// These invisible marks enclose text that runs from right to left, and keep it from reordering
+// what's around it. A name can't hold them itself.
+const start_right_to_left = "\u{2067}"
+const end_right_to_left = "\u{2069}"
+
+// A name as it goes into any text on the sheets.
+pub fn directed(name: Str) -> Text {
+  if name.chars.any(c => unicode.is_letter(c) and unicode.script(c) is :hebrew | :arabic) {
+    "{start_right_to_left}{name}{end_right_to_left}"
+  } else {
+    name
+  }
+}
+
+// A viewer orders each line by itself, so a name that's broken needs its marks on every line.
+fn carry_direction(edit lines: List<Text>) {
+  for next in 1..lines.size {
+    if lines[next - 1].count(start_right_to_left) > lines[next - 1].count(end_right_to_left) {
+      lines[next - 1].add(end_right_to_left)
+      lines[next].insert(0, start_right_to_left)
+    }
+  }
+}
+
 // Each style's name is also its class in the style sheet, which has the same sizes.
 pub table Style | size: Int | line_height: Int {
   title         | 21        | 26
@@ -70,7 +94,8 @@ pub fn Style.wrap(self, text: Str, width: Int) -> Paragraph {
     var line = "", line_width = 0
     for letter in unicode.graphemes(row) {
       letter_width = text_width(letter)
-      if not line.is_empty() and @pixels(line_width + letter_width) > F64(width) {
+      can_break = line != "" and line != start_right_to_left and letter != end_right_to_left
+      if can_break and @pixels(line_width + letter_width) > F64(width) {
         lines.push(replace(edit line, ""))
         line_width = 0
       }
@@ -82,6 +107,7 @@ pub fn Style.wrap(self, text: Str, width: Int) -> Paragraph {
     lines.push(line)
   }
 
+  carry_direction(edit lines)
   Paragraph { style: self, markup: lines.map(line => escaped(line)), lines }
 }
 

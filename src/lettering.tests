@@ -14,9 +14,11 @@ test "markup in a name is drawn as text" {
     == "<text class='note' x='5' y='12'>&lt;b&gt; &amp; c</text>"
 }
 
+fn without_marks(text: Str) -> Text { text.replace("\u{2067}", "").replace("\u{2069}", "") }
+
 test "wrapping loses nothing, and only a single letter can overrun a line" (text: Text, width: u8) {
-  lines = Style.label.wrap(text, width).lines
-  expect unicode.words(lines.join("")).join("") == unicode.words(text).join("")
+  lines = Style.label.wrap(text, width).lines.map(line => without_marks(line))
+  expect unicode.words(lines.join("")).join("") == unicode.words(without_marks(text)).join("")
   expect lines.all(line => {
     Style.label.measure(line) <= F64(width) or unicode.grapheme_count(line) <= 1
   })
@@ -41,4 +43,20 @@ test "just the last numbers become links, even over several lines" {
   paragraph.link_last_numbers(["b.svg", "c.svg"])
   expect paragraph.markup.map(line => "{line.text()}")
     == ["&lt;a&gt; (page 7) (pages <a href='./b.svg'>2</a>,", "<a href='./c.svg'>15</a>)"]
+}
+
+test "just a name with a Hebrew or Arabic letter runs from right to left" {
+  for name in ["K1 ש", "2 پ", "\u{fefb}"] { expect directed(name) == "\u{2067}{name}\u{2069}" }
+  for name in ["K1 burns", "Шланг", "Pump ٢", "ℵ ₪"] { expect directed(name) == name }
+}
+
+test "each line of such a name runs from right to left, even one that's all Latin" {
+  expect Style.label.wrap("F1 {directed("ש WWWW K2")} (1)", 48).lines
+    == ["F1 \u{2067}ש\u{2069}", "\u{2067}WWWW\u{2069}", "\u{2067}K2\u{2069} (1)"]
+}
+
+test "the marks of direction don't change where a name is broken" (text: Text, width: u8) {
+  name = unicode.words("ש{without_marks(text)}").join(" ")
+  expect Style.label.wrap(directed(name), width).lines.map(line => without_marks(line))
+    == Style.label.wrap(name, width).lines
 }

@@ -2,7 +2,7 @@
 import markup
 import ./findings { Findings }
 import ./layout { Layout }
-import ./lettering { Paragraph, Style }
+import ./lettering { Paragraph, Style, directed }
 import ./pages { Pages, page_list, wrap_with_links }
 import ./paper { Figure, content_width }
 import ./report { failure_label, pair_label, single_label }
@@ -40,7 +40,7 @@ fn describe_failures(
 
   var cells = Map<Size, Paragraph>()
   for event, on in drawn_on {
-    text = "{failure_label(event)} · {tree.events[event].name} ({page_list(on)})"
+    text = "{failure_label(event)} · {directed(tree.events[event].name)} ({page_list(on)})"
     cells[event] = wrap_with_links(text, on, Style.cell, width - 30)
   }
 

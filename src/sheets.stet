@@ -1,7 +1,7 @@
 // Makes whole pages: each has a title, a page number and a key.
 import markup
 import ./diagram
-import ./lettering { Style }
+import ./lettering { Style, directed }
 import ./paper { Figure, column_width, content_width, gap, key_height, margin }
 import ./plan { Plan }
 import ./symbols
@@ -10,7 +10,7 @@ const style: Html = embed "style.html"
 
 // Returns the SVG of a page, counting from 1.
 pub fn draw(plan: Plan, page: Int) -> Text {
-  name = plan.tree.events[plan.tree.top()].name
+  name = directed(plan.tree.events[plan.tree.top()].name)
   title = paper.title(plan.tree)
   is_tree = page <= plan.pages.count
   body = if is_tree {

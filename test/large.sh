@@ -37,8 +37,8 @@ grep -q 'P1  \[F1\] x  +  \[F2\] y$' out
 grep -q '"g5000" can.t be one part, since "[xy]" is inside it' err
 
 # A name takes time in step with its length, whatever it's made of: letters, words, colons, wide
-# letters, accents, zero-width spaces or joiners.
-for piece in 'a' 'a ' ':' '\346\260\264' '\314\201' '\342\200\213' '\342\200\215'; do
+# letters, Hebrew, accents, zero-width spaces or joiners.
+for piece in 'a' 'a ' ':' '\346\260\264' '\327\251' '\314\201' '\342\200\213' '\342\200\215'; do
   awk -v piece="$piece" 'BEGIN {
     printf "T: any of\n a"
     for (n = 0; n < 300000; n++) printf "%s", piece
