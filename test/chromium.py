@@ -1,4 +1,5 @@
 """Asks Chromium how pages look."""
+import base64
 import html
 import json
 import os
@@ -25,3 +26,43 @@ def evaluate(script, body=""):
     page = subprocess.run([*COMMAND, "--dump-dom", "page.html"],
                           check=True, capture_output=True, encoding="utf-8").stdout
     return json.loads(html.unescape(re.search("<body>(.*)</body>", page, re.S)[1]))
+
+
+def print_on_a4(jobs):
+    """Returns a PDF in landscape for each file and margin, which is in inches or None for the
+    default. Only the DevTools protocol can choose the paper, and it uses descriptors 3 and 4."""
+    browser = subprocess.Popen(
+        ["sh", "-c", 'exec "$@" --remote-debugging-pipe 3<&0 4>&1 >/dev/null 2>&1', "sh", *COMMAND],
+        stdin=subprocess.PIPE, stdout=subprocess.PIPE)
+    session = {}
+
+    def receive():
+        message = bytearray()
+        while (byte := browser.stdout.read(1)) != b"\0":
+            assert byte, "Chromium has stopped"
+            message += byte
+        return json.loads(message)
+
+    def call(method, until=None, **params):
+        """Waits for the answer, and for any event that `until` names."""
+        request = {"id": 1, "method": method, "params": params, **session}
+        browser.stdin.write(json.dumps(request).encode() + b"\0")
+        browser.stdin.flush()
+        received = {}
+        while not {None, until} <= received.keys():
+            message = receive()
+            received[message.get("method")] = message
+        return received[None]["result"]
+
+    def pdf_of(file, margin):
+        call("Page.navigate", "Page.loadEventFired", url=pathlib.Path(file).resolve().as_uri())
+        sides = [] if margin is None else ["Top", "Bottom", "Left", "Right"]
+        printed = call("Page.printToPDF", landscape=True, paperWidth=210 / 25.4,
+                       paperHeight=297 / 25.4, **{f"margin{side}": margin for side in sides})
+        return base64.b64decode(printed["data"])
+
+    with browser:  # Chromium ends when its pipe is closed.
+        tab = call("Target.createTarget", url="about:blank")
+        session = call("Target.attachToTarget", flatten=True, **tab)
+        call("Page.enable")
+        return [pdf_of(*job) for job in jobs]
