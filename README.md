@@ -129,6 +129,8 @@ replaced. So still look over the printed report, which names every failure outsi
   wherever it is. Latin words and numbers inside it still read from left to right, and so does a run
   of Latin words. What's around it, such as its failure's number, a pair's "+" and the page links,
   keeps its order. The printed report has names just as you wrote them.
+- Print on A4 in landscape. A page is scaled to fit inside the margins, so one of ordinary height takes
+  one sheet. A page that a long name or list has made taller may take more.
 
 The viewer picks the font, so widths outside ASCII are guesses. Everyday Latin, Greek, Cyrillic,
 Hebrew, Arabic, Devanagari, Thai and East Asian text, and most emoji, get from 0.72 to 1.25 times the

@@ -36,4 +36,6 @@ text { font-family: "Liberation Sans", Arial, Helvetica, sans-serif; fill: #1f29
 .fix rect { fill: #eef0f3; }
 .single .tag { fill: #c9281d; }
 .pair .tag { fill: #1659b5; }
+/* An ordinary page is just over 1.41 times as wide as it's high, so this fits it inside any margins. */
+@media print { .fault-sheet { width: min(100vw, 141vh); height: auto; } }
 </style>

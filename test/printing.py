@@ -1,6 +1,7 @@
 #!/usr/bin/env python3
 """Has Chromium print the pages that the built program, $PROGRAM, draws, on A4 in landscape."""
 import glob
+import math
 import os
 import pathlib
 import re
@@ -8,6 +9,9 @@ import subprocess
 import zlib
 
 import chromium
+
+INCH = 300  # In the units that Chromium draws a PDF in.
+PIXEL = INCH / 96
 
 
 def draw(outline, folder):
@@ -28,7 +32,9 @@ def parts_printed(pdf):
         if found := re.match(start, zlib.decompress(stream)):
             (_, _, width, height), (across, _, _, down, _, _) = (
                 map(float, numbers.split()) for numbers in found.groups())
-            yield width / across, height / down, across / 300
+            # Chromium breaks a tall page at a whole pixel, of which the margin may hide a part.
+            height = math.ceil(height / PIXEL) * PIXEL
+            yield width / across, height / down, across / INCH
 
 
 def check(file, margin, pdf):

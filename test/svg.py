@@ -25,8 +25,8 @@ WIDTHS = {weight: {char: width for width, chars in font.items() for char in char
 @functools.cache
 def rules_of(sheet):
     """Each selector's steps with its properties, from the weakest rule to the strongest."""
-    rules = []
-    for selectors, body in re.findall(r"([^{}]+)\{([^}]*)\}", sheet):
+    rules, on_screen = [], re.sub(r"/\*.*?\*/|@media print \{.*", "", sheet)
+    for selectors, body in re.findall(r"([^{}]+)\{([^}]*)\}", on_screen):
         properties = dict(re.findall(r"([\w-]+): ([^;]+);", body))
         for selector in selectors.split(","):
             assert re.fullmatch(r"(\s*\.?\w+)+\s*", selector), "a kind of selector that's new here"
