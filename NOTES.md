@@ -1,7 +1,7 @@
 # Notes
 
 ## Open questions about the spec
-- Should a branch that shares a cause with the rest of the tree be allowed as a part? For now it's refused, with exit 2 and the cause's name. As one failure it would split that cause into two events, which can hide a single failure and make the chances wrong (rules 1, 3 and 10). On the washer, that rules out "Emergency drain fails", for one, since "Controller can't act" is also used elsewhere.
+- Should names in other right-to-left scripts, such as Syriac or Thaana, follow rule 16 too? For now only a Hebrew or Arabic letter counts, so a Latin word in such a name can still be drawn out of order.
 
 ## Rules that must always hold
 1. Every failure that is enough by itself for the top fault is listed once, and no other is.
@@ -40,7 +40,7 @@
 - A line ends with LF or CR LF. Any other break that has text after it, such as a lone CR or a word processor's soft break, is a mistake too, even in a comment.
 - Failures are numbered in the order of their first mention, and findings in the order of their failures.
 - A part's first mention is the first line of the whole outline that names it, even if that's where its causes are written out.
-- A branch can't be a part if anything inside it is also used outside it, even by another part, or by the same gate under another name. A part that's inside another may share causes with the rest of the outer one.
+- A branch can't be a part if anything inside it is also used outside it, even by another part, or by the same gate under another name. It's refused with exit 2 and the cause's name. A part that's inside another may share causes with the rest of the outer one.
 - A failure's name is refused by `--part` even if it's inside another part. Only one wrong name is reported, in the outline's spelling if it has one.
 - A part changes no chance of an event that's still shown, and no other failure's share. Its own share is what would go if its branch never occurred. A tree that's too tangled is still too tangled with parts, and a wrong `--part` is reported first.
 - A branch has at most 7 boxes across and 4 down. A gate with more causes ends in a dashed box, whose triangle leads to the rest.

@@ -115,6 +115,13 @@ of letters, with their accents, and digits, and two names are close if:
 with a digit ("Fan" and "Fna", "K101" and "K110"), and a word that's added, missing, moved or
 replaced. So still look over the printed report, which names every failure outside a part.
 
+Capitals that drop their accents, as Greek ones do, make another event: "ΑΝΤΛΙΑ" isn't "Αντλία". So
+can a look-alike letter, an outline's numbering ("1.1 Board freezes" and "2.1 Board freezes"), or an
+ending that's nearly a rule or a chance, such as `: any` or `: 0.002`. **There may be no warning.**
+
+Names that you meant to differ can match, too. "1 mΩ" and "1 MΩ" are one name, as are "kır" and
+"kir".
+
 ## Reading the sheets
 
 - A triangle stands for a branch that's drawn elsewhere, because it's repeated or didn't fit. In a
@@ -129,8 +136,8 @@ replaced. So still look over the printed report, which names every failure outsi
   wherever it is. Latin words and numbers inside it still read from left to right, and so does a run
   of Latin words. What's around it, such as its failure's number, a pair's "+" and the page links,
   keeps its order. The printed report has names just as you wrote them.
-- Print on A4 in landscape. A page is scaled to fit inside the margins, so one of ordinary height takes
-  one sheet. A page that a long name or list has made taller may take more.
+- Print on A4 in landscape. A page is scaled to fit inside the margins, so one of ordinary height
+  takes one sheet. A page that a long name or list has made taller may take more.
 
 The viewer picks the font, so widths outside ASCII are guesses. Everyday Latin, Greek, Cyrillic,
 Hebrew, Arabic, Devanagari, Thai and East Asian text, and most emoji, get from 0.72 to 1.25 times the
@@ -139,17 +146,19 @@ its lines may look short. Text can still cross an edge where a font is wider tha
 are for ﷽, or where one letter has a long run of marks, since a letter is never broken.
 
 Every pair is tried on all of the tree that's shown. That takes about 2 seconds for 1,000 failures,
-and 20 or more for 3,000.
+and 20 or more for 3,000. Time grows with the gates too: 1,000 failures in 5,000 gates took 9
+seconds.
 
 ## Saving again
 
-- **Saving removes an earlier run's pages first, even edited ones.** To keep one, give it another name.
+- **Saving removes an earlier run's pages first, even edited ones.** To keep one, give it another
+  name.
 - A page that you've copied or renamed is yours, and stays, even under another page's number.
-- If a run needs the name of such a page, or of any other file, it stops with exit 3 before it changes
-  anything.
+- If a run needs the name of such a page, or of any other file, it stops with exit 3 before it
+  changes anything.
 
-A page holds its own number out of sight. One that an earlier version saved is known by the numbers in
-its `<title>` and in its "Page 1 of 6". If you've made those disagree, or removed both, it stays.
+A page holds its own number out of sight. One that an earlier version saved is known by the numbers
+in its `<title>` and in its "Page 1 of 6". If you've made those disagree, or removed both, it stays.
 
 ## What's proved, and what's tested
 
@@ -199,7 +208,9 @@ leads to the top fault.
 
 Only tested:
 - Reading the outline and matching its names. Random trees are written out nested, with copies of
-  branches, many spellings and stray invisible characters, and have to read the same.
+  branches, many spellings and stray invisible characters, and have to read the same. Every
+  character is tried against its own capital and small forms, and each of Unicode's quotes against
+  `'` and `"`.
 - Refusing a name for its colon or `#`.
 - Reading chances without changing the tree, and refusing mistakes in them.
 - Finding a part by its name, the messages that refuse one, numbering failures by first mention, and
@@ -212,7 +223,9 @@ Only tested:
 - Splitting names into words and letters, printing a warning for each close name with the right
   lines and spellings, and that a warning changes nothing else. The warnings for random names, a slip
   or two apart, are compared with a slow model's.
-- That saving keeps other people's files, and that a power cut leaves only whole pages of one tree.
+- That saving keeps other people's files and the pages that you've copied or renamed, and that a
+  power cut leaves only whole pages of one tree. Random saves, copies, renames and edits are
+  compared with a model of the folder.
 - The names in the boxes, the second ring, where things go on a page, and all that's printed, drawn
   or saved. test/read_back.py draws about 700 random trees, a third of them with parts, and a few
   extreme ones, with and without `--trace`, and reads them back from the SVG by following the lines
@@ -224,5 +237,7 @@ Only tested:
 
 That test measures text by a table of widths, mostly Liberation Sans's. test/in_browser.py has
 Chromium check that long runs of the widest characters, from each block of Unicode's first two
-planes, stay inside their boxes and rows. It only sees the fonts that are installed, and is skipped
-if there's no Chromium.
+planes, stay inside their boxes and rows. It only sees the fonts that are installed.
+test/reading_order.py has Chromium check the order of every line, for random names in Hebrew, Arabic
+and Latin letters, and test/printing.py that pages print whole, an ordinary one on one sheet. All
+three are skipped if there's no Chromium, and no other viewer is tried.
