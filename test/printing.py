@@ -51,12 +51,15 @@ def check(file, margin, pdf):
 
 chromium.skip_if_missing()
 
-washer = draw((pathlib.Path(__file__).parent / "../examples/washer.txt").read_text("utf-8"), "washer")
+examples = pathlib.Path(__file__).parent / "../examples"
+washer = draw((examples / "washer.txt").read_text("utf-8"), "washer")
 counts = [sheet_count(pdf) for pdf in chromium.print_on_a4((file, None) for file in washer)]
 assert counts == [1] * 6, f"the washer's pages take {counts} sheets"
 
 # A tree's page, a table's, and both kinds made taller by a long name, with all sorts of margins.
-tall = [file for words in (70, 400) for file in draw("T: any of\n" + " Wobbling" * words, f"{words}")]
-jobs = [(file, margin) for file in [washer[0], washer[-1], *tall] for margin in (0, 0.17, 0.4, 0.75, 1)]
+tall = [file for words in (70, 400)
+        for file in draw("T: any of\n" + " Wobbling" * words, f"{words}")]
+jobs = [(file, margin) for file in [washer[0], washer[-1], *tall]
+        for margin in (0, 0.17, 0.4, 0.75, 1)]
 for job, pdf in zip(jobs, chromium.print_on_a4(jobs)):
     check(*job, pdf)

@@ -19,26 +19,32 @@ return [...document.querySelectorAll("text")].map(line => [
     .sort(([, a], [, b]) => a.x + a.width / 2 - b.x - b.width / 2).map(([char]) => char).join("")]);
 """
 
-WORDS = ["חיישן", "שורף", "قصر", "مضخة", "NTC", "K1", "K2", "relay", "2", "230", "-", "+", "<&>", "(חם)"]
+WORDS = ["חיישן", "שורף", "قصر", "مضخة", "NTC", "K1", "K2", "relay", "2", "230",
+         "-", "+", "<&>", "(חם)"]
 RIGHT_TO_LEFT = "[\u05d0-\u05ea\u0621-\u064a]"
 
 # Latin text from a letter to its last letter or digit, a number, or any other character.
 PIECE = r"[A-Za-z](?:[ -~]*[A-Za-z0-9])?|[0-9]+|."
 
 
+def from_the_left(name):
+    return "\n".join("".join(reversed(re.findall(PIECE, line))) for line in name.split("\n"))
+
+
 def check(outline):
-    """A name with a Hebrew or Arabic letter has its pieces from right to left, on each of its lines.
-    Everything else stands in the order that it was written."""
+    """A name with a Hebrew or Arabic letter has its pieces from right to left, on each of its
+    lines. Everything else stands in the order that it was written."""
     subprocess.run([os.environ["PROGRAM"], "--out", "sheets"], input=outline, encoding="utf-8",
                    check=True, capture_output=True)
     pages = "".join(pathlib.Path(file).read_text("utf-8") for file in glob.glob("sheets/*.svg"))
     written, seen = zip(*chromium.evaluate(MEASURE_LINES, pages))
 
     names = {line.split(":")[0].replace(" ", "") for line in outline.splitlines()}
-    pattern = "|".join(r"\s*".join(map(re.escape, name)) for name in names if re.search(RIGHT_TO_LEFT, name))
-    expected = re.sub(pattern, lambda name: "\n".join(
-        "".join(reversed(re.findall(PIECE, line))) for line in name[0].split("\n")), "\n".join(written))
-    wrong = [line for line, a, b in zip(written, seen, expected.replace(" ", "").split("\n")) if a != b]
+    pattern = "|".join(r"\s*".join(map(re.escape, name))
+                       for name in names if re.search(RIGHT_TO_LEFT, name))
+    expected = re.sub(pattern, lambda found: from_the_left(found[0]), "\n".join(written))
+    wrong = [line for line, a, b in zip(written, seen, expected.split("\n"))
+             if a != b.replace(" ", "")]
     assert not wrong, f"{len(wrong)} of {len(written)} lines are out of order, such as {wrong[0]}"
 
 
