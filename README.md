@@ -44,7 +44,10 @@ tangled, 2 for a wrong option or a file that can't be read, and 3 if it can't wr
 - Write a branch's causes at one use, at every use, or after the tree. Copies have to agree.
 - A comment has a line to itself, and begins with `#` and a space.
 - A name can't end with a colon, or have a `#` at its start or after a space unless a digit comes
-  straight after it. So `#2 pump jams`, `Pump #2 jams` and `Code: E4` are names.
+  straight after it. So `#2 pump jams`, `Pump #2 jams` and `Code: E4` are names. That goes for gates
+  as well as failures.
+- Failures are numbered in the order of their first mention, and findings in the order of their
+  failures.
 
 ## Chances
 
@@ -97,6 +100,8 @@ With `--part "Water escapes inside"` there are 7, in which those 24 have become:
 - **So is a branch that shares a cause with the rest of the tree,** and the message names that cause.
   The washer's "Emergency drain fails" can't be a part, since "Controller can't act" is in it and in
   other branches too. As one failure, it would hide that "Control board freezes" is enough by itself.
+  A cause is shared even if its other use is in another part, or in the same gate under another
+  name. But a part that's inside another may share causes with the rest of the outer one.
 
 ## Slips in names
 
@@ -126,6 +131,7 @@ Names that you meant to differ can match, too. "1 mΩ" and "1 MΩ" are one name,
 
 - A triangle stands for a branch that's drawn elsewhere, because it's repeated or didn't fit. In a
   browser, it's a link. Each branch's heading lists the pages that refer to it.
+- The same gate over the same causes is drawn once, whatever its own name.
 - Routes of single failures are red, and routes of pairs are dashed blue. A line can be both.
 - A failure keeps its number, such as F3, wherever it's drawn.
 - The last pages list the singles (S1, S2, …) and the pairs (P1, P2, …), with their pages.
@@ -136,6 +142,10 @@ Names that you meant to differ can match, too. "1 mΩ" and "1 MΩ" are one name,
   wherever it is. Latin words and numbers inside it still read from left to right, and so does a run
   of Latin words. What's around it, such as its failure's number, a pair's "+" and the page links,
   keeps its order. The printed report has names just as you wrote them.
+- **Only a Hebrew or Arabic letter makes a name run from the right.** In another right-to-left
+  script, such as Syriac or Thaana, a name that has a Latin word can be drawn out of order.
+- If you copy a Hebrew or Arabic name from a sheet, it may carry invisible marks that set its
+  direction. An outline refuses those as control characters, so copy the name from the report.
 - Print on A4 in landscape. A page is scaled to fit inside the margins, so one of ordinary height
   takes one sheet. A page that a long name or list has made taller may take more.
 
@@ -147,7 +157,8 @@ are for ﷽, or where one letter has a long run of marks, since a letter is neve
 
 Every pair is tried on all of the tree that's shown. That takes about 2 seconds for 1,000 failures,
 and 20 or more for 3,000. Time grows with the gates too: 1,000 failures in 5,000 gates took 9
-seconds.
+seconds. The program is meant for up to about 1,000 failures. Larger trees aren't refused, but twice
+as many can take eight times as long.
 
 ## Saving again
 
@@ -156,6 +167,11 @@ seconds.
 - A page that you've copied or renamed is yours, and stays, even under another page's number.
 - If a run needs the name of such a page, or of any other file, it stops with exit 3 before it
   changes anything.
+- An edited page counts as an earlier run's so long as its outermost `<svg>` still has
+  `class="fault-sheet"`, and it still has its own number.
+- A run that's cut short, by a full disk, a kill or a power cut, may leave pages missing. Those that
+  are left are whole and of one tree, and running it again restores the rest. A hidden file that
+  ends in `.saving~` may stay behind.
 
 A page holds its own number out of sight. One that an earlier version saved is known by the numbers
 in its `<title>` and in its "Page 1 of 6". If you've made those disagree, or removed both, it stays.
