@@ -2,6 +2,7 @@
 part proofs/close_names
 
 import unicode
+import ./names { is_accent }
 
 const min_letters = 4  // Shorter words are often labels, as in "Pump A" and "Pump B".
 
@@ -31,10 +32,6 @@ pub fn Name.of(key: Str) -> Name {
   }
 
   Name { signs: words.flat_map(each => each), checksums: checksums_of(words), words }
-}
-
-pub fn is_accent(c: Char) -> Bool {
-  unicode.category(c) is :nonspacing_mark | :spacing_mark | :enclosing_mark
 }
 
 // For each name, returns the earliest one before it that it's close to. To compare every pair would

@@ -7,10 +7,8 @@ import graph
 import unicode
 import ./chance { Chance, decimal_places }
 import ./close_names { Name }
+import ./names { as_seen, is_accent, is_invisible, name_key, without_invisible }
 import ./tree { Event, Gate, Rule, Tree }
-
-const minus_sign: Char = '\u{2212}'
-const dot_above: Char = '\u{307}'
 
 pub data Mistake { line: Int, message: Text }
 
@@ -79,9 +77,7 @@ fn after_chance(text: Str) -> Text? {
   rest
 }
 
-fn continues_word(c: Char) -> Bool {
-  unicode.is_letter(c) or unicode.is_digit(c) or close_names.is_accent(c)
-}
+fn continues_word(c: Char) -> Bool { unicode.is_letter(c) or unicode.is_digit(c) or is_accent(c) }
 
 fn parse_mention(text: Str, line: Int) -> Mention {
   tidy = unicode.words(text).join(" ")
@@ -138,60 +134,7 @@ fn begins_remark(word: Str) -> Bool {
 // "#2 pump jams" is a name. To skip it would hide a failure.
 fn is_comment(content: Str) -> Bool { as_seen(content).words().first() == "#" }
 
-// A mark that sets the direction of text doesn't count, since it changes how the rest looks.
-fn is_invisible(c: Char) -> Bool {
-  unicode.is_default_ignorable(c) and not c.is_unsafe_to_print()
-}
-
 fn is_blank(c: Char) -> Bool { c.is_space() or is_invisible(c) }
-
-fn without_invisible(text: Str) -> Text {
-  var visible = ""
-  for c in text.chars {
-    if not is_invisible(c) { visible.push_char(c) }
-  }
-
-  visible
-}
-
-// The words that a person sees, with single spaces.
-fn as_seen(text: Str) -> Text { unicode.words(without_invisible(text)).join(" ") }
-
-// Names that look alike have to be one event, even if one was pasted from a word processor, or a
-// shared cause would pass for two separate ones.
-pub fn name_key(name: Str) -> Text {
-  var plain = ""
-  for c in without_case(as_seen(name)).chars {
-    match c {
-      '‘' | '’' | '‚' | '‛' | '′' | 'ʼ' | '‹' | '›' | '＇' => plain.add("'")
-      '“' | '”' | '„' | '\u{201f}' | '\u{2033}' | '«' | '»' | '\u{ff02}' => plain.add("\"")
-      '…' => plain.add("...")
-      _ if c == minus_sign or unicode.category(c) is :dash_punctuation => plain.add("-")
-      else => plain.push_char(c)
-    }
-  }
-
-  plain
-}
-
-// An outline doesn't give its language, so I, İ, ı and i are one letter. Unicode makes an i and a
-// dot of İ, and that dot is dropped.
-fn without_case(text: Str) -> Text {
-  var folded = "", is_on_i = false
-  for c in unicode.nfd(unicode.name_key(text)).replace("ı", "i").chars {
-    if is_on_i and c == dot_above { continue }
-    is_on_i = c == 'i' or (is_on_i and is_clear_of_dot(c))
-    folded.push_char(c)
-  }
-
-  folded
-}
-
-// Whether this is an accent that goes elsewhere on its letter, such as below, so that it makes no
-// difference which of it and a dot above is typed first.
-fn is_clear_of_dot(c: Char) -> Bool {
-  close_names.is_accent(c) and unicode.nfd("{c}{dot_above}") == unicode.nfd("{dot_above}{c}")
-}
 
 fn read_mentions(text: Str) -> List<Mention> {
   var mentions = List<Mention>()

@@ -1,7 +1,7 @@
 // Folds branches into parts, each of which is then one failure.
 part proofs/parts
 
-import ./outline { name_key }
+import ./names { name_key }
 import ./tree { Event, Gate, Tree }
 
 // The tree that's shown, and for each of its events, that event's index in the whole tree.

@@ -116,3 +116,19 @@ pub fn words_in(drawing: Html) -> Text {
 
   pieces.filter(piece => not piece.is_blank()).join("|")
 }
+
+// The characters of Unicode's first plane that are wanted.
+pub fn chars_where(is_wanted: fn(Char) -> Bool) -> List<Char> {
+  List.filled_by(0x10000, code => u32(code)).filter_map(code => Char.of(code)).filter(is_wanted)
+}
+
+// Every text of up to `size` of these pieces.
+pub fn texts_of(pieces: [Str], size: Int) -> List<Text> {
+  if size == 0 { return [""] }
+  var texts: List<Text> = [""]
+  for rest in texts_of(pieces, size - 1) {
+    for piece in pieces { texts.push(piece + rest) }
+  }
+
+  texts
+}
