@@ -85,6 +85,22 @@ test mistake_in {
   "T: any of\n a\nT: any of\n b" => "3: \"T\" has another rule or other causes on line 1"
 }
 
+// Each of these lines has two mistakes.
+test "a line with several mistakes is refused for the one that's looked for first" {
+  (line, message) = each(
+    ("a\u{1b}: 0 of", "a name can't hold a control character"),
+    (": 0 of", "an event needs at least 1"),
+    (": chance 2", "after \"chance\", write"),
+    ("a: chance 1: chance 2", "after \"chance\", write"),
+    ("a #b:", "a # in a name"),
+    ("a #b: any of: chance 1", "a # in a name"),
+    ("a: chance 1:", "a name can't end with a colon"),
+    ("a: chance 1: any of: chance 1", "\"a: chance 1\" has causes"),
+  )
+
+  expect mistake_in("T: any of\n {line}").starts_with("2: {message}")
+}
+
 test "a stray line break doesn't join two causes, or hide one in a comment" {
   advice = "inside it. Use a new line or a space"
   expect mistake_in("T: all of\n a\u{2028} b") == "2: this line has a break (U+2028) {advice}"
@@ -285,11 +301,6 @@ test "the word \"chance\" after an earlier colon is refused, whatever ends the l
   expect mistake_in("T: any of\n # note: chance 1: b\n {start}{middle}{ending}")
     == "3: \"chance\" can only follow a line's last colon. Move a failure's chance to the end, "
       + "remove it from an event that has causes, or reword the name"
-}
-
-test "a line with another mistake as well as an early chance is refused for the other" {
-  expect mistake_in("T: any of\n a: chance 1:").starts_with("2: a name can't end with a colon")
-  expect mistake_in("T: any of\n a: chance 1: chance 2").starts_with("2: after \"chance\", write")
 }
 
 test "\"chance\" needs a proper number after it" {
