@@ -1,4 +1,5 @@
 import random
+import unicode
 import ./samples { Model, Recipe, chars_where, texts_of }
 import ./typist { type_out }
 
