@@ -49,8 +49,10 @@ type Solver {
   steps_left: Int,
 }
 
-// `given` has the chance of each failure, and they're the tree's first events.
+// `given` has the chance of each failure.
 pub fn solve(tree: Tree, given: [Chance], steps: Int = max_steps) -> Solution {
+  require given.size == tree.failure_count()
+
   size = tree.events.size
   var solver = Solver {
     states: List.filled(size, State.absent),

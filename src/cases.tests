@@ -2,8 +2,7 @@ import ./outline
 
 fn solved(text: Str, steps: Int) -> Solution {
   tree = outline.parse(text).tree
-  failures = tree.events.count(event => event.gate is none)
-  solve(tree, List<Chance>.filled(failures, chance.certain / 2), steps)
+  solve(tree, List<Chance>.filled(tree.failure_count(), chance.certain / 2), steps)
 }
 
 // Any two neighbors are enough, and every failure is shared.

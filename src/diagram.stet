@@ -5,8 +5,8 @@ import ./lettering { Paragraph, Style }
 import ./pages { page_file, page_list, wrap_with_links }
 import ./paper { Figure }
 import ./plan { Plan }
-import ./report { failure_label }
 import ./symbols
+import ./tree { failure_label }
 
 fn heading(plan: Plan, number: Size, width: Int) -> Paragraph {
   if number == 0 { return Style.note.wrap("Top fault", width) }

@@ -5,10 +5,10 @@ import ./layout { Layout }
 import ./lettering { Paragraph, Style, directed }
 import ./pages { Pages, page_list, wrap_with_links }
 import ./paper { Figure, content_width }
-import ./report { failure_label, pair_label, single_label }
+import ./report { pair_label, single_label }
 import ./risks { Finding, Risks }
 import ./rounding { Rounded, Share }
-import ./tree { Tree }
+import ./tree { Tree, failure_label }
 
 const heading_height = 38
 const padding = 4

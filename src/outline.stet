@@ -10,8 +10,8 @@ import ./mentions { Mistake, read_mentions }
 import ./tree { Event, Gate, Tree }
 import ./warnings { Warning, warn_of_close_names }
 
-// The failures are the tree's first events, and `chances` has an item for each. They're kept out of
-// the tree, so that they can't affect the findings or the routes.
+// `chances` has an item for each failure. They're kept out of the tree, so that they can't affect
+// the findings or the routes.
 pub data Outline {
   tree: Tree,
   chances: List<Chance>?,

@@ -1,10 +1,7 @@
 // Writes the findings as plain text.
 import ./findings { Findings }
 import ./risks { Finding, Risks }
-import ./tree { Tree }
-
-// The label of a failure, both here and on the sheets. The outline puts failures first.
-pub fn failure_label(failure: Size) -> Text { "F{failure + 1}" }
+import ./tree { Tree, failure_label }
 
 pub fn single_label(index: Size) -> Text { "S{index + 1}" }
 

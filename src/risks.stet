@@ -18,7 +18,7 @@ pub type Finding = single(Size) | pair(Size)
 // other number.
 pub fn Risks.of(whole: Tree, given: [Chance], shown: Folded) -> Risks {
   Solution { chances, gains } = solve(whole, given)
-  failures = shown.sources[..shown.tree.events.count(event => event.gate is none)]
+  failures = shown.sources[..shown.tree.failure_count()]
   Risks {
     chances: shown.sources.map(event => Rounded.of(chances[event])),
     shares: failures.map(failure => Share.of(gains[failure], chances[whole.top()])),

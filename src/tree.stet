@@ -10,7 +10,9 @@ pub data Gate { rule: Rule, causes: List<Size> }
 pub data Event { name: Text, gate: Gate? = none }
 
 // Each event is stored once, however many gates it feeds. Causes come before their effects, so the
-// top fault is last, and every event leads to it.
+// top fault is last, and every event leads to it. The failures come before all the gates, so a
+// failure's index also gives its label, and its place in any list that has an item for each
+// failure.
 pub data Tree { events: List<Event> }
   where events.size > 0,
     every index, event in events {
@@ -18,7 +20,13 @@ pub data Tree { events: List<Event> }
         every cause in gate.causes { cause < index }
       }
     },
-    are_all_used(events)
+    are_all_used(events),
+    are_failures_first(events)
+
+fn are_failures_first(events: [Event]) -> Bool {
+  first_gate = events.find_where(event => event.gate is not none) else return true
+  events[first_gate..].all(event => event.gate is not none)
+}
 
 // Whether each event but the last is a cause of some other.
 fn are_all_used(events: [Event]) -> Bool {
@@ -60,6 +68,12 @@ pub fn Tree.top(self) -> Size { @events.size - 1 }
 pub fn Tree.is_failure(self, event: Int) -> Bool {
   0 <= event < @events.size and @events[event].gate is none
 }
+
+// The failures are the events from 0 up to this.
+pub fn Tree.failure_count(self) -> Size { @events.count(event => event.gate is none) }
+
+// The label of a failure, both in the report and on the sheets.
+pub fn failure_label(failure: Size) -> Text { "F{failure + 1}" }
 
 pub fn Tree.gate_of(self, event: Size) -> read Gate {
   @events[event].gate else panic("a failure has no gate")

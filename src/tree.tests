@@ -21,3 +21,10 @@ test "a gate's logic ignores how it was written" {
   expect any_gate.logic() == Gate { rule: :at_least(1), causes: [1, 0] }.logic()
   expect any_gate.logic() != Gate { rule: :all_of, causes: [0, 1] }.logic()
 }
+
+test "a failure can't come after a gate" {
+  (a, b) = (Event { name: "a" }, Event { name: "b" })
+  gate = Event { name: "G", gate: Gate { rule: :any_of, causes: [0] } }
+  expect are_failures_first([a, b, gate]) and not are_failures_first([a, gate, b])
+  expect three_failures_under(:any_of).failure_count() == 3
+}
