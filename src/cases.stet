@@ -64,7 +64,8 @@ pub fn solve(tree: Tree, given: [Chance], steps: Int = max_steps) -> Solution {
 
   for failure, chance in given { solver.make_input(failure, Odds.of(chance)) }
 
-  groups = split(tree)
+  repeats = detect(tree)
+  groups = split(tree, repeats)
   for group in groups {
     odds = solver.explore(group.members, one)
     solver.make_input(group.head, odds)
@@ -80,7 +81,7 @@ pub fn solve(tree: Tree, given: [Chance], steps: Int = max_steps) -> Solution {
     }
   }
 
-  repeats = detect(tree)
+  // Only a gate's first twin was worked out.
   Solution { chances: List.filled_by(size, event => chances[repeats.drawn_event(event)]), gains }
 }
 

@@ -1,7 +1,7 @@
 // Splits a tree into groups whose chances can be worked out separately. Events that are only shared
 // inside one branch then add to the work, and don't multiply it.
 import graph
-import ./repeats { detect }
+import ./repeats { Repeats }
 import ./tree { Logic, Tree }
 
 // An event whose odds are worked out from its gate, or else are an input to its group.
@@ -14,8 +14,7 @@ pub data Group { head: Size, inputs: List<Size> = [], members: List<Member> = []
 
 // The top fault's group comes last. A gate's first twin stands for it, as in the drawing, or all
 // their causes would count as shared.
-pub fn split(tree: Tree) -> List<Group> {
-  repeats = detect(tree)
+pub fn split(tree: Tree, repeats: Repeats) -> List<Group> {
   var gates = Map<Size, Logic>()
   for event, written in tree.events {
     if written.gate is some(gate) and repeats.drawn_event(event) == event {

@@ -1,10 +1,11 @@
 import ./outline
+import ./repeats { detect }
 import ./samples { Model, Recipe }
 
 // Each group's inputs and members, with a star after each member that's shared.
 fn groups_in(text: Str) -> Text {
   tree = outline.parse(text).tree
-  rows = split(tree).map(group => {
+  rows = split(tree, detect(tree)).map(group => {
     inputs = group.inputs.map(event => tree.events[event].name).sorted()
     members =
       group.members.map(each => tree.events[each.event].name + "*".repeat(Int(each.is_shared)))
@@ -41,7 +42,7 @@ test "no two inputs of a group have a failure in common" (failures: u8, recipes:
     below.push(Set.of(found))
   }
 
-  for group in split(tree) {
+  for group in split(tree, detect(tree)) {
     expect group.inputs.flat_map(input => below[input].keys()).sorted()
       == below[group.head].keys().sorted()
   }

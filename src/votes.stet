@@ -21,51 +21,56 @@ data Quorum { needed: Int, spare: Int }
 // that would settle the gate are left out, so "any of" and "all of" only ever have one.
 data Tally { size: Int = 0, fewest: Int = 0, chances: List<Real> = [] }
 
-// The causes are tallied in pairs, then in fours and so on. As in a heap, part n is made of parts
-// 2n and 2n + 1, so the single causes come last, and part 1 has them all.
+// The causes are tallied in pairs, then in fours and so on. As in a heap, bundle n is made of
+// bundles 2n and 2n + 1, so the single causes come last, and bundle 1 has them all.
 pub fn Vote.of(causes: [Odds], needed: Size) -> Vote {
   require 1 <= needed <= causes.size
 
   (size, quorum) = (causes.size, Quorum { needed, spare: causes.size - needed })
-  var parts = List.filled(2 * size, Part {})
-  for at, cause in causes { parts[size + at] = Part.of_one(cause, quorum) }
+  var bundles = List.filled(2 * size, Bundle {})
+  for at, cause in causes { bundles[size + at] = Bundle.of_one(cause, quorum) }
   for at in reverse 1..size {
-    parts[at] = Part.of_two(parts[2 * at], parts[2 * at + 1], quorum)
+    bundles[at] = Bundle.of_two(bundles[2 * at], bundles[2 * at + 1], quorum)
   }
 
-  parts[1].outside.chances = [one]
-  for at in 2..parts.size {
-    parts[at].outside = parts[at / 2].outside.join(parts[at ^ 1].inside, quorum)
+  bundles[1].outside.chances = [one]
+  for at in 2..bundles.size {
+    bundles[at].outside = bundles[at / 2].outside.join(bundles[at ^ 1].inside, quorum)
   }
 
   // The only count of all the other causes that leaves the gate unsettled is one short.
-  Vote { odds: parts[1].settles, sways: parts[size..].map(part => part.outside.chances[0]) }
+  Vote { odds: bundles[1].settles, sways: bundles[size..].map(bundle => bundle.outside.chances[0]) }
 }
 
 // Some of a gate's causes. `settles` has the chances that they alone make it occur, or rule it out.
-data Part {
+data Bundle {
   settles: Odds = Odds { yes: zero, no: zero },
   inside: Tally = Tally {},
   outside: Tally = Tally {},
 }
 
-fn Part.of_one(cause: Odds, quorum: Quorum) -> Part {
-  var part = Part { inside: Tally { size: 1, fewest: Int(quorum.spare == 0) } }
-  if quorum.spare == 0 { part.settles.no = cause.no } else { part.inside.chances.push(cause.no) }
-  if quorum.needed == 1 {
-    part.settles.yes = cause.yes
+fn Bundle.of_one(cause: Odds, quorum: Quorum) -> Bundle {
+  var bundle = Bundle { inside: Tally { size: 1, fewest: Int(quorum.spare == 0) } }
+  if quorum.spare == 0 {
+    bundle.settles.no = cause.no
   } else {
-    part.inside.chances.push(cause.yes)
+    bundle.inside.chances.push(cause.no)
   }
 
-  part
+  if quorum.needed == 1 {
+    bundle.settles.yes = cause.yes
+  } else {
+    bundle.inside.chances.push(cause.yes)
+  }
+
+  bundle
 }
 
-fn Part.of_two(first: Part, second: Part, quorum: Quorum) -> Part {
+fn Bundle.of_two(first: Bundle, second: Bundle, quorum: Quorum) -> Bundle {
   var unsettled = zero
   for chance in first.inside.chances { unsettled = unsettled.plus(chance) }
 
-  // The gate is settled by the first part, or else by the second, or else by the two together.
+  // The gate is settled by the first bundle, or else by the second, or else by the two together.
   var yes = first.settles.yes.plus(unsettled.times(second.settles.yes))
   var no = first.settles.no.plus(unsettled.times(second.settles.no))
   inside = first.inside.join(second.inside, quorum)
@@ -77,7 +82,7 @@ fn Part.of_two(first: Part, second: Part, quorum: Quorum) -> Part {
     no = no.plus(first.inside.chance_with(second.inside, count))
   }
 
-  Part { settles: Odds { yes, no }, inside }
+  Bundle { settles: Odds { yes, no }, inside }
 }
 
 fn Tally.most(self) -> Int { @fewest + @chances.size - 1 }
