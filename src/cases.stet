@@ -29,7 +29,7 @@ const steps_per_count = 20
 // with n open causes covers 2^n ways, so each way adds at most 4,475 for links and 4,940 for votes.
 pub const max_steps = 20_000_000_000
 
-// What the case in hand says of an event. One sum counts both the present causes and the open ones.
+// What the case in hand says of an event. `counts_as` is for `count_present_and_open`.
 table State | counts_as: Int {
   absent    | 0
   present   | 1
@@ -143,10 +143,7 @@ fn Solver.explore_both(edit self, event: Size, rest: [Member], weight: Real) -> 
 // The shared causes are settled by now, so those that are still open are independent.
 fn Solver.work_out(edit self, event: Size, gate: Logic, weight: Real) {
   @spend(gate.causes.size)
-  var counts = 0
-  for cause in gate.causes { counts += @states[cause].counts_as }
-  (present, open) = (counts % State.open.counts_as, counts / State.open.counts_as)
-
+  (present, open) = @count_present_and_open(gate.causes)
   if present >= gate.needed {
     @states[event] = :present
     @chances[event] = @chances[event].plus(weight)
@@ -159,6 +156,15 @@ fn Solver.work_out(edit self, event: Size, gate: Logic, weight: Real) {
     @chances[event] = @chances[event].plus(weight.times(odds.yes))
     @sways[event] = zero
   }
+}
+
+// A tangled tree spends most of its time in this loop, so one sum keeps both counts: the present
+// causes in its low 32 bits, and the open ones above those. With a sum for each, the densest tree
+// of 20 failures takes half as long again.
+inline fn Solver.count_present_and_open(self, causes: [Size]) -> (Int, Int) {
+  var counts = 0
+  for cause in causes { counts += @states[cause].counts_as }
+  (counts % State.open.counts_as, counts / State.open.counts_as)
 }
 
 // Returns the odds that `needed` of an event's open causes occur, and links each of them to it.
