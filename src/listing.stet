@@ -1,6 +1,7 @@
 // The table of findings, which takes the pages after the tree's.
 import markup
 import ./findings { Findings }
+import ./headings
 import ./layout { Layout }
 import ./lettering { Paragraph, Style, directed }
 import ./pages { Pages, page_list, wrap_with_links }
@@ -50,9 +51,9 @@ fn describe_failures(
 fn rows_of(found: Findings) -> List<Row> {
   singles = if found.singles.is_empty() { "none" } else { "{found.singles.size}" }
   pairs = if found.pairs.is_empty() { "none" } else { "{found.pairs.size}" }
-  var rows: List<Row> = [:heading("Single failures that are enough by themselves: {singles}")]
+  var rows: List<Row> = [:heading("{headings.singles}: {singles}")]
   for index, _ in found.singles { rows.push(:finding(:single(index), none)) }
-  rows.push(:heading("Pairs in which neither failure is enough alone: {pairs}"))
+  rows.push(:heading("{headings.pairs}: {pairs}"))
   for index, _ in found.pairs { rows.push(:finding(:pair(index), none)) }
   rows
 }
@@ -60,12 +61,12 @@ fn rows_of(found: Findings) -> List<Row> {
 fn ranked_rows_of(found: Findings, risks: Risks, tree: Tree) -> List<Row> {
   ranked = risks.rank_findings(found)
   var rows: List<Row> = [
-    :heading("Chance of the top fault: {risks.chances[tree.top()].text()}"),
-    :heading("Singles and pairs, likeliest first{if ranked.is_empty() { ": none" } else { "" }}"),
+    :heading("{headings.top_chance}: {risks.chances[tree.top()].text()}"),
+    :heading("{headings.likeliest}{if ranked.is_empty() { ": none" } else { "" }}"),
   ]
 
   for (finding, chance) in ranked { rows.push(:finding(finding, chance)) }
-  rows.push(:heading("What to fix first"))
+  rows.push(:heading(headings.fix_first))
   for (failure, share) in risks.rank_failures() { rows.push(:fix(failure, share)) }
   rows
 }

@@ -1,5 +1,6 @@
 // Writes the findings as plain text.
 import ./findings { Findings }
+import ./headings
 import ./risks { Finding, Risks }
 import ./tree { Tree, failure_label }
 
@@ -37,10 +38,10 @@ pub fn finding_labeled(label: Str, found: Findings) -> Findings? {
 pub fn text(tree: Tree, found: Findings, risks: Risks?) -> Text {
   var lines: List<Text> = ["Top fault: {tree.events[tree.top()].name}"]
 
-  lines.push("\nSingle failures that are enough by themselves: {found.singles.size}")
+  lines.push("\n{headings.singles}: {found.singles.size}")
   for index, _ in found.singles { lines.push("  {described(:single(index), tree, found)}") }
 
-  lines.push("\nPairs in which neither failure is enough alone: {found.pairs.size}")
+  lines.push("\n{headings.pairs}: {found.pairs.size}")
   for index, _ in found.pairs { lines.push("  {described(:pair(index), tree, found)}") }
 
   unlisted = found.unlisted(tree)
@@ -52,14 +53,14 @@ pub fn text(tree: Tree, found: Findings, risks: Risks?) -> Text {
 }
 
 fn risk_lines(tree: Tree, found: Findings, risks: Risks) -> List<Text> {
-  var lines: List<Text> = ["\nChance of the top fault: {risks.chances[tree.top()].text()}"]
+  var lines: List<Text> = ["\n{headings.top_chance}: {risks.chances[tree.top()].text()}"]
 
-  lines.push("\nSingles and pairs, likeliest first:")
+  lines.push("\n{headings.likeliest}:")
   for (finding, chance) in risks.rank_findings(found) {
     lines.push("  {chance.text()}  {described(finding, tree, found)}")
   }
 
-  lines.push("\nWhat to fix first:")
+  lines.push("\n{headings.fix_first}:")
   for (failure, share) in risks.rank_failures() {
     lines.push("  {share.text()}  {named(tree, failure)}")
   }
