@@ -1,8 +1,27 @@
-// Finds the single failures and the pairs that produce the top fault.
+// Finds the single failures and the pairs that produce the top fault, and labels them.
 import ./tree { Tree }
 
 // Failures are indexes of events, and the lower one of a pair comes first.
 pub data Findings { singles: List<Size>, pairs: List<(Size, Size)> }
+
+// One single or pair. `index` is its place among the singles or among the pairs, and only a pair
+// has a `second` failure.
+pub data Finding { index: Size, first: Size, second: Size? = none }
+
+pub fn Finding.is_single(self) -> Bool { @second is none }
+
+// Returns a label such as "S1" or "P3".
+pub fn Finding.label(self) -> Text {
+  if @is_single() { "S{@index + 1}" } else { "P{@index + 1}" }
+}
+
+pub spec fn Findings.has(self, finding: Finding) -> Bool {
+  if finding.second is some(second) {
+    finding.index < @pairs.size and @pairs[finding.index] == (finding.first, second)
+  } else {
+    finding.index < @singles.size and @singles[finding.index] == finding.first
+  }
+}
 
 pub spec fn is_single(tree: Tree, failure: Size) -> Bool {
   tree.is_failure(failure) and tree.occurs(tree.top(), [failure])
@@ -98,6 +117,36 @@ fn is_enough(tree: Tree, failed: [Size]) -> Bool {
   claim result == tree.occurs(tree.top(), failed)
 
   tree.outcome(failed)[tree.top()]
+}
+
+pub fn Findings.single(self, index: Size) -> Finding {
+  claim @has(result) and result.index == index and result.is_single()
+
+  Finding { index, first: @singles[index] }
+}
+
+pub fn Findings.pair(self, index: Size) -> Finding {
+  claim @has(result) and result.index == index and not result.is_single()
+
+  Finding { index, first: @pairs[index].0, second: @pairs[index].1 }
+}
+
+// Returns the finding that has this label, if there is one.
+pub fn Findings.labeled(self, label: Str) -> Finding? {
+  claim if result is some(finding) { @has(finding) and finding.label() == label }
+  claim (result is not none)
+    == ((any index in 0..@singles.size { @single(index).label() == label })
+      or (any index in 0..@pairs.size { @pair(index).label() == label }))
+
+  for index in 0..@singles.size {
+    if @single(index).label() == label { return @single(index) }
+  }
+
+  for index in 0..@pairs.size {
+    if @pair(index).label() == label { return @pair(index) }
+  }
+
+  none
 }
 
 // The failures that are in no finding, and so only matter with at least two more.

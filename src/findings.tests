@@ -36,6 +36,13 @@ test "a failure that only matters in threes is unlisted" {
   expect find(tree).unlisted(tree).map(failure => tree.events[failure].name) == ["d", "e"]
 }
 
+test "a finding is found by just its own label" {
+  found = Findings { singles: [1, 4], pairs: [(0, 2)] }
+  expect found.labeled("S2") == Finding { index: 1, first: 4 }
+  expect found.labeled("P1") == Finding { index: 0, first: 0, second: 2 }
+  expect found.labeled(each("S0", "S3", "S01", "P2", "F1", "")) is none
+}
+
 test "the findings match a plain model" (failures: u8, recipes: List<Recipe>) {
   model = Model.of(failures, recipes)
   expected = model.cuts().map(cut => cut.map(event => "e{event}").sorted().join("+"))

@@ -1,13 +1,12 @@
 // The table of findings, which takes the pages after the tree's.
 import markup
-import ./findings { Findings }
+import ./findings { Finding, Findings }
 import ./headings
 import ./layout { Layout }
 import ./lettering { Paragraph, Style, directed }
 import ./pages { Pages, page_list, wrap_with_links }
 import ./paper { Figure, content_width }
-import ./report { pair_label, single_label }
-import ./risks { Finding, Risks }
+import ./risks { Risks }
 import ./rounding { Rounded, Share }
 import ./tree { Tree, failure_label }
 
@@ -23,7 +22,7 @@ fn cell_width(has_chances: Bool) -> Int {
 }
 
 // `cells` describes each failure once, since it may be in a great many pairs.
-pub type Listing { found: Findings, cells: Map<Size, Paragraph>, pages: List<List<Row>> }
+pub type Listing { cells: Map<Size, Paragraph>, pages: List<List<Row>> }
 
 fn describe_failures(
   tree: Tree,
@@ -52,9 +51,9 @@ fn rows_of(found: Findings) -> List<Row> {
   singles = if found.singles.is_empty() { "none" } else { "{found.singles.size}" }
   pairs = if found.pairs.is_empty() { "none" } else { "{found.pairs.size}" }
   var rows: List<Row> = [:heading("{headings.singles}: {singles}")]
-  for index, _ in found.singles { rows.push(:finding(:single(index), none)) }
+  for index, _ in found.singles { rows.push(:finding(found.single(index), none)) }
   rows.push(:heading("{headings.pairs}: {pairs}"))
-  for index, _ in found.pairs { rows.push(:finding(:pair(index), none)) }
+  for index, _ in found.pairs { rows.push(:finding(found.pair(index), none)) }
   rows
 }
 
@@ -79,7 +78,7 @@ pub fn Listing.of(
   pages: Pages,
 ) -> Listing {
   cells = describe_failures(tree, layouts, pages, cell_width(risks is not none))
-  var listing = Listing { found, cells, pages: [] }
+  var listing = Listing { cells, pages: [] }
   rows = if risks is some(known) { ranked_rows_of(found, known, tree) } else { rows_of(found) }
   room = paper.body_height(tree)
   var page = List<Row>(), used = 0
@@ -113,10 +112,10 @@ fn Listing.height_of(self, row: Row) -> Int {
   match row {
     :heading(_) => heading_height
     :fix(failure, _) => @cell(failure).height() + 2 * padding
-    :finding(:single(index), _) => @cell(@found.singles[index]).height() + 2 * padding
-    :finding(:pair(index), _) => {
-      (first, second) = @found.pairs[index]
-      max(@cell(first).height(), @cell(second).height()) + 2 * padding
+    :finding(finding, _) => {
+      var tallest = @cell(finding.first).height()
+      if finding.second is some(second) { tallest = max(tallest, @cell(second).height()) }
+      tallest + 2 * padding
     }
   }
 }
@@ -136,7 +135,7 @@ fn Listing.draw_row(self, row: Row) -> Html {
   match row {
     :heading(text) => "<text class='section' y='27'>{text}</text>"
     :finding(finding, chance) => {
-      kind = if finding is :single(_) { "finding single" } else { "finding pair" }
+      kind = if finding.is_single() { "finding single" } else { "finding pair" }
       on_band(kind, @draw_finding(finding, chance), @height_of(row))
     }
     :fix(failure, share) => {
@@ -150,19 +149,12 @@ fn Listing.draw_finding(self, finding: Finding, chance: Rounded?) -> Html {
   number: Html = if chance is some(shown) { draw_number(shown.text()) } else { "" }
   start = if chance is none { 0 } else { number_width }
   left = start + label_width
-  match finding {
-    :single(index) => {
-      cell = @cell(@found.singles[index]).draw(left, padding)
-      "{number}{draw_tag(single_label(index), start + 10)}{cell}"
-    }
-    :pair(index) => {
-      (first, second) = @found.pairs[index]
-      middle = left + cell_width(chance is not none)
-      plus = draw_tag("+", middle - 20)
-      cells: Html = "{@cell(first).draw(left, padding)}{plus}{@cell(second).draw(middle, padding)}"
-      "{number}{draw_tag(pair_label(index), start + 10)}{cells}"
-    }
-  }
+  tag = draw_tag(finding.label(), start + 10)
+  first_cell = @cell(finding.first).draw(left, padding)
+  second = finding.second else return "{number}{tag}{first_cell}"
+
+  middle = left + cell_width(chance is not none)
+  "{number}{tag}{first_cell}{draw_tag("+", middle - 20)}{@cell(second).draw(middle, padding)}"
 }
 
 fn draw_number(text: Str) -> Html { Style.cell.line(text).draw(10, padding) }

@@ -19,8 +19,10 @@ test "a tree with no findings says so" {
 test "a long list runs over pages, loses no row, and leaves no heading by itself" {
   singles = each(20..30)
   causes = List.filled_by(singles, index => " s{index}\n").join("")
-  listing = listing_of("T: any of\n{causes} G: 2 of\n  a\n  b\n  c\n  d\n  e\n  f\n  h\n  i\n  j")
-  expect listing.pages.flat_map(page => page) == rows_of(listing.found)
+  text = "T: any of\n{causes} G: 2 of\n  a\n  b\n  c\n  d\n  e\n  f\n  h\n  i\n  j"
+  plan = Plan.of(outline.parse(text).tree)
+  listing = plan.listing
+  expect listing.pages.flat_map(page => page) == rows_of(plan.found)
   expect listing.pages.size == 3
   for index, page in listing.pages {
     expect listing.draw(index).height <= 664 and page[page.size - 1] is not :heading(_)

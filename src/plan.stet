@@ -4,14 +4,13 @@ part proofs/plan
 import ./branches {
   Branch, Head, Node, are_cut_from, cut, heads_of, is_true_branch, nodes_in, times_drawn,
 }
-import ./findings { Findings, find }
+import ./findings { Finding, Findings, find }
 import ./layout { Layout, Spot, is_span_from, is_symbol_for }
 import ./lettering { Style }
 import ./listing { Listing }
 import ./pages { Extent, Pages, arrange }
 import ./paper
 import ./repeats { Repeats, detect, first_twin }
-import ./report { finding_labeled, is_choice }
 import ./risks { Risks }
 import ./rounding { Rounded }
 import ./routes { Marks, Routes, travels }
@@ -24,12 +23,10 @@ pub type Plan {
   pub readonly found: Findings,
   pub readonly risks: Risks?,
   pub readonly repeats: Repeats,
-  // The label of the only finding that's colored, or none for them all.
-  pub readonly traced: Text?,
+  pub readonly traced: Finding?,  // The only finding that's colored, or none for them all.
   pub readonly layouts: List<Layout>,
   pub readonly pages: Pages,
   pub readonly listing: Listing,
-  colored: ProofOnly<Findings>,
   routes: Routes,
 }
   // Each gate is drawn exactly once, unless an earlier twin stands for it.
@@ -69,8 +66,11 @@ pub type Plan {
     any earlier in 0..number { @layouts[earlier].has_triangle(number) }
   }
 
-  claim @routes.follow(@colored, @tree)
-  claim if @traced is some(label) { is_choice(@colored, label, @found) } else { @colored == @found }
+  claim if @traced is some(finding) {
+    @found.has(finding) and @routes.follow_only(finding, @tree)
+  } else {
+    @routes.follow(@found, @tree)
+  }
 
 spec fn gates_in(layout: Layout, event: Int) -> Int {
   layout.spots.count(spot => spot.card.symbol is :gate(shown) and shown == event)
@@ -140,26 +140,31 @@ spec fn has_triangle_on(page: Int, number: Int, layouts: [Layout], pages: Pages)
 
 pub data NoSuchFinding { label: Text }
 
-pub fn Plan.of(take tree: Tree, take traced: Text? = none, take risks: Risks? = none) -> Plan {
+pub fn Plan.of(take tree: Tree, traced_label: Text? = none, take risks: Risks? = none) -> Plan {
   claim if succeeds {
     result.tree == tree
       and result.found == find(tree)
-      and result.traced == traced
+      and result.traced?.label() == traced_label
       and result.risks == risks
   }
 
   // No tree is refused, and a label only if no finding has it.
-  claim fails == (traced is some(label) and finding_labeled(label, find(tree)) is none)
+  claim fails == (traced_label is some(label) and find(tree).labeled(label) is none)
 
   found = find(tree)
   repeats = detect(tree)
-  colored = if traced is some(label) {
-    finding_labeled(label, found) else fail NoSuchFinding { label }
+  traced = if traced_label is some(label) {
+    some(found.labeled(label) else fail NoSuchFinding { label })
   } else {
-    found
+    none
   }
 
-  routes = Routes.of(colored, tree, repeats)
+  routes = if traced is some(finding) {
+    Routes.of_only(finding, tree, repeats)
+  } else {
+    Routes.of(found, tree, repeats)
+  }
+
   branches = cut(tree, repeats)
   layouts = branches.map(branch => Layout.of(branch, branches, tree, repeats, risks is not none))
   proof layouts_follow_branches(layouts, branches, tree)
@@ -171,18 +176,7 @@ pub fn Plan.of(take tree: Tree, take traced: Text? = none, take risks: Risks? = 
 
   pages = arrange(extents, layouts.map(layout => layout.triangles()), paper.body_height(tree))
   listing = Listing.of(found, risks, tree, layouts, pages)
-  Plan {
-    tree,
-    found,
-    risks,
-    repeats,
-    traced,
-    layouts,
-    pages,
-    listing,
-    colored: proof_only(colored),
-    routes,
-  }
+  Plan { tree, found, risks, repeats, traced, layouts, pages, listing, routes }
 }
 
 pub fn Plan.page_count(self) -> Int { @pages.count + @listing.page_count() }
@@ -200,10 +194,17 @@ pub fn Plan.chance_of(self, spot: Spot) -> Rounded? {
 
 // Which kinds of route color a box, and the line above it.
 pub fn Plan.marks_of(self, spot: Spot) -> Marks {
-  claim result.has_single
-    == any failure in @colored.singles { runs_through(spot, [failure], @tree) }
-  claim result.has_pair
-    == any pair in @colored.pairs { runs_through(spot, [pair.0, pair.1], @tree) }
+  claim if @traced is none {
+    result.has_single == (any failure in @found.singles { runs_through(spot, [failure], @tree) })
+      and result.has_pair
+        == any pair in @found.pairs { runs_through(spot, [pair.0, pair.1], @tree) }
+  }
+
+  claim if @traced is some(finding) {
+    result.has_single == (finding.second is none and runs_through(spot, [finding.first], @tree))
+      and result.has_pair
+        == (finding.second is some(second) and runs_through(spot, [finding.first, second], @tree))
+  }
 
   causes = @tree.gate_of(spot.span.effect).causes
   @routes.marks(spot.span.effect, causes[spot.span.from..spot.span.to])

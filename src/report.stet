@@ -1,48 +1,17 @@
 // Writes the findings as plain text.
-import ./findings { Findings }
+import ./findings { Finding, Findings }
 import ./headings
-import ./risks { Finding, Risks }
+import ./risks { Risks }
 import ./tree { Tree, failure_label }
-
-pub fn single_label(index: Size) -> Text { "S{index + 1}" }
-
-pub fn pair_label(index: Size) -> Text { "P{index + 1}" }
-
-// Whether `chosen` is just one of the findings, which has this label.
-pub spec fn is_choice(chosen: Findings, label: Str, found: Findings) -> Bool {
-  (chosen.pairs.size == 0 and any index, failure in found.singles {
-    single_label(index) == label and chosen.singles == [failure]
-  })
-    or (chosen.singles.size == 0
-      and any index, pair in found.pairs { pair_label(index) == label and chosen.pairs == [pair] })
-}
-
-// Returns just the finding that has this label, if there is one.
-pub fn finding_labeled(label: Str, found: Findings) -> Findings? {
-  claim if result is some(chosen) { is_choice(chosen, label, found) }
-  claim (result is not none)
-    == ((any index in 0..found.singles.size { single_label(index) == label })
-      or (any index in 0..found.pairs.size { pair_label(index) == label }))
-
-  for index, failure in found.singles {
-    if single_label(index) == label { return Findings { singles: [failure], pairs: [] } }
-  }
-
-  for index, pair in found.pairs {
-    if pair_label(index) == label { return Findings { singles: [], pairs: [pair] } }
-  }
-
-  none
-}
 
 pub fn text(tree: Tree, found: Findings, risks: Risks?) -> Text {
   var lines: List<Text> = ["Top fault: {tree.events[tree.top()].name}"]
 
   lines.push("\n{headings.singles}: {found.singles.size}")
-  for index, _ in found.singles { lines.push("  {described(:single(index), tree, found)}") }
+  for index, _ in found.singles { lines.push("  {described(found.single(index), tree)}") }
 
   lines.push("\n{headings.pairs}: {found.pairs.size}")
-  for index, _ in found.pairs { lines.push("  {described(:pair(index), tree, found)}") }
+  for index, _ in found.pairs { lines.push("  {described(found.pair(index), tree)}") }
 
   unlisted = found.unlisted(tree)
   lines.push("\nFailures in no single or pair: {unlisted.size}")
@@ -57,7 +26,7 @@ fn risk_lines(tree: Tree, found: Findings, risks: Risks) -> List<Text> {
 
   lines.push("\n{headings.likeliest}:")
   for (finding, chance) in risks.rank_findings(found) {
-    lines.push("  {chance.text()}  {described(finding, tree, found)}")
+    lines.push("  {chance.text()}  {described(finding, tree)}")
   }
 
   lines.push("\n{headings.fix_first}:")
@@ -68,14 +37,10 @@ fn risk_lines(tree: Tree, found: Findings, risks: Risks) -> List<Text> {
   lines
 }
 
-fn described(finding: Finding, tree: Tree, found: Findings) -> Text {
-  match finding {
-    :single(index) => "{single_label(index)}  {named(tree, found.singles[index])}"
-    :pair(index) => {
-      (first, second) = found.pairs[index]
-      "{pair_label(index)}  {named(tree, first)}  +  {named(tree, second)}"
-    }
-  }
+fn described(finding: Finding, tree: Tree) -> Text {
+  (label, first) = (finding.label(), named(tree, finding.first))
+  second = finding.second else return "{label}  {first}"
+  "{label}  {first}  +  {named(tree, second)}"
 }
 
 fn named(tree: Tree, failure: Size) -> Text {

@@ -2,7 +2,7 @@
 // sheets.
 import ./cases { Solution, solve }
 import ./chance { Chance }
-import ./findings { Findings }
+import ./findings { Finding, Findings }
 import ./parts { Folded }
 import ./real { Real }
 import ./rounding { Rounded, Share }
@@ -10,9 +10,6 @@ import ./tree { Tree }
 
 // `chances` has an item for each event that's shown, and the other lists for each failure.
 pub type Risks { pub readonly chances: List<Rounded>, shares: List<Share>, unrounded: List<Real> }
-
-// A finding's index among the singles or the pairs.
-pub type Finding = single(Size) | pair(Size)
 
 // Everything is worked out on the whole tree, so a part has its branch's chance, and changes no
 // other number.
@@ -32,11 +29,11 @@ pub fn Risks.rank_findings(self, found: Findings) -> List<(Finding, Rounded)> {
 
   // No finding is left out, and a single shows the same chance as its failure's box.
   claim every index, failure in found.singles {
-    @chances.get(failure) is some(chance) and result.has((:single(index), chance))
+    @chances.get(failure) is some(chance) and result.has((found.single(index), chance))
   }
 
   claim every index, pair in found.pairs {
-    result.has((:pair(index), @chance_of_both(pair.0, pair.1)))
+    result.has((found.pair(index), @chance_of_both(pair.0, pair.1)))
   }
 
   claim every later in 0..result.size {
@@ -44,16 +41,17 @@ pub fn Risks.rank_findings(self, found: Findings) -> List<(Finding, Rounded)> {
   }
 
   var ranked = List<(Finding, Rounded)>()
-  for index, failure in found.singles { ranked.push((:single(index), @chances[failure])) }
+  for index, failure in found.singles { ranked.push((found.single(index), @chances[failure])) }
   for index, (first, second) in found.pairs {
     invariant every at, (finding, _) in ranked {
-      match finding {
-        :single(single) => single == at and at < found.singles.size
-        :pair(pair) => pair == at - found.singles.size
+      if finding.is_single() {
+        finding.index == at and at < found.singles.size
+      } else {
+        finding.index == at - found.singles.size
       }
     }
 
-    ranked.push((:pair(index), @chance_of_both(first, second)))
+    ranked.push((found.pair(index), @chance_of_both(first, second)))
   }
 
   ranked.sort_by(((_, chance)) => (chance.digits == 0, -chance.exponent, -chance.digits))
@@ -92,8 +90,5 @@ spec fn is_likelier(a: Rounded, b: Rounded) -> Bool {
 }
 
 spec fn has_earlier_label(a: Finding, b: Finding) -> Bool {
-  match (a, b) {
-    (:single(i), :single(j)) | (:pair(i), :pair(j)) => i < j
-    else => a is :single(_)
-  }
+  if a.is_single() == b.is_single() { a.index < b.index } else { a.is_single() }
 }

@@ -150,8 +150,8 @@ test "the ranks go by the printed values, and ties by the labels" {
     """
   Outline { tree, chances, .. } = outline.parse(text)
   risks = risks_of(tree, chances else panic("no chances"))
-  expect risks.rank_findings(findings.find(tree)).map(ranked => ranked.0)
-    == [:single(4), :single(1), :single(2), :pair(0), :single(3), :single(0)]
+  expect risks.rank_findings(findings.find(tree)).map(ranked => ranked.0.label())
+    == ["S5", "S2", "S3", "P1", "S4", "S1"]
   expect risks.rank_failures().map(ranked => ranked.0) == [6, 0, 1, 3, 4, 5, 2]
 }
 

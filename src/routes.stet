@@ -1,5 +1,5 @@
 // Follows each finding from its failures up to the top fault.
-import ./findings { Findings }
+import ./findings { Finding, Findings }
 import ./repeats { Repeats, first_twin }
 import ./tree { Tree }
 
@@ -97,6 +97,21 @@ pub fn Routes.of(found: Findings, tree: Tree, repeats: Repeats) -> Routes {
   Routes { singles, pairs }
 }
 
+pub fn Routes.of_only(finding: Finding, tree: Tree, repeats: Repeats) -> Routes {
+  proved require repeats.belong_to(tree)
+
+  claim result.follow_only(finding, tree)
+
+  var singles = Set<(Size, Size)>(), pairs = Set<(Size, Size)>()
+  if finding.second is some(second) {
+    add_lines(edit pairs, tree, repeats, [finding.first, second])
+  } else {
+    add_lines(edit singles, tree, repeats, [finding.first])
+  }
+
+  Routes { singles, pairs }
+}
+
 // What travels to a drawn event from any of the given causes.
 pub fn Routes.marks(self, effect: Size, causes: [Size]) -> Marks {
   Marks {
@@ -137,6 +152,17 @@ pub spec fn passes(tree: Tree, failed: [Size], cause: Int, effect: Int) -> Bool 
 pub spec fn Routes.follow(self, found: Findings, tree: Tree) -> Bool {
   are_lines_of_singles(@singles, found.singles, tree)
     and are_lines_of_pairs(@pairs, found.pairs, tree)
+}
+
+// Whether these are just the lines that one finding travels along.
+pub spec fn Routes.follow_only(self, finding: Finding, tree: Tree) -> Bool {
+  every effect: Size, cause: Size {
+    @singles.has((effect, cause))
+        == (finding.second is none and travels(tree, [finding.first], cause, effect))
+      and @pairs.has((effect, cause))
+        == (finding.second is some(second)
+          and travels(tree, [finding.first, second], cause, effect))
+  }
 }
 
 pub spec fn are_lines_of_singles(lines: Set<(Size, Size)>, singles: [Size], tree: Tree) -> Bool {

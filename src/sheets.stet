@@ -20,7 +20,12 @@ pub fn draw(plan: Plan, page: Int) -> Text {
   }
 
   footer: Html = if is_tree { key() } else { "" }
-  tracing = if plan.traced is some(label) and is_tree { "Only {label} is traced · " } else { "" }
+  tracing = if plan.traced is some(finding) and is_tree {
+    "Only {finding.label()} is traced · "
+  } else {
+    ""
+  }
+
   folio = "{tracing}Page {page} of {plan.page_count()}"
   body_top = paper.body_top(plan.tree)
 
