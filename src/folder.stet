@@ -2,6 +2,7 @@
 import io
 import ./pages { page_file }
 import ./plan { Plan }
+import ./saved_pages
 import ./sheets
 
 // A file that this program didn't save there has the name that a page needs.
@@ -15,7 +16,7 @@ fn page_named(name: Str) -> Int? {
 // A page that has been copied or renamed to another number is the user's.
 fn is_our_page(file: Path, page: Int) -> Bool {
   is_file = io.stat(file)?.kind == :file
-  is_file and sheets.number_of(io.read(file)) == page
+  is_file and saved_pages.number_of(io.read(file)) == page
 }
 
 // An old page would have other branches under the same numbers. So they're all removed first, and
