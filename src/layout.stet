@@ -1,6 +1,6 @@
 // Works out where each box of a branch goes, and how much room the branch takes.
 import ./branches { Branch, Head, Node, event_in, heads_of, is_true_branch, is_true_node, nodes_in }
-import ./lettering { Paragraph, Style, directed }
+import ./lettering { Paragraph, Style, drawn_name }
 import ./paper { column_width }
 import ./repeats { Repeats }
 import ./symbols
@@ -38,7 +38,7 @@ pub data Layout { spots: List<Spot>, rows: List<Row>, columns: Int, remark: Para
 fn label(text: Str) -> Paragraph { Style.label.wrap(text, box_width - 2 * box_padding) }
 
 fn event_card(tree: Tree, event: Size, symbol: Symbol) -> Card {
-  Card { label: label(directed(tree.events[event].name)), event, symbol }
+  Card { label: label(drawn_name(tree, event)), event, symbol }
 }
 
 fn remaining_causes(tree: Tree, head: Head) -> Text {
@@ -47,7 +47,7 @@ fn remaining_causes(tree: Tree, head: Head) -> Text {
 
 fn head_card(tree: Tree, head: Head) -> Card {
   if head.first_cause == 0 { return event_card(tree, head.event, :gate(head.event)) }
-  text = "{remaining_causes(tree, head)} of “{directed(tree.events[head.event].name)}”"
+  text = "{remaining_causes(tree, head)} of “{drawn_name(tree, head.event)}”"
   Card { label: label(text), event: none, symbol: :nothing }
 }
 
@@ -166,7 +166,7 @@ fn remark_on(head: Head, tree: Tree, repeats: Repeats) -> Text? {
     return "These count toward the same gate as the earlier causes."
   }
 
-  twins = repeats.twins_of(head.event).map(twin => "“{directed(tree.events[twin].name)}”")
+  twins = repeats.twins_of(head.event).map(twin => "“{drawn_name(tree, twin)}”")
   if twins.is_empty() { none } else { "Also stands for {twins.join(", ")}" }
 }
 

@@ -3,6 +3,7 @@
 import markup
 import unicode
 import unicode/wrapping
+import ./tree { Tree }
 
 // The widths of Helvetica's and Arial's characters from space to ~, in thousandths of the size.
 const ascii_widths = [
@@ -52,8 +53,11 @@ fn text_width(text: Str) -> Int {
 const start_right_to_left = "\u{2067}"
 const end_right_to_left = "\u{2069}"
 
-// A name as it goes into any text on the sheets.
-pub fn directed(name: Str) -> Text {
+// An event's name as it goes into any text on the sheets. Only the report and the messages use
+// `Event.name` as it is, and sheets.tests fails if a page does.
+pub fn drawn_name(tree: Tree, event: Size) -> Text { directed(tree.events[event].name) }
+
+fn directed(name: Str) -> Text {
   if name.chars.any(c => unicode.is_letter(c) and unicode.script(c) is :hebrew | :arabic) {
     "{start_right_to_left}{name}{end_right_to_left}"
   } else {
@@ -94,8 +98,7 @@ pub fn Style.wrap(self, text: Str, width: Int) -> Paragraph {
     var line = "", line_width = 0
     for letter in unicode.graphemes(row) {
       letter_width = text_width(letter)
-      can_break = line != "" and line != start_right_to_left and letter != end_right_to_left
-      if can_break and @pixels(line_width + letter_width) > F64(width) {
+      if @pixels(line_width + letter_width) > F64(width) and can_break_between(line, letter) {
         lines.push(replace(edit line, ""))
         line_width = 0
       }
@@ -109,6 +112,12 @@ pub fn Style.wrap(self, text: Str, width: Int) -> Paragraph {
 
   carry_direction(edit lines)
   Paragraph { style: self, markup: lines.map(line => escaped(line)), lines }
+}
+
+// Every line gets at least one letter, even if that's too wide for it. A mark of direction can't be
+// seen, so to break between such a letter and the mark before or after it would make a blank line.
+fn can_break_between(line: Str, next_letter: Str) -> Bool {
+  line != "" and line != start_right_to_left and next_letter != end_right_to_left
 }
 
 // Text that's known to be short enough for one line.

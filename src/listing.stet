@@ -3,7 +3,7 @@ import markup
 import ./findings { Finding, Findings }
 import ./headings
 import ./layout { Layout }
-import ./lettering { Paragraph, Style, directed }
+import ./lettering { Paragraph, Style, drawn_name }
 import ./pages { Pages, page_list, wrap_with_links }
 import ./paper { Figure, content_width }
 import ./risks { Risks }
@@ -40,7 +40,7 @@ fn describe_failures(
 
   var cells = Map<Size, Paragraph>()
   for event, on in drawn_on {
-    text = "{failure_label(event)} · {directed(tree.events[event].name)} ({page_list(on)})"
+    text = "{failure_label(event)} · {drawn_name(tree, event)} ({page_list(on)})"
     cells[event] = wrap_with_links(text, on, Style.cell, width - 30)
   }
 

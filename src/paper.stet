@@ -1,7 +1,7 @@
 // The measurements of a page, which is A4 in landscape, at 96 pixels to the inch.
 import markup
 import ./branches { max_columns }
-import ./lettering { Paragraph, Style, directed }
+import ./lettering { Paragraph, Style, drawn_name }
 import ./tree { Tree }
 
 pub const width = 1123
@@ -17,7 +17,7 @@ const folio_width = 280  // Beside the title, for the page number.
 pub data Figure { width: Int, height: Int, markup: Html }
 
 pub fn title(tree: Tree) -> Paragraph {
-  Style.title.wrap(directed(tree.events[tree.top()].name), content_width - folio_width)
+  Style.title.wrap(drawn_name(tree, tree.top()), content_width - folio_width)
 }
 
 pub fn body_top(tree: Tree) -> Int { 42 + title(tree).height() }

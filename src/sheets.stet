@@ -1,7 +1,7 @@
 // Makes whole pages: each has a title, a page number and a key.
 import markup
 import ./diagram
-import ./lettering { Style, directed }
+import ./lettering { Style, drawn_name }
 import ./paper { Figure, column_width, content_width, gap, key_height, margin }
 import ./plan { Plan }
 import ./symbols
@@ -11,7 +11,7 @@ const style: Html = embed "style.html"
 // Returns the SVG of a page, counting from 1. Its `class` and `data-page` are how a later run knows
 // it, in saved_pages.stet.
 pub fn draw(plan: Plan, page: Int) -> Text {
-  name = directed(plan.tree.events[plan.tree.top()].name)
+  name = drawn_name(plan.tree, plan.tree.top())
   title = paper.title(plan.tree)
   is_tree = page <= plan.pages.count
   body = if is_tree {
