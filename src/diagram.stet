@@ -1,8 +1,8 @@
 // Draws one branch, with its heading.
 import markup
 import ./layout { Layout, Row, Spot, Symbol, box_width, drop, heading_padding, stem }
-import ./lettering { Paragraph, Style }
-import ./pages { page_file, page_list, wrap_with_links }
+import ./lettering { LinkedText, Paragraph, Style }
+import ./pages { add_page_list, page_file }
 import ./paper { Figure }
 import ./plan { Plan }
 import ./symbols
@@ -10,9 +10,9 @@ import ./tree { failure_label }
 
 fn heading(plan: Plan, number: Size, width: Int) -> Paragraph {
   if number == 0 { return Style.note.wrap("Top fault", width) }
-  referring = plan.pages.referring_pages[number]
-  text = "Branch {number} · referred to from {page_list(referring)}"
-  wrap_with_links(text, referring, Style.note, width)
+  var text = LinkedText("Branch {number} · referred to from ")
+  add_page_list(edit text, plan.pages.referring_pages[number])
+  Style.note.wrap_linked(text, width)
 }
 
 // Draws the branch in the middle of `width`, which has to leave room for its columns.

@@ -65,16 +65,6 @@ fn directed(name: Str) -> Text {
   }
 }
 
-// A viewer orders each line by itself, so a name that's broken needs its marks on every line.
-fn carry_direction(edit lines: List<Text>) {
-  for next in 1..lines.size {
-    if lines[next - 1].count(start_right_to_left) > lines[next - 1].count(end_right_to_left) {
-      lines[next - 1].add(end_right_to_left)
-      lines[next].insert(0, start_right_to_left)
-    }
-  }
-}
-
 // Each style's name is also its class in the style sheet, which has the same sizes.
 pub table Style | size: Int | line_height: Int {
   title         | 21        | 26
@@ -88,18 +78,49 @@ fn Style.pixels(self, thousandths: Int) -> F64 { F64(thousandths * @size) / 1000
 
 fn Style.measure(self, text: Str) -> F64 { @pixels(text_width(text)) }
 
-// Text that has been broken into lines. `markup` has the same lines, with any links.
-pub type Paragraph { style: Style, pub readonly lines: List<Text>, markup: List<Html> }
+// Text that has been broken into lines.
+pub type Paragraph { style: Style, lines: List<Html> }
+
+// Makes a link to `file` of a text's bytes from `from` up to `to`, which are in one short word.
+data Link { from: Size, to: Size, file: Text }
+
+// Text that has links in it, before it's wrapped.
+pub type LinkedText { text: Text, links: List<Link> }
+
+pub fn LinkedText.new(take start: Text) -> LinkedText { LinkedText { text: start, links: [] } }
+
+pub fn LinkedText.add(edit self, text: Str) { @text.add(text) }
+
+pub fn LinkedText.add_link(edit self, text: Str, take file: Text) {
+  @links.push(Link { from: @text.size, to: @text.size + text.size, file })
+  @text.add(text)
+}
 
 // Breaks text at its spaces, and inside a word only if that's too long for a line. Nothing is lost.
 pub fn Style.wrap(self, text: Str, width: Int) -> Paragraph {
-  var lines = List<Text>()
+  Paragraph.of(self, @break_lines(text, width), [])
+}
+
+pub fn Style.wrap_linked(self, linked: LinkedText, width: Int) -> Paragraph {
+  // Wrapping would drop any other space, which would move the text away from its links.
+  require not linked.text.starts_with(" ") and not linked.text.contains("  ")
+
+  Paragraph.of(self, @break_lines(linked.text, width), linked.links)
+}
+
+// `start` is where the line begins in the whole text, if that has one space between its words.
+data Line { start: Int, text: Text }
+
+fn Style.break_lines(self, text: Str, width: Int) -> List<Line> {
+  var lines = List<Line>(), start = 0
   for row in wrapping.at_spaces(text, F64(width), word => @measure(word)) {
     var line = "", line_width = 0
     for letter in unicode.graphemes(row) {
       letter_width = text_width(letter)
       if @pixels(line_width + letter_width) > F64(width) and can_break_between(line, letter) {
-        lines.push(replace(edit line, ""))
+        end = start + line.size
+        lines.push(Line { start, text: replace(edit line, "") })
+        start = end
         line_width = 0
       }
 
@@ -107,11 +128,12 @@ pub fn Style.wrap(self, text: Str, width: Int) -> Paragraph {
       line_width += letter_width
     }
 
-    lines.push(line)
+    after_space = start + line.size + 1
+    lines.push(Line { start, text: line })
+    start = after_space
   }
 
-  carry_direction(edit lines)
-  Paragraph { style: self, markup: lines.map(line => escaped(line)), lines }
+  lines
 }
 
 // Every line gets at least one letter, even if that's too wide for it. A mark of direction can't be
@@ -120,36 +142,50 @@ fn can_break_between(line: Str, next_letter: Str) -> Bool {
   line != "" and line != start_right_to_left and next_letter != end_right_to_left
 }
 
-// Text that's known to be short enough for one line.
-pub fn Style.line(self, text: Str) -> Paragraph {
-  Paragraph { style: self, lines: [text], markup: [escaped(text)] }
-}
+// A viewer orders each line by itself, so a name that's broken needs its marks on every line.
+fn Paragraph.of(style: Style, lines: [Line], links: [Link]) -> Paragraph {
+  var drawn = List<Html>(), opening: Str = "", later_links = links
+  for line in lines {
+    names_begun = Int(opening != "") + line.text.count(start_right_to_left)
+    name_goes_on = names_begun > 0 and names_begun > line.text.count(end_right_to_left)
+    closing: Str = if name_goes_on { end_right_to_left } else { "" }
 
-fn escaped(text: Str) -> Html { "{text}" }
+    count = later_links.partition_point(link => link.from < line.start + line.text.size)
+    drawn.push(
+      if count == 0 {
+        "{opening}{line.text}{closing}"
+      } else {
+        "{opening}{line.with_links(later_links[..count])}{closing}"
+      }
+    )
 
-// Makes links of the paragraph's last numbers, one for each of these files, in order.
-pub fn Paragraph.link_last_numbers(edit self, take files: List<Text>) {
-  for index, line in reverse @lines {
-    if files.is_empty() { return }
-
-    var unread = line[..], pieces = List<Html>()
-    while unread.bytes.find_last_where(byte => byte.is_digit()) is some(last) {
-      file = files.pop() else break
-      (before, number) = unicode.split_suffix_where(unread[..last + 1], c => c is '0'..='9')
-      pieces.push("<a href='./{file}'>{number}</a>{unread[last + 1..]}")
-      unread = before
-    }
-
-    @markup[index] = "{unread}{pieces.reversed()}"
+    later_links = later_links[count..]
+    opening = if name_goes_on { start_right_to_left } else { "" }
   }
+
+  Paragraph { style, lines: drawn }
 }
+
+fn Line.with_links(self, links: [Link]) -> Html {
+  var markup: Html = "", done = 0
+  for link in links {
+    (from, to) = (link.from - @start, link.to - @start)
+    markup.add("{@text[done..from]}<a href='./{link.file}'>{@text[from..to]}</a>")
+    done = to
+  }
+
+  "{markup}{@text[done..]}"
+}
+
+// Text that's known to be short enough for one line.
+pub fn Style.line(self, text: Str) -> Paragraph { Paragraph { style: self, lines: ["{text}"] } }
 
 pub fn Paragraph.height(self) -> Int { @lines.size * @style.line_height }
 
 // `x` is the middle of a label or a chance, and the left edge of any other style.
 pub fn Paragraph.draw(self, x: Int, top: Int) -> Html {
   var rows = List<Html>()
-  for index, line in @markup {
+  for index, line in @lines {
     baseline = top + index * @style.line_height + @style.size
     rows.push("<text class='{@style.name}' x='{x}' y='{baseline}'>{line}</text>")
   }

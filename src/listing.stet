@@ -3,8 +3,8 @@ import markup
 import ./findings { Finding, Findings }
 import ./headings
 import ./layout { Layout }
-import ./lettering { Paragraph, Style, drawn_name }
-import ./pages { Pages, page_list, wrap_with_links }
+import ./lettering { LinkedText, Paragraph, Style, drawn_name }
+import ./pages { Pages, add_page_list }
 import ./paper { Figure, content_width }
 import ./risks { Risks }
 import ./rounding { Rounded, Share }
@@ -40,8 +40,10 @@ fn describe_failures(
 
   var cells = Map<Size, Paragraph>()
   for event, on in drawn_on {
-    text = "{failure_label(event)} · {drawn_name(tree, event)} ({page_list(on)})"
-    cells[event] = wrap_with_links(text, on, Style.cell, width - 30)
+    var text = LinkedText("{failure_label(event)} · {drawn_name(tree, event)} (")
+    add_page_list(edit text, on)
+    text.add(")")
+    cells[event] = Style.cell.wrap_linked(text, width - 30)
   }
 
   cells

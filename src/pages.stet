@@ -1,6 +1,6 @@
 // Puts the branches on pages, and works out which pages refer to each.
 import ./branches { max_columns }
-import ./lettering { Paragraph, Style }
+import ./lettering { LinkedText }
 import ./paper { gap }
 
 // A page holds shelves from top to bottom, and a shelf holds branches from left to right. Pages are
@@ -118,15 +118,11 @@ pub fn Pages.shelves_on(self, page: Int) -> List<List<Size>> {
 
 pub fn page_file(page: Int) -> Text { "page-{page.zero_pad(3)}.svg" }
 
-// Returns "page 2" or "pages 2, 5".
-pub fn page_list(pages: [Int]) -> Text {
-  noun = if pages.size == 1 { "page" } else { "pages" }
-  "{noun} {pages.map(page => "{page}").join(", ")}"
-}
-
-// Wraps a text that has no number after its `page_list(pages)`, and links each page in that list.
-pub fn wrap_with_links(text: Str, pages: [Int], style: Style, width: Int) -> Paragraph {
-  var paragraph = style.wrap(text, width)
-  paragraph.link_last_numbers(pages.map(page => page_file(page)))
-  paragraph
+// Adds "page 2" or "pages 2, 5", in which each number is a link to its page.
+pub fn add_page_list(edit text: LinkedText, pages: [Int]) {
+  text.add(if pages.size == 1 { "page " } else { "pages " })
+  for at, page in pages {
+    if at > 0 { text.add(", ") }
+    text.add_link("{page}", page_file(page))
+  }
 }
