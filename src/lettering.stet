@@ -147,19 +147,16 @@ fn Paragraph.of(style: Style, lines: [Line], links: [Link]) -> Paragraph {
   var drawn = List<Html>(), opening: Str = "", later_links = links
   for line in lines {
     names_begun = Int(opening != "") + line.text.count(start_right_to_left)
-    name_goes_on = names_begun > 0 and names_begun > line.text.count(end_right_to_left)
+    link_count = later_links.partition_point(link => link.from < line.start + line.text.size)
+    if names_begun == 0 and link_count == 0 {
+      drawn.push("{line.text}")
+      continue
+    }
+
+    name_goes_on = names_begun > line.text.count(end_right_to_left)
     closing: Str = if name_goes_on { end_right_to_left } else { "" }
-
-    count = later_links.partition_point(link => link.from < line.start + line.text.size)
-    drawn.push(
-      if count == 0 {
-        "{opening}{line.text}{closing}"
-      } else {
-        "{opening}{line.with_links(later_links[..count])}{closing}"
-      }
-    )
-
-    later_links = later_links[count..]
+    drawn.push("{opening}{line.with_links(later_links[..link_count])}{closing}")
+    later_links = later_links[link_count..]
     opening = if name_goes_on { start_right_to_left } else { "" }
   }
 
