@@ -3,6 +3,7 @@ import random
 import server/scenarios {
   CommandResult, check_concurrent, read_file, run_command, start_command, write_file,
 }
+import ./end_to_end/reports { Report }
 import ./samples
 import ./slips
 
@@ -40,6 +41,13 @@ fn with_tool(scene: fn()) {
     files: [("small", small), ("washer", samples.washer)],
     scene,
   )
+}
+
+// Runs one command on a machine of its own.
+fn run_once(arguments: Str, input: Str) -> CommandResult {
+  var result = CommandResult {}
+  with_tool(() => { result = run_command(arguments, input: input) })
+  result
 }
 
 test "the findings are printed, for a file or for standard input" with scenarios {
@@ -172,8 +180,9 @@ test "--trace needs a finding that exists, and pages to draw it on" with scenari
   })
 }
 
-// An outline in which "Board freezes" is a single failure, if line 7 names it again.
-fn with_line_7(name: Str) -> Text {
+// A leak that needs two guards to fail. "Board freezes" defeats the first, and `drain_failure`, on
+// line 7, defeats the second. So there's a single failure just if those two are the same event.
+fn two_guards_with(drain_failure: Str) -> Text {
   """
     Leak: all of
       Filling goes on: any of
@@ -181,7 +190,7 @@ fn with_line_7(name: Str) -> Text {
         Board freezes
       No drain: any of
         Pump blocks
-        {name}
+        {drain_failure}
 
     """
 }
@@ -196,7 +205,7 @@ test "a colon or a remark after a name is refused, and nothing is saved" with sc
   )
 
   with_tool(() => {
-    expect run_command(each("", "--out sheets"), input: with_line_7(name))
+    expect run_command(each("", "--out sheets"), input: two_guards_with(name))
       == CommandResult { exit_code: 1, stderr: "fault-sheets: line 7: {message}\n" }
     expect read_file("sheets/page-001.svg") is none
   })
@@ -219,25 +228,16 @@ test "names with a numbered #, an inner colon or another label stay as they are"
     "Relay K102 welds",
   ]
 
-  text = "# Names that stay as they are.\nLeak: any of\n  {names.join("\n  ")}\n"
-  with_tool(() => {
-    expect run_command("", input: text) == CommandResult { stdout: report_of_singles(names) }
-  })
+  text = "# Names that stay as they are.\n{outline_of_singles(names)}"
+  expect run_once("", text) == CommandResult { stdout: report_of_singles(names) }
 }
 
-// The report for a leak that any one of these failures causes.
+// The outline of a leak that any one of these failures causes.
+fn outline_of_singles(names: [Str]) -> Text { "Leak: any of\n  {names.join("\n  ")}\n" }
+
 fn report_of_singles(names: [Str]) -> Text {
-  rows = List.filled_by(names.size, at => "  S{at + 1}  [F{at + 1}] {names[at]}\n")
-  """
-    Top fault: Leak
-
-    Single failures that are enough by themselves: {names.size}
-    {rows.join("")}
-    Pairs in which neither failure is enough alone: 0
-
-    Failures in no single or pair: 0
-
-    """
+  singles = List<Int>.filled_by(names.size, at => at + 1)
+  Report { failures: names.map(name => "{name}"), singles }.text()
 }
 
 fn warning(line: Int, name: Str, earlier_line: Int, earlier: Str) -> Text {
@@ -246,22 +246,13 @@ fn warning(line: Int, name: Str, earlier_line: Int, earlier: Str) -> Text {
 }
 
 test "a full stop after a name is warned of, before the pages are saved" with scenarios {
-  stdout = """
-    Top fault: Leak
+  stdout = Report {
+    failures: ["Valve sticks", "Board freezes", "Pump blocks", "Board freezes."],
+    pairs: [(1, 3), (1, 4), (2, 3), (2, 4)],
+  }.text()
 
-    Single failures that are enough by themselves: 0
-
-    Pairs in which neither failure is enough alone: 4
-      P1  [F1] Valve sticks  +  [F3] Pump blocks
-      P2  [F1] Valve sticks  +  [F4] Board freezes.
-      P3  [F2] Board freezes  +  [F3] Pump blocks
-      P4  [F2] Board freezes  +  [F4] Board freezes.
-
-    Failures in no single or pair: 0
-
-    """
   stderr = warning(7, "Board freezes.", 4, "Board freezes")
-  input = with_line_7("Board freezes.")
+  input = two_guards_with("Board freezes.")
   with_tool(() => {
     expect run_command("", input: input) == CommandResult { stdout, stderr }
     expect run_command("--out sheets", input: input)
@@ -284,32 +275,20 @@ test "a gate's misspelled name is warned of, by the lines of the first mentions"
       Fuse blows
 
     """
-  stdout = """
-    Top fault: Leak
+  stdout = Report {
+    failures: ["Contorller stops", "Pump blocks", "Board freezes", "Fuse blows"],
+    pairs: [(1, 2), (1, 3), (1, 4)],
+  }.text()
 
-    Single failures that are enough by themselves: 0
-
-    Pairs in which neither failure is enough alone: 3
-      P1  [F1] Contorller stops  +  [F2] Pump blocks
-      P2  [F1] Contorller stops  +  [F3] Board freezes
-      P3  [F1] Contorller stops  +  [F4] Fuse blows
-
-    Failures in no single or pair: 0
-
-    """
   stderr = warning(5, "Controller stops", 2, "Contorller stops")
-  with_tool(() => {
-    expect run_command("", input: input) == CommandResult { stdout, stderr }
-  })
+  expect run_once("", input) == CommandResult { stdout, stderr }
 }
 
 test "each warning names the earliest event that's close" with scenarios {
   names = ["O-ring splits", "O ring splits", "ORING SPLITS"]
   stderr = warning(3, names[1], 2, names[0]) + warning(4, names[2], 2, names[0])
-  with_tool(() => {
-    expect run_command("", input: "Leak: any of\n  {names.join("\n  ")}\n")
-      == CommandResult { stdout: report_of_singles(names), stderr }
-  })
+  expect run_once("", outline_of_singles(names))
+    == CommandResult { stdout: report_of_singles(names), stderr }
 }
 
 test "the washer gets no warning, and a tree with a mistake gets only its error" with scenarios {
@@ -362,10 +341,8 @@ test "just the events that are close to an earlier one are warned of, and none i
 
 test "names of very wide characters are reported as they were written" with scenarios {
   names = ["⟶".repeat(18) + " a", "⚠\u{fe0f}".repeat(14) + " b", "ǆ".repeat(20)]
-  with_tool(() => {
-    expect run_command("--out sheets", input: "Leak: any of\n  {names.join("\n  ")}\n")
-      == CommandResult { stdout: report_of_singles(names), stderr: "Saved 2 pages.\n" }
-  })
+  expect run_once("--out sheets", outline_of_singles(names))
+    == CommandResult { stdout: report_of_singles(names), stderr: "Saved 2 pages.\n" }
 }
 
 test "with chances, the report goes on to rank the findings and the failures" with scenarios {
@@ -402,9 +379,7 @@ test "with chances, the report goes on to rank the findings and the failures" wi
       32.89%  [F2] Board freezes
 
     """
-  with_tool(() => {
-    expect run_command("", input: input) == CommandResult { stdout }
-  })
+  expect run_once("", input) == CommandResult { stdout }
 }
 
 test "three failures together count, and --trace changes no number" with scenarios {
@@ -427,41 +402,29 @@ test "three failures together count, and --trace changes no number" with scenari
       Sensor drifts: chance 0.3
 
     """
-  stdout = """
-    Top fault: Leak
+  stdout = Report {
+    failures: [
+      "Gasket tears", "Valve sticks", "Latch wears", "Guard seizes", "Switch sticks",
+      "Meter reads low", "Sensor drifts",
+    ],
+    singles: [1],
+    pairs: [(2, 4)],
+    unlisted: [3, 5, 6, 7],
+    top_chance: "1.56e-2",
+    likeliest: [("2.00e-4", "P1"), ("1.00e-4", "S1")],
+    fix_first: [
+      ("82.76%", 7),
+      ("77.71%", 3),
+      ("52.11%", 5),
+      ("52.11%", 6),
+      ("17.56%", 2),
+      ("1.20%", 4),
+      ("0.63%", 1),
+    ],
+  }.text()
 
-    Single failures that are enough by themselves: 1
-      S1  [F1] Gasket tears
-
-    Pairs in which neither failure is enough alone: 1
-      P1  [F2] Valve sticks  +  [F4] Guard seizes
-
-    Failures in no single or pair: 4
-      [F3] Latch wears
-      [F5] Switch sticks
-      [F6] Meter reads low
-      [F7] Sensor drifts
-
-    Chance of the top fault: 1.56e-2
-
-    Singles and pairs, likeliest first:
-      2.00e-4  P1  [F2] Valve sticks  +  [F4] Guard seizes
-      1.00e-4  S1  [F1] Gasket tears
-
-    What to fix first:
-      82.76%  [F7] Sensor drifts
-      77.71%  [F3] Latch wears
-      52.11%  [F5] Switch sticks
-      52.11%  [F6] Meter reads low
-      17.56%  [F2] Valve sticks
-      1.20%  [F4] Guard seizes
-      0.63%  [F1] Gasket tears
-
-    """
-  with_tool(() => {
-    expect run_command("--out sheets --trace P1", input: input)
-      == CommandResult { stdout, stderr: "Saved 2 pages.\n" }
-  })
+  expect run_once("--out sheets --trace P1", input)
+    == CommandResult { stdout, stderr: "Saved 2 pages.\n" }
 }
 
 test "tiny chances keep their digits, and a finding with no chance is still listed" with scenarios {
@@ -474,35 +437,16 @@ test "tiny chances keep their digits, and a finding with no chance is still list
         Seam opens: chance 0
 
     """
-  stdout = """
-    Top fault: Leak
+  stdout = Report {
+    failures: ["Hose bursts", "Code: E4", "Power is on", "Seam opens"],
+    singles: [1, 2],
+    pairs: [(3, 4)],
+    top_chance: "4.00e-18",
+    likeliest: [("3.00e-18", "S2"), ("1.00e-18", "S1"), ("0", "P1")],
+    fix_first: [("75.00%", 2), ("25.00%", 1), ("0.00%", 3), ("0.00%", 4)],
+  }.text()
 
-    Single failures that are enough by themselves: 2
-      S1  [F1] Hose bursts
-      S2  [F2] Code: E4
-
-    Pairs in which neither failure is enough alone: 1
-      P1  [F3] Power is on  +  [F4] Seam opens
-
-    Failures in no single or pair: 0
-
-    Chance of the top fault: 4.00e-18
-
-    Singles and pairs, likeliest first:
-      3.00e-18  S2  [F2] Code: E4
-      1.00e-18  S1  [F1] Hose bursts
-      0  P1  [F3] Power is on  +  [F4] Seam opens
-
-    What to fix first:
-      75.00%  [F2] Code: E4
-      25.00%  [F1] Hose bursts
-      0.00%  [F3] Power is on
-      0.00%  [F4] Seam opens
-
-    """
-  with_tool(() => {
-    expect run_command("", input: input) == CommandResult { stdout }
-  })
+  expect run_once("", input) == CommandResult { stdout }
 }
 
 test "if the top fault can't happen, every share is 0, and an empty list keeps its heading"
@@ -514,31 +458,14 @@ test "if the top fault can't happen, every share is 0, and an empty list keeps i
       Tray cracks: chance 100%
 
     """
-  stdout = """
-    Top fault: Leak
+  stdout = Report {
+    failures: ["Hose bursts", "Guard seizes", "Tray cracks"],
+    unlisted: [1, 2, 3],
+    top_chance: "0",
+    fix_first: [("0.00%", 1), ("0.00%", 2), ("0.00%", 3)],
+  }.text()
 
-    Single failures that are enough by themselves: 0
-
-    Pairs in which neither failure is enough alone: 0
-
-    Failures in no single or pair: 3
-      [F1] Hose bursts
-      [F2] Guard seizes
-      [F3] Tray cracks
-
-    Chance of the top fault: 0
-
-    Singles and pairs, likeliest first:
-
-    What to fix first:
-      0.00%  [F1] Hose bursts
-      0.00%  [F2] Guard seizes
-      0.00%  [F3] Tray cracks
-
-    """
-  with_tool(() => {
-    expect run_command("", input: input) == CommandResult { stdout }
-  })
+  expect run_once("", input) == CommandResult { stdout }
 }
 
 test "a mistake in the chances is refused at its line, and nothing is saved" with scenarios {
@@ -613,54 +540,29 @@ const cabinet_with_chances = """
   """
 
 test "--part lists a branch as one failure, and numbers the rest afresh" with scenarios {
-  stdout = """
-    Top fault: Leak
+  stdout = Report {
+    failures: ["Water escapes", "Float sticks", "Tray cracks", "Gasket tears"],
+    singles: [4],
+    pairs: [(1, 2), (1, 3)],
+  }.text()
 
-    Single failures that are enough by themselves: 1
-      S1  [F4] Gasket tears
-
-    Pairs in which neither failure is enough alone: 2
-      P1  [F1] Water escapes  +  [F2] Float sticks
-      P2  [F1] Water escapes  +  [F3] Tray cracks
-
-    Failures in no single or pair: 0
-
-    """
-  with_tool(() => {
-    expect run_command("--part 'Water escapes'", input: cabinet) == CommandResult { stdout }
-  })
+  expect run_once("--part 'Water escapes'", cabinet) == CommandResult { stdout }
 }
 
 test "parts have chances and shares, and one that's named twice counts once" with scenarios {
-  stdout = """
-    Top fault: Leak
+  stdout = Report {
+    failures: ["Water escapes", "Tray fails", "Gasket tears"],
+    singles: [3],
+    pairs: [(1, 2)],
+    top_chance: "1.09e-1",
+    likeliest: [("9.96e-2", "P1"), ("1.00e-2", "S1")],
+    fix_first: [("90.79%", 1), ("90.79%", 2), ("8.29%", 3)],
+  }.text()
 
-    Single failures that are enough by themselves: 1
-      S1  [F3] Gasket tears
-
-    Pairs in which neither failure is enough alone: 1
-      P1  [F1] Water escapes  +  [F2] Tray fails
-
-    Failures in no single or pair: 0
-
-    Chance of the top fault: 1.09e-1
-
-    Singles and pairs, likeliest first:
-      9.96e-2  P1  [F1] Water escapes  +  [F2] Tray fails
-      1.00e-2  S1  [F3] Gasket tears
-
-    What to fix first:
-      90.79%  [F1] Water escapes
-      90.79%  [F2] Tray fails
-      8.29%  [F3] Gasket tears
-
-    """
-  with_tool(() => {
-    expect run_command(
-      "--part 'tray  FAILS' --part 'Water escapes' --part 'water escapes'",
-      input: cabinet_with_chances,
-    ) == CommandResult { stdout }
-  })
+  expect run_once(
+    "--part 'tray  FAILS' --part 'Water escapes' --part 'water escapes'",
+    cabinet_with_chances,
+  ) == CommandResult { stdout }
 }
 
 test "a repeated part is drawn as a failure at each use, and traced by its new label"
@@ -679,18 +581,12 @@ test "a repeated part is drawn as a failure at each use, and traced by its new l
       Capacitor dries out
 
     """
-  stdout = """
-    Top fault: Leak
+  stdout = Report {
+    failures: ["Power is lost", "Valve sticks", "Pump blocks"],
+    singles: [1],
+    pairs: [(2, 3)],
+  }.text()
 
-    Single failures that are enough by themselves: 1
-      S1  [F1] Power is lost
-
-    Pairs in which neither failure is enough alone: 1
-      P1  [F2] Valve sticks  +  [F3] Pump blocks
-
-    Failures in no single or pair: 0
-
-    """
   with_tool(() => {
     expect run_command("--part 'Power is lost' --out sheets --trace S1", input: input)
       == CommandResult { stdout, stderr: "Saved 2 pages.\n" }
@@ -712,30 +608,15 @@ test "a part inside another goes with the outer one" with scenarios {
       Hose bursts: chance 0.02
 
     """
-  stdout = """
-    Top fault: Leak
+  stdout = Report {
+    failures: ["Guard fails", "Hose bursts"],
+    pairs: [(1, 2)],
+    top_chance: "1.20e-26",
+    likeliest: [("1.20e-26", "P1")],
+    fix_first: [("100.00%", 1), ("100.00%", 2)],
+  }.text()
 
-    Single failures that are enough by themselves: 0
-
-    Pairs in which neither failure is enough alone: 1
-      P1  [F1] Guard fails  +  [F2] Hose bursts
-
-    Failures in no single or pair: 0
-
-    Chance of the top fault: 1.20e-26
-
-    Singles and pairs, likeliest first:
-      1.20e-26  P1  [F1] Guard fails  +  [F2] Hose bursts
-
-    What to fix first:
-      100.00%  [F1] Guard fails
-      100.00%  [F2] Hose bursts
-
-    """
-  with_tool(() => {
-    expect run_command("--part 'Sensing fails' --part 'Guard fails'", input: input)
-      == CommandResult { stdout }
-  })
+  expect run_once("--part 'Sensing fails' --part 'Guard fails'", input) == CommandResult { stdout }
 }
 
 test "a part's name matches as in the outline, whose spelling is shown" with scenarios {
@@ -770,7 +651,7 @@ test "a part can't hide a single failure that it shares with another branch" wit
       + "it, and is also a cause of \"Filling goes on\". Choose a branch that has all the uses of its "
       + "causes\n"
   with_tool(() => {
-    expect run_command("--part 'No drain' --out sheets", input: with_line_7("Board freezes"))
+    expect run_command("--part 'No drain' --out sheets", input: two_guards_with("Board freezes"))
       == CommandResult { exit_code: 2, stderr }
     expect read_file("sheets/page-001.svg") is none
   })
@@ -808,21 +689,14 @@ test "a Turkish name in capitals is the same event" with scenarios {
         Pump blocks
 
     """
-  stdout = """
-    Top fault: Top
+  stdout = Report {
+    top: "Top",
+    failures: ["Isıtıcı yanar", "Valve sticks", "Pump blocks"],
+    singles: [1],
+    pairs: [(2, 3)],
+  }.text()
 
-    Single failures that are enough by themselves: 1
-      S1  [F1] Isıtıcı yanar
-
-    Pairs in which neither failure is enough alone: 1
-      P1  [F2] Valve sticks  +  [F3] Pump blocks
-
-    Failures in no single or pair: 0
-
-    """
-  with_tool(() => {
-    expect run_command("", input: input) == CommandResult { stdout }
-  })
+  expect run_once("", input) == CommandResult { stdout }
 }
 
 test "--part finds a Turkish name by its capitals, and İ matches i" with scenarios {
@@ -840,33 +714,17 @@ test "--part finds a Turkish name by its capitals, and İ matches i" with scenar
           Pompa tıkanır: chance 0.2
 
     """
-  stdout = """
-    Top fault: Taşma
+  stdout = Report {
+    top: "Taşma",
+    failures: ["Su sızar", "Kart kilitlenir", "Vana takılır", "Pompa tıkanır"],
+    pairs: [(1, 2)],
+    unlisted: [3, 4],
+    top_chance: "8.34e-3",
+    likeliest: [("2.80e-3", "P1")],
+    fix_first: [("100.00%", 1), ("66.44%", 3), ("66.44%", 4), ("32.89%", 2)],
+  }.text()
 
-    Single failures that are enough by themselves: 0
-
-    Pairs in which neither failure is enough alone: 1
-      P1  [F1] Su sızar  +  [F2] Kart kilitlenir
-
-    Failures in no single or pair: 2
-      [F3] Vana takılır
-      [F4] Pompa tıkanır
-
-    Chance of the top fault: 8.34e-3
-
-    Singles and pairs, likeliest first:
-      2.80e-3  P1  [F1] Su sızar  +  [F2] Kart kilitlenir
-
-    What to fix first:
-      100.00%  [F1] Su sızar
-      66.44%  [F3] Vana takılır
-      66.44%  [F4] Pompa tıkanır
-      32.89%  [F2] Kart kilitlenir
-
-    """
-  with_tool(() => {
-    expect run_command("--part 'SU SIZAR'", input: input) == CommandResult { stdout }
-  })
+  expect run_once("--part 'SU SIZAR'", input) == CommandResult { stdout }
 }
 
 test "Turkish capitals can be close, and Greek accents and double quotes still count"
@@ -877,7 +735,7 @@ test "Turkish capitals can be close, and Greek accents and double quotes still c
   ]
 
   with_tool(() => {
-    expect run_command("", input: "Leak: any of\n  {names.join("\n  ")}\n") == CommandResult {
+    expect run_command("", input: outline_of_singles(names)) == CommandResult {
       stdout: report_of_singles(names),
       stderr: warning(3, names[1], 2, names[0]) + warning(7, names[5], 6, names[4]),
     }
@@ -899,23 +757,20 @@ test "single angle quotes and full-width quotes don't make another event" with s
         Pump blocks
 
     """
-  stdout = """
-    Top fault: Top
+  stdout = Report {
+    top: "Top",
+    failures: [
+      "‹Eco› key sticks",
+      "Board can＇t act",
+      "\"Start\" lamp shorts",
+      "Valve sticks",
+      "Pump blocks",
+    ],
+    singles: [1, 2, 3],
+    pairs: [(4, 5)],
+  }.text()
 
-    Single failures that are enough by themselves: 3
-      S1  [F1] ‹Eco› key sticks
-      S2  [F2] Board can＇t act
-      S3  [F3] "Start" lamp shorts
-
-    Pairs in which neither failure is enough alone: 1
-      P1  [F4] Valve sticks  +  [F5] Pump blocks
-
-    Failures in no single or pair: 0
-
-    """
-  with_tool(() => {
-    expect run_command("", input: input) == CommandResult { stdout }
-  })
+  expect run_once("", input) == CommandResult { stdout }
 }
 
 test "Hebrew and Arabic names are reported as they were written" with scenarios {
@@ -929,22 +784,14 @@ test "Hebrew and Arabic names are reported as they were written" with scenarios 
         2 משאבות חסומות
 
     """
-  stdout = """
-    Top fault: דליפה בדגם X5 החדש
+  stdout = Report {
+    top: "דליפה בדגם X5 החדש",
+    failures: [
+      "חיישן NTC מקוצר", "قصر من L إلى N", "K1 שורף את K2", "K2 שורף את K1", "2 משאבות חסומות",
+    ],
+    singles: [1, 2, 3],
+    pairs: [(4, 5)],
+  }.text()
 
-    Single failures that are enough by themselves: 3
-      S1  [F1] חיישן NTC מקוצר
-      S2  [F2] قصر من L إلى N
-      S3  [F3] K1 שורף את K2
-
-    Pairs in which neither failure is enough alone: 1
-      P1  [F4] K2 שורף את K1  +  [F5] 2 משאבות חסומות
-
-    Failures in no single or pair: 0
-
-    """
-  with_tool(() => {
-    expect run_command("--out sheets", input: input)
-      == CommandResult { stdout, stderr: "Saved 2 pages.\n" }
-  })
+  expect run_once("--out sheets", input) == CommandResult { stdout, stderr: "Saved 2 pages.\n" }
 }
