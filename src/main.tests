@@ -1,54 +1,11 @@
-// These tests run the real main on a simulated machine.
+// Tests the command's input, output and exit codes. end_to_end/ has a file for each other topic.
 import random
-import server/scenarios {
-  CommandResult, check_concurrent, read_file, run_command, start_command, write_file,
-}
-import ./end_to_end/reports { Report }
+import server/scenarios { CommandResult, read_file, run_command, start_command, write_file }
+import ./end_to_end/reports { Report, report_of_singles, warning }
+import ./end_to_end/tool { page_in, run_once, with_tool }
+import ./end_to_end/trees { outline_of_singles, small, small_report, two_guards_with }
 import ./samples
 import ./slips
-
-const small = """
-  Leak: any of
-    Hose bursts
-    Overflow: all of
-      Valve sticks
-      Switch fails
-    Flood: all of
-      Valve sticks
-      Pump blocks
-      Tray cracks
-  """
-
-const small_report = """
-  Top fault: Leak
-
-  Single failures that are enough by themselves: 1
-    S1  [F1] Hose bursts
-
-  Pairs in which neither failure is enough alone: 1
-    P1  [F2] Valve sticks  +  [F3] Switch fails
-
-  Failures in no single or pair: 2
-    [F4] Pump blocks
-    [F5] Tray cracks
-
-  """
-
-fn with_tool(scene: fn()) {
-  scenarios.run(
-    main,
-    autostart: false,
-    files: [("small", small), ("washer", samples.washer)],
-    scene,
-  )
-}
-
-// Runs one command on a machine of its own.
-fn run_once(arguments: Str, input: Str) -> CommandResult {
-  var result = CommandResult {}
-  with_tool(() => { result = run_command(arguments, input: input) })
-  result
-}
 
 test "the findings are printed, for a file or for standard input" with scenarios {
   with_tool(() => {
@@ -79,120 +36,6 @@ test "a reader that goes away ends the tool with 141" with scenarios {
     process.close_output()
     expect process.wait_for_exit(1m) == 141
   })
-}
-
-fn page_in(folder: Str, page: Int) -> Text {
-  read_file("{folder}/page-00{page}.svg") else panic("page {page} is missing")
-}
-
-test "with --out, the pages are saved as well" with scenarios {
-  with_tool(() => {
-    expect run_command("small --out new/sheets")
-      == CommandResult { stdout: small_report, stderr: "Saved 2 pages.\n" }
-    page = page_in("new/sheets", 1)
-    expect page.starts_with("<svg ") and page.ends_with("</svg>\n")
-    expect page.contains(">Page 1 of 2<") and page.count(">Valve sticks<") == 2
-    expect page_in("new/sheets", 2)
-      .contains(">F2 · Valve sticks (page <a href='./page-001.svg'>1</a>)<")
-  })
-}
-
-test "a folder that can't be made is reported, and a bad tree makes none" with scenarios {
-  with_tool(() => {
-    result = run_command("small --out washer")
-    expect result.exit_code == 3 and result.stdout == "" and result.stderr.contains("washer")
-    expect run_command("--out sheets", input: "T").exit_code == 1
-    expect read_file("sheets/page-001.svg") is none
-  })
-}
-
-test "a smaller tree leaves none of a larger one's pages, and other files stay" with scenarios {
-  with_tool(() => {
-    expect run_command("washer --out sheets").exit_code == 0
-    expect read_file("sheets/page-003.svg") is not none
-    write_file("sheets/page-099.svg", "mine")
-    write_file("sheets/page-1.svg", page_in("sheets", 1))
-
-    expect run_command("small --out sheets").exit_code == 0
-    expect page_in("sheets", 1).contains(">Leak<") and read_file("sheets/page-003.svg") is none
-    expect read_file("sheets/page-099.svg") == "mine" and read_file("sheets/page-1.svg") is not none
-  })
-}
-
-test "someone else's file is never replaced, and stops the run before any change" with scenarios {
-  with_tool(() => {
-    expect run_command("washer --out sheets").exit_code == 0
-    write_file("sheets/page-002.svg", small)
-    message = "fault-sheets: page-002.svg is in the way, and isn't a page from an earlier run\n"
-    expect run_command("sheets/page-002.svg --out sheets")
-      == CommandResult { exit_code: 3, stderr: message }
-    expect page_in("sheets", 2) == small and page_in("sheets", 1).contains(">Door leaks<")
-  })
-}
-
-test "a copy of a page under another number stays, and stops a run that needs its name"
-    with scenarios {
-  noted = samples.old_page.replace("</svg>", "<text x='40' y='500'>Checked in May</text></svg>")
-  clamps = "Leak: any of\n" + List.filled_by(30, at => "  Clamp {at + 1} slips\n").join("")
-  with_tool(() => {
-    write_file("sheets/page-001.svg", samples.old_page)
-    write_file("sheets/page-003.svg", noted)
-    stdout = report_of_singles(["Hose bursts", "Seal tears"])
-    expect run_command("--out sheets", input: "Leak: any of\n  Hose bursts\n  Seal tears\n")
-      == CommandResult { stdout, stderr: "Saved 2 pages.\n" }
-    expect read_file("sheets/page-003.svg") == noted
-
-    before = List.filled_by(3, at => page_in("sheets", at + 1))
-    stderr = "fault-sheets: page-003.svg is in the way, and isn't a page from an earlier run\n"
-    expect run_command("--out sheets", input: clamps) == CommandResult { exit_code: 3, stderr }
-    expect List.filled_by(3, at => page_in("sheets", at + 1)) == before
-  })
-}
-
-test "two runs on one folder act as if one ran after the other" with scenarios {
-  with_tool(() => {
-    write_file("tiny", "T: any of\n a")
-    check_concurrent("small --out sheets", "tiny --out sheets")
-  })
-}
-
-test "--trace colors one finding's route, says so, and still lists them all" with scenarios {
-  with_tool(() => {
-    expect run_command("small --out sheets --trace p1").stdout == small_report
-    page = page_in("sheets", 1)
-    expect page.contains(">Only P1 is traced · Page 1 of 2<")
-    expect page.count("'event pair'") == 4 and page.count("'event single'") == 0
-    expect page_in("sheets", 2).contains(">S1<")
-
-    expect run_command("small --out sheets --trace S1").exit_code == 0
-    expect page_in("sheets", 1).count("'event single'") == 2
-    expect page_in("sheets", 1).count("'event pair'") == 0
-  })
-}
-
-test "--trace needs a finding that exists, and pages to draw it on" with scenarios {
-  with_tool(() => {
-    message = "fault-sheets: --trace: this tree has no finding P2\n"
-    expect run_command("small --out sheets --trace P2")
-      == CommandResult { exit_code: 2, stderr: message }
-    result = run_command("small --trace P1")
-    expect result.exit_code == 2 and result.stderr.contains("--trace needs --out")
-  })
-}
-
-// A leak that needs two guards to fail. "Board freezes" defeats the first, and `drain_failure`, on
-// line 7, defeats the second. So there's a single failure just if those two are the same event.
-fn two_guards_with(drain_failure: Str) -> Text {
-  """
-    Leak: all of
-      Filling goes on: any of
-        Valve sticks
-        Board freezes
-      No drain: any of
-        Pump blocks
-        {drain_failure}
-
-    """
 }
 
 test "a colon or a remark after a name is refused, and nothing is saved" with scenarios {
@@ -230,19 +73,6 @@ test "names with a numbered #, an inner colon or another label stay as they are"
 
   text = "# Names that stay as they are.\n{outline_of_singles(names)}"
   expect run_once("", text) == CommandResult { stdout: report_of_singles(names) }
-}
-
-// The outline of a leak that any one of these failures causes.
-fn outline_of_singles(names: [Str]) -> Text { "Leak: any of\n  {names.join("\n  ")}\n" }
-
-fn report_of_singles(names: [Str]) -> Text {
-  singles = List<Int>.filled_by(names.size, at => at + 1)
-  Report { failures: names.map(name => "{name}"), singles }.text()
-}
-
-fn warning(line: Int, name: Str, earlier_line: Int, earlier: Str) -> Text {
-  "fault-sheets: warning: line {line}: \"{name}\" is close to \"{earlier}\" on line {earlier_line}"
-    + ", but is another event\n"
 }
 
 test "a full stop after a name is warned of, before the pages are saved" with scenarios {

@@ -1,5 +1,5 @@
 // Writes out the report that a test expects, from just what's in it. This uses none of the
-// program's code, and main.tests has the wording in full.
+// program's code, and `trees.small_report` and the first of chances.tests show reports in full.
 
 // A failure is given by the number in its label, so 1 is the first of `failures`.
 pub data Report {
@@ -39,3 +39,14 @@ pub fn Report.text(self) -> Text {
 }
 
 fn Report.named(self, failure: Int) -> Text { "[F{failure}] {@failures[failure - 1]}" }
+
+// The report for a leak that any one of these failures causes.
+pub fn report_of_singles(names: [Str]) -> Text {
+  singles = List<Int>.filled_by(names.size, at => at + 1)
+  Report { failures: names.map(name => "{name}"), singles }.text()
+}
+
+pub fn warning(line: Int, name: Str, earlier_line: Int, earlier: Str) -> Text {
+  "fault-sheets: warning: line {line}: \"{name}\" is close to \"{earlier}\" on line {earlier_line}"
+    + ", but is another event\n"
+}
