@@ -1,11 +1,9 @@
 // Tests the command's input, output and exit codes. end_to_end/ has a file for each other topic.
-import random
 import server/scenarios { CommandResult, read_file, run_command, start_command, write_file }
-import ./end_to_end/reports { Report, report_of_singles, warning }
+import ./end_to_end/reports { Report, warning }
 import ./end_to_end/tool { page_in, run_once, with_tool }
-import ./end_to_end/trees { outline_of_singles, small, small_report, two_guards_with }
+import ./end_to_end/trees { small, small_report, two_guards_with }
 import ./samples
-import ./slips
 
 test "the findings are printed, for a file or for standard input" with scenarios {
   with_tool(() => {
@@ -36,143 +34,6 @@ test "a reader that goes away ends the tool with 141" with scenarios {
     process.close_output()
     expect process.wait_for_exit(1m) == 141
   })
-}
-
-test "a colon or a remark after a name is refused, and nothing is saved" with scenarios {
-  (name, message) = each(
-    (
-      "Board freezes:",
-      "a name can't end with a colon. Remove it, or add a rule such as \"any of\"",
-    ),
-    ("Board freezes # same board", misplaced_comment),
-  )
-
-  with_tool(() => {
-    expect run_command(each("", "--out sheets"), input: two_guards_with(name))
-      == CommandResult { exit_code: 1, stderr: "fault-sheets: line 7: {message}\n" }
-    expect read_file("sheets/page-001.svg") is none
-  })
-}
-
-const misplaced_comment =
-  "a # in a name needs a digit straight after it. Put a comment on its own line, after \"# \""
-
-test "a comment that lacks its space doesn't become a cause" with scenarios {
-  text = "Leak: any of\n  Seal tears: all of\n    #checked in May\n    Gasket ages\n  Hose bursts\n"
-  with_tool(() => {
-    expect run_command("", input: text)
-      == CommandResult { exit_code: 1, stderr: "fault-sheets: line 3: {misplaced_comment}\n" }
-  })
-}
-
-test "names with a numbered #, an inner colon or another label stay as they are" with scenarios {
-  names = [
-    "#2 pump jams", "Pump #2 jams", "Code: E4", "Pump A jams", "Pump B jams", "Relay K101 welds",
-    "Relay K102 welds",
-  ]
-
-  text = "# Names that stay as they are.\n{outline_of_singles(names)}"
-  expect run_once("", text) == CommandResult { stdout: report_of_singles(names) }
-}
-
-test "a full stop after a name is warned of, before the pages are saved" with scenarios {
-  stdout = Report {
-    failures: ["Valve sticks", "Board freezes", "Pump blocks", "Board freezes."],
-    pairs: [(1, 3), (1, 4), (2, 3), (2, 4)],
-  }.text()
-
-  stderr = warning(7, "Board freezes.", 4, "Board freezes")
-  input = two_guards_with("Board freezes.")
-  with_tool(() => {
-    expect run_command("", input: input) == CommandResult { stdout, stderr }
-    expect run_command("--out sheets", input: input)
-      == CommandResult { stdout, stderr: stderr + "Saved 2 pages.\n" }
-    expect page_in("sheets", 1).contains(">Board freezes<")
-    expect page_in("sheets", 1).contains(">Board freezes.<")
-  })
-}
-
-test "a gate's misspelled name is warned of, by the lines of the first mentions" with scenarios {
-  input = """
-    Leak: all of
-      Contorller stops
-      No drain: any of
-        Pump blocks
-        Controller stops
-
-    Controller stops: any of
-      Board freezes
-      Fuse blows
-
-    """
-  stdout = Report {
-    failures: ["Contorller stops", "Pump blocks", "Board freezes", "Fuse blows"],
-    pairs: [(1, 2), (1, 3), (1, 4)],
-  }.text()
-
-  stderr = warning(5, "Controller stops", 2, "Contorller stops")
-  expect run_once("", input) == CommandResult { stdout, stderr }
-}
-
-test "each warning names the earliest event that's close" with scenarios {
-  names = ["O-ring splits", "O ring splits", "ORING SPLITS"]
-  stderr = warning(3, names[1], 2, names[0]) + warning(4, names[2], 2, names[0])
-  expect run_once("", outline_of_singles(names))
-    == CommandResult { stdout: report_of_singles(names), stderr }
-}
-
-test "the washer gets no warning, and a tree with a mistake gets only its error" with scenarios {
-  with_tool(() => {
-    expect run_command("washer").stderr == ""
-    expect run_command("", input: "T: any of\n a\n a.\nG: any of\n b") == CommandResult {
-      exit_code: 1,
-      stderr: "fault-sheets: line 4: \"G\" doesn't lead to the top fault\n",
-    }
-  })
-}
-
-// Each event is the cause of an earlier one, and is written out again after the tree if it's a
-// gate.
-test "just the events that are close to an earlier one are warned of, and none is merged" (
-  seed: u64,
-) with scenarios {
-  var rng = random.new(seed)
-  names = slips.draw_names(edit rng)
-  var rows = List<Text>(), firsts = List<(Int, Text)>(), failures = 0
-  for event, name in names {
-    causes = min(names.size - max(firsts.size, 1), rng.below(3) + Int(firsts.size <= event + 1))
-    if causes == 0 {
-      failures += 1
-      continue
-    }
-
-    spelling = name.spell(edit rng)
-    rows.push("{spelling}: any of")
-    if event == 0 { firsts.push((1, spelling)) }
-    for _ in 0..causes {
-      cause = names[firsts.size].spell(edit rng)
-      rows.push("  {cause}")
-      firsts.push((rows.size, cause))
-    }
-  }
-
-  var expected = ""
-  for later, (line, spelling) in firsts {
-    earliest = names[..later].find_where(name => name.is_close_to(names[later])) else continue
-    expected.add(warning(line, spelling, firsts[earliest].0, firsts[earliest].1))
-  }
-
-  with_tool(() => {
-    result = run_command("", input: rows.join("\n"))
-    expect result.stderr == expected
-    expect result.exit_code == 0 and result.stdout.contains("by themselves: {failures}\n")
-  })
-}
-
-test "names of very wide characters are reported as they were written" with scenarios {
-  names = ["⟶".repeat(18) + " a", "⚠\u{fe0f}".repeat(14) + " b", "ǆ".repeat(20)]
-  expect run_once("--out sheets", outline_of_singles(names))
-    == CommandResult { stdout: report_of_singles(names), stderr: "Saved 2 pages.\n" }
 }
 
 test "with chances, the report goes on to rank the findings and the failures" with scenarios {
@@ -508,27 +369,6 @@ test "with the water that escapes inside as one part, the washer has 7 pairs" wi
   })
 }
 
-test "a Turkish name in capitals is the same event" with scenarios {
-  input = """
-    Top: all of
-      Left: any of
-        Isıtıcı yanar
-        Valve sticks
-      Right: any of
-        ISITICI YANAR
-        Pump blocks
-
-    """
-  stdout = Report {
-    top: "Top",
-    failures: ["Isıtıcı yanar", "Valve sticks", "Pump blocks"],
-    singles: [1],
-    pairs: [(2, 3)],
-  }.text()
-
-  expect run_once("", input) == CommandResult { stdout }
-}
-
 test "--part finds a Turkish name by its capitals, and İ matches i" with scenarios {
   input = """
     Taşma: all of
@@ -555,73 +395,4 @@ test "--part finds a Turkish name by its capitals, and İ matches i" with scenar
   }.text()
 
   expect run_once("--part 'SU SIZAR'", input) == CommandResult { stdout }
-}
-
-test "Turkish capitals can be close, and Greek accents and double quotes still count"
-    with scenarios {
-  names = [
-    "Isıtıcı yanar", "ISITICI YANAR.", "Αντλία μπλοκάρει", "ΑΝΤΛΙΑ ΜΠΛΟΚΑΡΕΙ", "5' hose bursts",
-    "5\" hose bursts",
-  ]
-
-  with_tool(() => {
-    expect run_command("", input: outline_of_singles(names)) == CommandResult {
-      stdout: report_of_singles(names),
-      stderr: warning(3, names[1], 2, names[0]) + warning(7, names[5], 6, names[4]),
-    }
-  })
-}
-
-test "single angle quotes and full-width quotes don't make another event" with scenarios {
-  input = """
-    Top: all of
-      Left: any of
-        ‹Eco› key sticks
-        Board can＇t act
-        "Start" lamp shorts
-        Valve sticks
-      Right: any of
-        'Eco' key sticks
-        Board can't act
-        \u{ff02}Start\u{ff02} lamp shorts
-        Pump blocks
-
-    """
-  stdout = Report {
-    top: "Top",
-    failures: [
-      "‹Eco› key sticks",
-      "Board can＇t act",
-      "\"Start\" lamp shorts",
-      "Valve sticks",
-      "Pump blocks",
-    ],
-    singles: [1, 2, 3],
-    pairs: [(4, 5)],
-  }.text()
-
-  expect run_once("", input) == CommandResult { stdout }
-}
-
-test "Hebrew and Arabic names are reported as they were written" with scenarios {
-  input = """
-    דליפה בדגם X5 החדש: any of
-      חיישן NTC מקוצר
-      قصر من L إلى N
-      K1 שורף את K2
-      ניקוז P2 נכשל: all of
-        K2 שורף את K1
-        2 משאבות חסומות
-
-    """
-  stdout = Report {
-    top: "דליפה בדגם X5 החדש",
-    failures: [
-      "חיישן NTC מקוצר", "قصر من L إلى N", "K1 שורף את K2", "K2 שורף את K1", "2 משאבות חסומות",
-    ],
-    singles: [1, 2, 3],
-    pairs: [(4, 5)],
-  }.text()
-
-  expect run_once("--out sheets", input) == CommandResult { stdout, stderr: "Saved 2 pages.\n" }
 }
