@@ -86,6 +86,32 @@ test "three failures together count, and --trace changes no number" with scenari
     == CommandResult { stdout, stderr: "Saved 2 pages.\n" }
 }
 
+test "twins cast two votes together, so the third cause has no share" with scenarios {
+  input = """
+    No heat: 2 of
+      Upper element is off: any of
+        Fuse blows: chance 0.1
+        Relay fails: chance 0.2
+      Lower element is off: 1 of
+        Relay fails
+        Fuse blows
+      Fan stalls: chance 0.5
+
+    """
+  stdout = Report {
+    top: "No heat",
+    failures: ["Fuse blows", "Relay fails", "Fan stalls"],
+    singles: [1, 2],
+    unlisted: [3],
+    top_chance: "2.80e-1",
+    likeliest: [("2.00e-1", "S2"), ("1.00e-1", "S1")],
+    fix_first: [("64.29%", 2), ("28.57%", 1), ("0.00%", 3)],
+  }.text()
+
+  expect run_once("-o sheets --trace s2", input)
+    == CommandResult { stdout, stderr: "Saved 2 pages.\n" }
+}
+
 test "tiny chances keep their digits, and a finding with no chance is still listed" with scenarios {
   input = """
     Leak: any of

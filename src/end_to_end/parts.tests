@@ -88,6 +88,32 @@ test "a repeated part is drawn as a failure at each use, and traced by its new l
   })
 }
 
+// Without parts, this tree has two pairs.
+const valve_written_first = """
+  Leak: any of
+    Tub overflows
+
+  Valve stays open: any of
+    Coil welds
+    Grit lodges
+
+  Tub overflows: all of
+    Switch sticks
+    Valve stays open
+
+  """
+
+test "a part is numbered by its first mention, even where its causes are written" with scenarios {
+  stdout = Report { failures: ["Valve stays open", "Switch sticks"], pairs: [(1, 2)] }.text()
+  expect run_once("--part 'Valve stays open'", valve_written_first) == CommandResult { stdout }
+}
+
+test "--trace refuses a label that the tree only has without its parts" with scenarios {
+  stderr = "fault-sheets: --trace: this tree has no finding P2\n"
+  expect run_once("--part 'Valve stays open' --out sheets --trace P2", valve_written_first)
+    == CommandResult { exit_code: 2, stderr }
+}
+
 test "a part inside another goes with the outer one" with scenarios {
   input = """
     Leak: all of
@@ -176,8 +202,9 @@ test "a part can't hide a single failure that it shares with another branch" wit
     "fault-sheets: --part: \"No drain\" can't be one part, since \"Board freezes\" is inside "
       + "it, and is also a cause of \"Filling goes on\". Choose a branch that has all the uses of its "
       + "causes\n"
+  options = "--part 'No drain'" + each("", " --out sheets")
   with_tool(() => {
-    expect run_command("--part 'No drain' --out sheets", input: two_guards_with("Board freezes"))
+    expect run_command(options, input: two_guards_with("Board freezes"))
       == CommandResult { exit_code: 2, stderr }
     expect read_file("sheets/page-001.svg") is none
   })
