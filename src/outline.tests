@@ -3,15 +3,7 @@ import unicode
 import ./samples { Model, Recipe, chars_where, texts_of }
 import ./typist { type_out }
 
-// Writes each event on a line, with a gate's causes as indexes.
-fn summary(text: Str) -> Text {
-  rows = parse(text).tree.events.map(event => {
-    gate = event.gate else return event.name
-    "{event.name} {gate.needed()} {gate.causes}"
-  })
-
-  rows.join("; ")
-}
+fn summary(text: Str) -> Text { samples.summary_of(parse(text).tree) }
 
 fn mistake_in(text: Str) -> Text {
   _ = parse(text) catch e { return "{e.line}: {e.message}" }

@@ -3,8 +3,8 @@ import ./outline { Outline }
 import ./samples { Model, Recipe }
 import ./typist
 
-// Writes each event that's shown, with a gate's causes as indexes, or else what's shared.
-fn summary(text: Str, names: [Str]) -> Text {
+// The summary of the tree that's shown with these parts, or else what's shared.
+fn with_parts(text: Str, names: [Str]) -> Text {
   Outline { tree, first_lines, .. } = outline.parse(text)
   parts = Set.of(names.map(name => samples.event_named(name, tree)))
   folded = Folded.of(tree, parts, first_lines) catch e {
@@ -12,38 +12,33 @@ fn summary(text: Str, names: [Str]) -> Text {
     return "{tree.events[e.branch].name} shares {shared}"
   }
 
-  rows = folded.tree.events.map(event => {
-    gate = event.gate else return event.name
-    "{event.name} {gate.needed()} {gate.causes}"
-  })
-
-  rows.join("; ")
+  samples.summary_of(folded.tree)
 }
 
 test "a part is a failure at each of its uses, and is numbered by its first mention" {
-  expect summary("T: all of\n a\n P: any of\n  x\n G: any of\n  b\n  P", ["P"])
+  expect with_parts("T: all of\n a\n P: any of\n  x\n G: any of\n  b\n  P", ["P"])
     == "a; P; b; G 1 [2, 1]; T 3 [0, 1, 3]"
-  expect summary("T: all of\n G\nP: any of\n x\nG: any of\n b\n P", ["P"])
+  expect with_parts("T: all of\n G\nP: any of\n x\nG: any of\n b\n P", ["P"])
     == "P; b; G 1 [1, 0]; T 1 [2]"
 }
 
 test "a part inside another goes with it, even if it shares a cause there" {
   text = "T: all of\n P: all of\n  Q: any of\n   x\n   y\n  x\n a"
-  expect summary(text, ["Q", "P"]) == "P; a; T 2 [0, 1]"
-  expect summary(text, ["Q"]) == "Q shares x with P"
+  expect with_parts(text, ["Q", "P"]) == "P; a; T 2 [0, 1]"
+  expect with_parts(text, ["Q"]) == "Q shares x with P"
 }
 
 test "a branch can't be a part if a failure or a gate in it is used outside it" {
   text = "T: all of\n P: any of\n  G: all of\n   x\n   y\n  a\n H: any of\n  b\n  "
-  expect summary(text + "x", ["P"]) == "P shares x with H"
-  expect summary(text + "G", ["P"]) == "P shares G with H"
-  expect summary(text + "G", ["P", "G"]) == "P shares G with H"
+  expect with_parts(text + "x", ["P"]) == "P shares x with H"
+  expect with_parts(text + "G", ["P"]) == "P shares G with H"
+  expect with_parts(text + "G", ["P", "G"]) == "P shares G with H"
 }
 
 test "two parts can't share a cause, and nor can a part and its twin" {
   text = "T: all of\n P: any of\n  x\n Q: any of\n  x"
-  expect summary(text, ["P"]) == "P shares x with Q"
-  expect summary(text, ["P", "Q"]) == "P shares x with Q"
+  expect with_parts(text, ["P"]) == "P shares x with Q"
+  expect with_parts(text, ["P", "Q"]) == "P shares x with Q"
 }
 
 // The events that can be reached from `start` without going below any of `stops`.

@@ -1,13 +1,13 @@
 import big { Nat }
 import random
 import ./chance { certain }
-import ./outline { Outline }
-import ./samples { Model, Recipe, risks_of }
+import ./outline
+import ./samples { Model, Recipe, parse_with_chances, risks_of }
 
 // Each event's chance, and each failure's share.
 fn risks_in(text: Str) -> Text {
-  Outline { tree, chances, .. } = outline.parse(text)
-  risks = risks_of(tree, chances else panic("no chances"))
+  (tree, given) = parse_with_chances(text)
+  risks = risks_of(tree, given)
   var rows = List<Text>()
   for event, chance in risks.chances { rows.push("{tree.events[event].name} {chance.text()}") }
   for failure, share in risks.shares { rows[failure].add(" {share.text()}") }
@@ -128,9 +128,9 @@ test "a part has its branch's exact chance and share, and changes no other numbe
 
 test "a pair's chance comes from a part's unrounded one, however small that is" {
   text = "T: all of\n P: all of\n  x: chance 1e-18\n  y: chance 1.0049e-9\n a: chance 0.9"
-  Outline { tree, chances, .. } = outline.parse(text)
+  (tree, given) = parse_with_chances(text)
   shown = samples.fold(tree, Set.of([samples.event_named("P", tree)]))
-  risks = Risks.of(tree, chances else panic("no chances"), shown)
+  risks = Risks.of(tree, given, shown)
   expect risks.chances.map(chance => chance.text()) == ["9.00e-1", "1.00e-27", "9.04e-28"]
   expect risks.rank_findings(findings.find(shown.tree)).map(ranked => ranked.1.text())
     == ["9.04e-28"]
@@ -148,8 +148,8 @@ test "the ranks go by the printed values, and ties by the labels" {
       f: chance 0.002
       g2: chance 0.5
     """
-  Outline { tree, chances, .. } = outline.parse(text)
-  risks = risks_of(tree, chances else panic("no chances"))
+  (tree, given) = parse_with_chances(text)
+  risks = risks_of(tree, given)
   expect risks.rank_findings(findings.find(tree)).map(ranked => ranked.0.label())
     == ["S5", "S2", "S3", "P1", "S4", "S1"]
   expect risks.rank_failures().map(ranked => ranked.0) == [6, 0, 1, 3, 4, 5, 2]

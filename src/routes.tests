@@ -1,7 +1,7 @@
 import ./findings { find }
 import ./outline
 import ./repeats { detect }
-import ./samples { Model, Recipe }
+import ./samples { Model, Recipe, event_named }
 
 fn named_lines(lines: Set<(Size, Size)>, tree: Tree) -> List<Text> {
   lines.map(((effect, cause)) => "{tree.events[cause].name}>{tree.events[effect].name}").sorted()
@@ -41,10 +41,7 @@ test "each route matches a plain model" (failures: u8, recipes: List<Recipe>) {
     var expected = Set<Text>()
     visit(model, model.top(), model.spread(cut), edit expected)
 
-    failed: List<Size> = cut.map(failure => {
-      tree.events.find_where(event => event.name == "e{failure}") else panic("a lost failure")
-    })
-
+    failed = cut.map(failure => event_named("e{failure}", tree))
     route = route_of(tree, failed)
     for index, event in tree.events { expect route[index] == expected.has(event.name) }
   }

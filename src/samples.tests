@@ -88,6 +88,16 @@ pub fn Model.cuts(self) -> List<List<Int>> {
   cuts
 }
 
+// Writes each event in order, and for a gate, how many causes it needs and their indexes.
+pub fn summary_of(tree: Tree) -> Text {
+  rows = tree.events.map(event => {
+    gate = event.gate else return event.name
+    "{event.name} {gate.needed()} {gate.causes}"
+  })
+
+  rows.join("; ")
+}
+
 pub fn event_named(name: Str, tree: Tree) -> Size {
   tree.events.find_where(event => event.name == name) else panic("there's no {name}")
 }
@@ -100,9 +110,14 @@ pub fn fold(tree: Tree, parts: Set<Size>) -> Folded {
 // The risks of a tree with no parts.
 pub fn risks_of(tree: Tree, given: [Chance]) -> Risks { Risks.of(tree, given, fold(tree, Set())) }
 
-pub fn plan_with_chances(text: Str) -> Plan {
+pub fn parse_with_chances(text: Str) -> (Tree, List<Chance>) {
   Outline { tree, chances, .. } = outline.parse(text)
-  Plan.of(tree, risks: risks_of(tree, chances else panic("the outline has no chances")))
+  (tree, chances else panic("the outline has no chances"))
+}
+
+pub fn plan_with_chances(text: Str) -> Plan {
+  (tree, given) = parse_with_chances(text)
+  Plan.of(tree, risks: risks_of(tree, given))
 }
 
 // All the text that a drawing shows, in order. A link doesn't split its line.
