@@ -251,7 +251,7 @@ Only tested:
   that those don't overlap or leave the page, and that a page is only taller than A4 for a long name
   or page list.
 
-That test measures text by a table of widths, mostly Liberation Sans's. test/in_browser.py has
+That test measures text by a table of widths, mostly Liberation Sans's. test/wide_characters.py has
 Chromium check that long runs of the widest characters, from each block of Unicode's first two
 planes, stay inside their boxes and rows. It only sees the fonts that are installed.
 test/reading_order.py has Chromium check the order of every line, for random names in Hebrew, Arabic

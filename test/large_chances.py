@@ -3,10 +3,10 @@
 one that's too tangled. The trees are regular enough to have exact answers by a formula."""
 import functools
 import os
-import subprocess
 from fractions import Fraction
 from math import comb
 
+import program
 from exact import chance_text, share_text
 
 
@@ -16,8 +16,7 @@ def run(gates, chance, *options):
     for name, (needed, causes) in reversed(gates.items()):
         lines.append(f"{name}: {needed} of")
         lines += [f" {each}" if each in gates else f" {each}: chance {chance}" for each in causes]
-    return subprocess.run([os.environ["PROGRAM"], *options], input="\n".join(lines),
-                          encoding="utf-8", capture_output=True, timeout=60)
+    return program.run("\n".join(lines), *options)
 
 
 def check(gates, chance, top, top_without, parts=()):

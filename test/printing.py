@@ -1,23 +1,15 @@
 #!/usr/bin/env python3
 """Has Chromium print the pages that the built program, $PROGRAM, draws, on A4 in landscape."""
-import glob
 import math
-import os
 import pathlib
 import re
-import subprocess
 import zlib
 
 import chromium
+import program
 
 INCH = 300  # In the units that Chromium draws a PDF in.
 PIXEL = INCH / 96
-
-
-def draw(outline, folder):
-    subprocess.run([os.environ["PROGRAM"], "--out", folder], input=outline, encoding="utf-8",
-                   check=True, capture_output=True)
-    return sorted(glob.glob(f"{folder}/*.svg"))
 
 
 def sheet_count(pdf):
@@ -39,7 +31,7 @@ def parts_printed(pdf):
 
 def check(file, margin, pdf):
     """All of the page is printed, as large as an ordinary one can be, which takes one sheet."""
-    height = int(re.search(r'height="(\d+)"', pathlib.Path(file).read_text("utf-8"))[1])
+    height = int(re.search(r'height="(\d+)"', file.read_text("utf-8"))[1])
     job = f"{file}, with margins of {margin} inches,"
     assert sheet_count(pdf) == 1 or height > 794, f"{job} takes {sheet_count(pdf)} sheets"
 
@@ -52,13 +44,13 @@ def check(file, margin, pdf):
 chromium.skip_if_missing()
 
 examples = pathlib.Path(__file__).parent / "../examples"
-washer = draw((examples / "washer.txt").read_text("utf-8"), "washer")
+washer = program.draw((examples / "washer.txt").read_text("utf-8"), folder="washer").pages
 counts = [sheet_count(pdf) for pdf in chromium.print_on_a4((file, None) for file in washer)]
 assert counts == [1] * 6, f"the washer's pages take {counts} sheets"
 
 # A tree's page, a table's, and both kinds made taller by a long name, with all sorts of margins.
 tall = [file for words in (70, 400)
-        for file in draw("T: any of\n" + " Wobbling" * words, f"{words}")]
+        for file in program.draw("T: any of\n" + " Wobbling" * words, folder=f"{words}").pages]
 jobs = [(file, margin) for file in [washer[0], washer[-1], *tall]
         for margin in (0, 0.17, 0.4, 0.75, 1)]
 for job, pdf in zip(jobs, chromium.print_on_a4(jobs)):

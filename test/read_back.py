@@ -1,18 +1,16 @@
 #!/usr/bin/env python3
 """Draws random trees with the built program, $PROGRAM, and reads the pages as a person would: by
 following the lines and the triangles. What it reads has to be the tree that was written."""
-import glob
 import itertools
 import math
-import os
 import random
 import re
 import string
-import subprocess
 from fractions import Fraction
 from types import SimpleNamespace
 
 import exact
+import program
 import svg
 from svg import SVG
 
@@ -190,11 +188,11 @@ def check_links(element, page_list):
         (str(page), f"./page-{page:03}.svg") for page in pages]
 
 
-def read_pages(folder):
+def read_pages(files):
     """Returns the branches by their triangles' numbers, the rows of the table, and the line
     that gives each page's number."""
     branches, rows, folios = {}, [], []
-    for page, file in enumerate(sorted(glob.glob(f"{folder}/*")), 1):
+    for page, file in enumerate(files, 1):
         root = svg.load(file)
         check_page(root)
         body = root.find(SVG + "g")
@@ -350,12 +348,6 @@ def random_chance(rng):
                        f"{rng.randint(1, 99)}e-2", f"{rng.randint(1, 9999)}e-{rng.randint(4, 8)}"])
 
 
-def draw(text, *options):
-    """Returns what the program prints."""
-    return subprocess.run([os.environ["PROGRAM"], "--out", "sheets", *options], check=True,
-                          input=text, encoding="utf-8", capture_output=True).stdout
-
-
 def reached(gates, start, stops=()):
     """The events from `start` down, but none below any of `stops`."""
     found = {start}
@@ -408,8 +400,8 @@ def check(written, rng, draw_chance=None, parts=()):
 
     def check_run(cuts, traced=None):
         options = [word for name in parts for word in ("--part", name)]
-        printed = draw(text, *options, *(["--trace", traced] if traced else []))
-        branches, rows, folios = read_pages("sheets")
+        printed, files = program.draw(text, *options, *(["--trace", traced] if traced else []))
+        branches, rows, folios = read_pages(files)
         check_triangles(branches)
         check_tree(gates, branches)
         check_numbers(branches, text)

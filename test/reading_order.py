@@ -1,14 +1,11 @@
 #!/usr/bin/env python3
 """Draws Hebrew and Arabic names with the built program, $PROGRAM, and has Chromium say in which
 order the characters of each line stand."""
-import glob
-import os
-import pathlib
 import random
 import re
-import subprocess
 
 import chromium
+import program
 
 # Each line's text without invisible marks, and then its characters from left to right.
 MEASURE_LINES = r"""
@@ -34,10 +31,7 @@ def from_the_left(name):
 def check(outline):
     """A name with a Hebrew or Arabic letter has its pieces from right to left, on each of its
     lines. Everything else stands in the order that it was written."""
-    subprocess.run([os.environ["PROGRAM"], "--out", "sheets"], input=outline, encoding="utf-8",
-                   check=True, capture_output=True)
-    pages = "".join(pathlib.Path(file).read_text("utf-8") for file in glob.glob("sheets/*.svg"))
-    written, seen = zip(*chromium.evaluate(MEASURE_LINES, pages))
+    written, seen = zip(*chromium.evaluate(MEASURE_LINES, program.draw(outline).markup()))
 
     names = {line.split(":")[0].replace(" ", "") for line in outline.splitlines()}
     pattern = "|".join(r"\s*".join(map(re.escape, name))

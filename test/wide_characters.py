@@ -1,12 +1,8 @@
 #!/usr/bin/env python3
 """Draws long runs of the widest characters of every kind with the built program, $PROGRAM, and has
 Chromium say whether they stay inside their boxes and table rows."""
-import glob
-import os
-import pathlib
-import subprocess
-
 import chromium
+import program
 
 LIMIT = 1.75  # README.md only promises room for a character up to this many times the font's size.
 
@@ -49,11 +45,7 @@ chromium.skip_if_missing()
 # They're all in pairs with x, whose rows have the narrowest cells, and come last in their rows.
 names = [f"f{n} {text * 70}" for n, text in enumerate(chromium.evaluate(FIND_WIDEST) + JOINED)]
 outline = "Leak: all of\n x\n Wide: any of\n" + "".join(f"  {name}\n" for name in names)
-subprocess.run([os.environ["PROGRAM"], "--out", "sheets"], input=outline, encoding="utf-8",
-               check=True, capture_output=True)
-
-pages = "".join(pathlib.Path(file).read_text("utf-8") for file in glob.glob("sheets/*.svg"))
-lines = chromium.evaluate(MEASURE_LINES, pages)
+lines = chromium.evaluate(MEASURE_LINES, program.draw(outline).markup())
 assert len(lines) > 2 * len(names) > 100
 outside = sorted({text[-1] for text, is_inside in lines if not is_inside})
 assert not outside, f"runs of {len(outside)} characters cross an edge: {' '.join(outside)}"
