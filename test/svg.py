@@ -90,3 +90,24 @@ def hue_of(color):
         return None
     assert hue < 0.05 or 0.55 < hue < 0.7, f"{color} is neither red nor blue"
     return "red" if hue < 0.05 else "blue"
+
+
+def of_class(element, name):
+    return [each for each in element.iter() if name in each.get("class", "").split()]
+
+
+def text_of(elements):
+    return " ".join("".join(text.itertext())
+                    for element in elements for text in element.iter(SVG + "text"))
+
+
+def numbers(text):
+    return [int(number) for number in re.findall(r"-?\d+", text)]
+
+
+def frame_of(group):
+    return group.find(SVG + "rect").get("area")
+
+
+def text_areas(elements):
+    return [text.get("area") for element in elements for text in element.iter(SVG + "text")]
