@@ -5,72 +5,16 @@ import itertools
 import math
 import random
 import re
-import string
 from fractions import Fraction
-from types import SimpleNamespace
 
 import exact
+import model
 import program
 import svg
+from model import logic_of, route
 from reader import causes_of, read_pages, squeeze
 from svg import numbers
-
-WORDS = ["valve", "hose", "<pump>", "R&D's", "Dichtungsüberwachungsvorrichtung", "水位", "fails"]
-
-
-def run_of(char, size):
-    """A run of # can't begin a word, and a run of colons can't end a name."""
-    return f"x{char * size}x" if char in "#:" else char * size
-
-
-def random_tree(rng):
-    """Returns each gate's name with the number that it needs and its causes. The top is last."""
-    def name(label):
-        words = rng.choices(WORDS, k=rng.choice([0, 1, 2, 2, 3, 9]))
-        if rng.random() < 0.1:  # A run of one character shows any error in its width.
-            words.append(run_of(rng.choice(string.printable.strip()), rng.randint(1, 70)))
-        return " ".join([label] + words)
-
-    events = [name(f"f{n}") for n in range(rng.randint(2, 30))]
-    unused, gates = list(events), {}
-    for n in range(rng.randint(0, 25)):
-        if gates and rng.random() < 0.15:  # A twin.
-            needed, causes = rng.choice(list(gates.values()))
-            causes = rng.sample(causes, len(causes))
-        else:
-            size = rng.choice([1, 2, 2, 2, 3, 3, 7, 8, 15])
-            picks = [rng.choice(unused[-6:] if rng.random() < 0.8 else events) for _ in range(size)]
-            causes = list(dict.fromkeys(picks))
-            needed = min(rng.choice([1, 1, 2, 3]), len(causes))
-        events.append(name(f"g{n}"))
-        gates[events[-1]] = (needed, causes)
-        unused = [event for event in unused if event not in causes] + [events[-1]]
-    gates[name("top")] = (min(rng.choice([1, 2]), len(unused)), unused)
-    return gates
-
-
-def outline(gates, chances):
-    endings = {name: f": chance {chance}" for name, chance in chances.items()}
-    lines = []
-    for name, (needed, causes) in reversed(gates.items()):
-        rule = "any" if needed == 1 else "all" if needed == len(causes) else needed
-        lines += [f"{name}: {rule} of"] + [f"  {cause}{endings.get(cause, '')}" for cause in causes]
-    return "\n".join(lines)
-
-
-def route(gates, failed):
-    """The pairs of effect and cause along which these failures reach the top fault."""
-    happened = set(failed)
-    for name, (needed, causes) in gates.items():
-        if sum(cause in happened for cause in causes) >= needed:
-            happened.add(name)
-    reached, lines = {list(gates)[-1]} & happened, set()
-    for name, (_, causes) in reversed(gates.items()):
-        for cause in causes:
-            if name in reached and cause in happened:
-                reached.add(cause)
-                lines.add((name, cause))
-    return lines
+from trees import outline, random_chance, random_parts, random_tree, run_of
 
 
 def check_triangles(branches):
@@ -85,10 +29,6 @@ def check_triangles(branches):
     for number, pages in referring.items():
         listed = re.search(r"referred to from pages? ([\d, ]+)", branches[number].heading)
         assert pages and numbers(listed[1]) == sorted(pages)
-
-
-def logic_of(gates):
-    return {name: (needed, frozenset(causes)) for name, (needed, causes) in gates.items()}
 
 
 def check_tree(gates, branches):
@@ -141,8 +81,8 @@ def check_folios(folios, branches, traced):
         assert folio == f"{note}Page {page} of {len(folios)}"
 
 
-def check_findings(branches, rows, printed, singles, pairs, truth):
-    """Returns each finding's label with its failures. `truth` is None if there are no chances."""
+def check_findings(branches, rows, printed, singles, pairs, risks):
+    """Returns each finding's label with its failures. `risks` is None if there are no chances."""
     labels, pages = {}, {}
     for branch in branches.values():
         for box in branch.boxes:
@@ -167,21 +107,21 @@ def check_findings(branches, rows, printed, singles, pairs, truth):
         return f"[{labels[name]}]{name}"
 
     def ranked(describe, colon, if_empty):
-        top = exact.chance_text(truth.chances[branches[""].head.name])
-        chances = [exact.chance_text(math.prod(map(truth.given.get, cut))) for _, cut in expected]
+        top = exact.chance_text(risks.chances[branches[""].head.name])
+        chances = [exact.chance_text(math.prod(map(risks.chances.get, cut))) for _, cut in expected]
         findings = sorted(zip(chances, expected), key=lambda each: -Fraction(each[0]))
-        failures = sorted(labels, key=lambda name: (-float(truth.shares[name][:-1]), order(name)))
+        failures = sorted(labels, key=lambda name: (-float(risks.shares[name][:-1]), order(name)))
         return [squeeze(row) for row in [
             f"Chance of the top fault: {top}",
             "Singles and pairs, likeliest first" + (colon if findings else if_empty),
             *(chance + label + "+".join(map(describe, cut)) for chance, (label, cut) in findings),
             "What to fix first" + colon,
-            *(truth.shares[name] + describe(name) for name in failures)]]
+            *(risks.shares[name] + describe(name) for name in failures)]]
 
     assert [squeeze(line) for line in printed.splitlines() if re.match(r"  [SP]\d", line)] == [
         label + "+".join(map(named, cut)) for label, cut in expected]
     added = [squeeze(line) for part in printed.split("\n\n")[4:] for line in part.splitlines()]
-    if truth:
+    if risks:
         assert rows == ranked(cell, "", ": none") and added == ranked(named, ":", ":")
     else:
         listed = [label + "+".join(map(cell, cut)) for label, cut in expected]
@@ -193,35 +133,11 @@ def check_findings(branches, rows, printed, singles, pairs, truth):
     return expected
 
 
-def check_chances(branches, truth):
+def check_chances(branches, risks):
     for branch in branches.values():
         for box in branch.boxes:
-            text = truth and not box.is_more and exact.chance_text(truth.chances[box.name])
+            text = risks and not box.is_more and exact.chance_text(risks.chances[box.name])
             assert box.chance == (f"chance {text}" if text else "")
-
-
-def random_chance(rng):
-    return rng.choice([rng.choice(["0", "1", "1e-18", "0.999999999999999999", "0.1235"]),
-                       f"{rng.randint(1, 99)}e-2", f"{rng.randint(1, 9999)}e-{rng.randint(4, 8)}"])
-
-
-def reached(gates, start, stops=()):
-    """The events from `start` down, but none below any of `stops`."""
-    found = {start}
-    for name, (_, causes) in reversed(gates.items()):
-        if name in found and name not in stops:
-            found.update(causes)
-    return found
-
-
-def random_parts(written, rng):
-    """Up to three branches that share no cause with the rest, and maybe one that's inside those."""
-    *branches, top = written
-    alone = [name for name in branches
-             if reached(written, name) & reached(written, top, [name]) == {name}]
-    parts = rng.sample(alone, min(len(alone), rng.randint(1, 3)))
-    inside = [name for name in branches if name not in reached(written, top, parts)]
-    return parts + rng.sample(inside, min(len(inside), 1))
 
 
 def check_numbers(branches, text):
@@ -235,24 +151,14 @@ def check_numbers(branches, text):
 def check(written, rng, draw_chance=None, parts=()):
     whole = {squeeze(name): (needed, [squeeze(cause) for cause in causes])
              for name, (needed, causes) in written.items()}
-    folded = set(map(squeeze, parts))
-    shown = reached(whole, list(whole)[-1], folded) - folded
-    gates = {name: gate for name, gate in whole.items() if name in shown}
-    failures = {cause for _, causes in gates.values() for cause in causes} - set(gates)
-    singles = [[failure] for failure in failures if route(gates, [failure])]
-    others = [failure for failure in failures if [failure] not in singles]
-    pairs = [pair for pair in itertools.combinations(others, 2) if route(gates, pair)]
+    gates = model.fold(whole, set(map(squeeze, parts)))
+    singles, pairs = model.singles_and_pairs(gates)
 
-    chances, truth = {}, None
+    chances, risks = {}, None
     if draw_chance:
         chances = {cause: draw_chance(rng)
                    for _, causes in written.values() for cause in causes if cause not in written}
-        given = {squeeze(name): Fraction(each) for name, each in chances.items()}
-        if parts:  # As the engineer would by hand, but without rounding.
-            given, _ = exact.numbers_for(whole, given)
-            given = {name: each for name, each in given.items() if name in failures}
-        truth = SimpleNamespace(given=given)
-        truth.chances, truth.shares = exact.numbers_for(gates, truth.given)
+        risks = model.risks_of(whole, gates, {squeeze(name): chances[name] for name in chances})
     text = outline(written, chances)
 
     def check_run(cuts, traced=None):
@@ -264,8 +170,8 @@ def check(written, rng, draw_chance=None, parts=()):
         check_numbers(branches, text)
         check_colors(gates, branches, cuts)
         check_folios(folios, branches, traced)
-        check_chances(branches, truth)
-        return check_findings(branches, rows, printed, singles, pairs, truth)
+        check_chances(branches, risks)
+        return check_findings(branches, rows, printed, singles, pairs, risks)
 
     findings = check_run(singles + pairs)
     for letter in "SP":
