@@ -99,3 +99,14 @@ def causes_of(box, branches):
     """The boxes of a gate's causes, including those in the branches that continue it."""
     return [found for cause in box.causes for found in
             (causes_of(branches[cause.triangle].head, branches) if cause.is_more else [cause])]
+
+
+def failures_in(branches):
+    """Returns each failure's label, which all its boxes have to agree on, and then its pages."""
+    labels, pages = {}, {}
+    for branch in branches.values():
+        for box in branch.boxes:
+            if box.failure:
+                assert labels.setdefault(box.name, box.failure) == box.failure
+                pages.setdefault(box.name, set()).add(branch.page)
+    return labels, pages
