@@ -1,47 +1,103 @@
 # fault-sheets
 
-Draws how small failures combine into an appliance fault, on SVG pages, and finds the single
-failures and the pairs that are enough to cause it. Given each failure's chance, it also says how
-likely the fault is, and what to fix first.
+This program helps a reliability engineer see how small failures combine into an appliance fault.
+You write the fault and its causes as an outline. The program lists the single failures and the
+pairs of failures that are enough to cause it, and can draw the whole tree on SVG pages. If you give
+each failure a chance, it also says how likely the fault is, and what to fix first.
 
-    stet build                                              # writes tmp/main
-    tmp/main examples/washer.txt                            # prints the singles and pairs
+## A first run
+
+This outline is in examples/leak.txt. Its first line is the top fault, and each event's causes are
+indented below it. The tub only overflows if filling goes on and nothing drains.
+
+    Leak: any of
+      Hose bursts
+      Tub overflows: all of
+        Filling goes on: any of
+          Valve sticks
+          Board freezes
+        No drain: any of
+          Pump blocks
+          Board freezes
+
+Build the program with `stet build`, which writes tmp/main. Then run it on the outline:
+
+    tmp/main examples/leak.txt
+
+It prints this report:
+
+    Top fault: Leak
+
+    Single failures that are enough by themselves: 2
+      S1  [F1] Hose bursts
+      S2  [F3] Board freezes
+
+    Pairs in which neither failure is enough alone: 1
+      P1  [F2] Valve sticks  +  [F4] Pump blocks
+
+    Failures in no single or pair: 0
+
+A frozen board is enough by itself, because it causes both of the events that an overflow needs.
+
+These commands show the options, on a larger tree:
+
     tmp/main examples/washer.txt --out tmp/sheets           # also saves page-001.svg and so on
     tmp/main examples/washer.txt --out tmp/p4 --trace P4    # colors only the route of pair P4
     tmp/main examples/washer-chances.txt                    # also ranks them, by made-up chances
     tmp/main examples/washer.txt --part "Water escapes inside"    # treats that branch as one failure
 
-With no file, it reads standard input. It exits with 1 for a mistake in the tree or one that's too
-tangled, 2 for a wrong option or a file that can't be read, and 3 if it can't write.
+With no file, the program reads standard input. It exits with 1 for a mistake in the tree or a tree
+that's too tangled, 2 for a wrong option or a file that can't be read, and 3 if it can't write.
+
+## What's proved, and what's only tested
+
+The proofs begin once the outline has been read and its names matched. They end at the lists of
+findings (the singles and pairs), and of what goes on each page. They don't say that a run finishes
+without a crash. These things are proved:
+- The singles are exactly the failures that cause the top fault alone, and the pairs are exactly
+  those that cause it together where neither does alone. Each is listed once, in order, and the
+  failures in no finding are exactly the rest.
+- Each gate is placed once, with a box for each of its causes, and gates with the same rule and
+  causes share a place. Every triangle leads to the branch that has its causes. Every branch can be
+  reached, is on one page, and lists exactly the pages that refer to it.
+- A box is marked as on a route exactly when a finding, or the one that you trace, travels through
+  it to the top fault. `--trace` refuses a label only if no finding has it.
+- Treating a branch as one part doesn't change when any event occurs, and never makes two causes of
+  one. A part is refused for a shared cause only if it has one.
+- Chances change no finding, label or route. An event has the same chance in all its boxes.
+  "Likeliest first" has each finding once, and both rankings are in order.
+- Once names have been split into words, the search for slips finds exactly the names that are close
+  to an earlier one.
+
+Every run checks that no event causes itself, and that every event leads to the top fault.
+
+These things are only tested, mostly on random trees, and many against slow models:
+- The outline and its chances are read rightly, names are matched and split into words, mistakes are
+  refused, and failures are numbered by first mention. `--part` finds the branch that it names.
+- Each chance and share is the true one, rounded, for a part too, and "What to fix first" leaves no
+  failure out. The program works to 64 bits, and is compared with exact answers.
+- Any tree of 20 failures and 100 gates is within the limit on tangled trees.
+- The report, the warnings and the SVG say what they should, and everything fits on its page. About
+  700 random trees are drawn, and read back by following the lines and triangles.
+- Wide characters stay in their boxes, Hebrew and Arabic names read in order, and pages print whole.
+  These tests use Chromium and the installed fonts, are skipped without it, and try no other viewer.
+- Saving keeps your own files, and a power cut leaves only whole pages of one tree.
+
+`stet prove` checks the proofs, and `stet prove --list-claims` lists all that they say.
+`stet test --scripts` runs the tests.
 
 ## Writing a tree
 
-    # The first event is the top fault. Each event's causes are indented below it.
-    Water on the floor: any of
-      Tub overflows: all of
-        Inlet valve sticks open
-        Level is misread
-      Door opens on a full tub: all of
-        Door latch wears
-        Level is misread
-      Supply leaks: all of
-        Inlet hose bursts
-        Guard valve seizes
-      Door gasket tears
-
-    Level is misread: 2 of
-      Pressure switch sticks
-      Flow meter reads low
-      Load sensor drifts
-
-- An event needs `any of`, `all of` or at least `N of` its causes. One with no causes is a failure.
+- An event needs `any of`, `all of` or at least `N of` its causes. Such an event is a gate, and one
+  with no causes is a failure.
 - The same name is always the same event, whatever its case, its spacing or the style of its quotes
   and dashes.
 - An outline doesn't give its language, so I, İ, ı and i are one letter wherever names are compared,
   as in `--part` and in close names. Other accents count.
 - `‘ ’ ‚ ‛ ′ ʼ ‹ › ＇` all match `'`, and `“ ” „ ‟ ″ « » ＂` all match `"`. Single and double quotes
   differ.
-- Write a branch's causes at one use, at every use, or after the tree. Copies have to agree.
+- Write a branch's causes at one use, at every use, or after the tree with no indentation before its
+  name, as examples/washer.txt does. Copies have to agree.
 - A comment has a line to itself, and begins with `#` and a space.
 - A name can't end with a colon, or have a `#` at its start or after a space unless a digit comes
   straight after it. So `#2 pump jams`, `Pump #2 jams` and `Code: E4` are names. That goes for gates
@@ -50,6 +106,8 @@ tangled, 2 for a wrong option or a file that can't be read, and 3 if it can't wr
   failures.
 
 ## Chances
+
+To give a failure a chance, write it after the name:
 
     Leak: all of
       Valve sticks: chance 0.002
@@ -61,30 +119,19 @@ tangled, 2 for a wrong option or a file that can't be read, and 3 if it can't wr
 - The word "chance" can't come straight after any colon but a line's last.
 - Different failures are taken to be independent, and a shared cause counts as one event.
 
-The report then goes on with:
-- the top fault's chance, which counts every way that it can happen, even by three or more failures
-- the singles and pairs, likeliest first, each with the chance that all its failures happen
-- what to fix first: each failure, with the share of the top fault's chance that would go if it never
-  happened. Shares overlap, so they can add up to more than 100%.
+The report then gives the top fault's chance, which counts every way that it can happen, even by
+three or more failures. Next it lists the singles and pairs, likeliest first, each with the chance
+that all its failures happen. Last, it says what to fix first, by giving each failure the share of
+the top fault's chance that would go if it never happened. Shares overlap, so they can add up to
+more than 100%.
 
 Chances are rounded to three significant digits, however small they are, and only a true zero is `0`.
 
-### When a tree is too tangled
-
-Nothing is estimated. Each shared event is tried both ways, so each can double the work. **The limit
-is 20 billion steps,** of which one is about a look at one cause of a gate. A tree that needs more is
-refused, usually after 5 to 20 seconds, and still runs without chances.
-- Any tree of up to 20 failures and 100 gates is within the limit. The worst take about 7 seconds.
-- So is a tree of 1,000 failures with ten shared events. Its chances usually add under a second, and
-  about 4 if it has a gate such as `500 of` 1,000.
-- Otherwise, the limit comes at about 16 shared events in a tree of 1,000 failures, and 24 in a small
-  one. A branch that shares none of its causes with the rest of the tree is worked out by itself, so
-  the events that are shared inside it are counted separately.
-
 ## Treating a branch as one part
 
-Of the washer's 28 pairs, 24 are the same three guards, for eight ways that water escapes inside.
-With `--part "Water escapes inside"` there are 7, in which those 24 have become:
+A part is a branch that `--part` treats as one failure. Of the washer's 28 pairs, 24 are the same
+three guards, for eight ways that water escapes inside. With `--part "Water escapes inside"` there
+are 7, in which those 24 have become:
 
     P4  [F8] Drain pump is blocked  +  [F12] Water escapes inside
     P5  [F12] Water escapes inside  +  [F13] Tray float sticks
@@ -155,11 +202,6 @@ font's size for each character. Any other character, such as ⟶, ⚠️ or ǆ, 
 its lines may look short. Text can still cross an edge where a font is wider than the guess, as many
 are for ﷽, or where one letter has a long run of marks, since a letter is never broken.
 
-Every pair is tried on all of the tree that's shown. That takes about 2 seconds for 1,000 failures,
-and 20 or more for 3,000. Time grows with the gates too: 1,000 failures in 5,000 gates took 9
-seconds. The program is meant for up to about 1,000 failures. Larger trees aren't refused, but twice
-as many can take eight times as long.
-
 ## Saving again
 
 - **Saving removes an earlier run's pages first, even edited ones.** To keep one, give it another
@@ -176,84 +218,21 @@ as many can take eight times as long.
 A page holds its own number out of sight. One that an earlier version saved is known by the numbers
 in its `<title>` and in its "Page 1 of 6". If you've made those disagree, or removed both, it stays.
 
-## What's proved, and what's tested
+## Limits on size and time
 
-The proofs begin once the outline has been read and its names matched. They end at the lists of
-findings, and of what goes on each page. They don't cover the printed text or the SVG, and they don't
-say that a run finishes without a crash.
+Every pair is tried on all of the tree that's shown. That takes about 2 seconds for 1,000 failures,
+and 20 or more for 3,000. Time grows with the gates too: 1,000 failures in 5,000 gates took 9
+seconds. The program is meant for up to about 1,000 failures. Larger trees aren't refused, but twice
+as many can take eight times as long.
 
-Proved about findings, where a part counts as one failure:
-- The singles are exactly the failures that cause the top fault alone.
-- The pairs are exactly those that cause it together, where neither does alone.
-- No single or pair is listed twice, and they're in the order of their failures. The failures in no
-  single or pair are exactly the rest.
+### When a tree is too tangled
 
-Proved about the sheets:
-- Each gate appears exactly once, with a box for each of its causes, and none for any other event.
-  Gates with the same rule and the same causes share one drawing, and always occur together.
-- Every triangle leads to the one branch that has the causes it stands for, and every branch can be
-  reached from the top fault.
-- Every branch is on one page, and lists exactly the pages that have a triangle for it.
-- A box and its line are marked as a single's route, or a pair's, exactly when such a finding
-  travels through them to the top fault. A shared drawing has the routes of all its uses.
-- With `--trace`, only the finding with that label is marked. A label is refused only if no finding
-  has it.
-
-Proved about parts:
-- Each part that's shown is one failure, and every other event that's shown keeps its rule and its
-  causes. The top fault and the names stay the same.
-- Parts don't change when any event occurs, if a part is taken to fail just when its branch occurs.
-- Nothing inside a part is also shown by itself, or is inside another part that's shown.
-- Parts are refused for a shared cause only if one of them, not itself inside another, does share a
-  cause with an event outside it.
-
-Proved about chances, for a tree that isn't refused as too tangled:
-- They change no finding, label or route.
-- An event has the same chance in all its boxes, and a single is ranked with the chance in its
-  failure's box. A dashed box has none. That it's the right chance for that event is only tested.
-- "Likeliest first" has each finding once, and "What to fix first" has no failure twice. That it
-  leaves no failure out is only tested.
-- Both lists go by their rounded values, largest first, with ties in the order of their labels.
-
-Proved about slips, once the names have been split into words and letters:
-- The search picks out exactly the names that are close to an earlier one, by the rule in "Slips in
-  names", and for each finds the earliest such name.
-
-Checked on every run: each cause comes before its effect, so no event causes itself, and every event
-leads to the top fault.
-
-Only tested:
-- Reading the outline and matching its names. Random trees are written out nested, with copies of
-  branches, many spellings and stray invisible characters, and have to read the same. Every
-  character is tried against its own capital and small forms, and each of Unicode's quotes against
-  `'` and `"`.
-- Refusing a name for its colon or `#`.
-- Reading chances without changing the tree, and refusing mistakes in them.
-- Finding a part by its name, the messages that refuse one, numbering failures by first mention, and
-  that a part's chance and share are its branch's.
-- That each chance and share is the true one, rounded. The program works to 64 bits. Random trees of
-  up to 7 failures are compared with an exact sum over every way to fail, those of up to 30 with an
-  exact decision diagram, and a few of the largest with formulas.
-- The limit on tangled trees. That 20 failures and 100 gates always fit is argued in a comment in
-  src/cases.stet, and tried on the densest such tree.
-- Splitting names into words and letters, printing a warning for each close name with the right
-  lines and spellings, and that a warning changes nothing else. The warnings for random names, a slip
-  or two apart, are compared with a slow model's.
-- That saving keeps other people's files and the pages that you've copied or renamed, and that a
-  power cut leaves only whole pages of one tree. Random saves, copies, renames and edits are
-  compared with a model of the folder.
-- The names in the boxes, the second ring, where things go on a page, and all that's printed, drawn
-  or saved. test/read_back.py draws about 700 random trees, a third of them with parts, and a few
-  extreme ones, with and without `--trace`, and reads them back from the SVG by following the lines
-  and triangles. It compares the tree, the page lists, the rings, the colors, the links and the
-  findings with its own answers, and so too every chance and share, which over a third of the trees
-  have. It also checks that names, chances, headings and findings stay in their box, panel or row,
-  that those don't overlap or leave the page, and that a page is only taller than A4 for a long name
-  or page list.
-
-That test measures text by a table of widths, mostly Liberation Sans's. test/wide_characters.py has
-Chromium check that long runs of the widest characters, from each block of Unicode's first two
-planes, stay inside their boxes and rows. It only sees the fonts that are installed.
-test/reading_order.py has Chromium check the order of every line, for random names in Hebrew, Arabic
-and Latin letters, and test/printing.py that pages print whole, an ordinary one on one sheet. All
-three are skipped if there's no Chromium, and no other viewer is tried.
+No chance is estimated. Each shared event is tried both ways, so each can double the work. **The limit
+is 20 billion steps,** of which one is about a look at one cause of a gate. A tree that needs more is
+refused, usually after 5 to 20 seconds, and still runs without chances.
+- Any tree of up to 20 failures and 100 gates is within the limit. The worst take about 7 seconds.
+- So is a tree of 1,000 failures with ten shared events. Its chances usually add under a second, and
+  about 4 if it has a gate such as `500 of` 1,000.
+- Otherwise, the limit comes at about 16 shared events in a tree of 1,000 failures, and 24 in a small
+  one. A branch that shares none of its causes with the rest of the tree is worked out by itself, so
+  the events that are shared inside it are counted separately.
