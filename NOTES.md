@@ -19,7 +19,7 @@
 ### The outline
 - Invisible characters don't count in indentation, comments or rules, or in refusing a name, so a line that looks blank is blank.
 - A line ends with LF or CR LF. Any other break that has text after it, such as a lone CR or a word processor's soft break, is a mistake, even in a comment.
-- These are mistakes too, reported with a line number: an event that causes itself, a cause listed twice under one event, a number that's 0 or more than there are causes, a branch that doesn't lead to the top fault, and a control character in a name.
+- These are mistakes too, reported with a line number: an event that causes itself, a cause listed twice under one event, a number that's 0 or more than there are causes, a branch that doesn't lead to the top fault, and a control character in a name, which includes any mark that sets the direction of text.
 - In close names, a letter with all its accents is one letter, so another accent is one letter changed. Since ß matches ss, it counts as two. A digit is 0 to 9 in any script, and not ² or ½. Two names with no letters or digits at all are close.
 - Warnings are printed once the tree has been read, so they also come before an error in `--part`, in `--trace` or in saving, or the refusal of a tree that's too tangled. A tree with a mistake gets only its error.
 
@@ -38,7 +38,8 @@
 
 ### The sheets
 - Branches that differ only in the name of an event inside them are drawn separately, so that no name is missing from the sheets.
-- A branch has at most 7 boxes across and 4 down. A gate with more causes ends in a dashed box, whose triangle leads to the rest.
+- A branch has at most 7 boxes across and 4 down. A gate with more causes ends in a dashed box, which shows no chance, and whose triangle leads to the rest.
+- A page is only taller than A4 if a long name or page list needs it.
 - Only a branch gets a triangle. A repeated failure is drawn at each use, with a second ring.
-- A shared branch's triangle is colored only for its own use. A box on both kinds of route is red.
+- A shared branch is colored for all its uses together, and each triangle only for its own use. A box on both kinds of route is red.
 - Inside a right-to-left name, signs and punctuation go where Unicode's rules put them, as in a word processor. So the minus of "-5" is on the right of the 5.

@@ -62,10 +62,11 @@ without a crash. These things are proved:
   reached, is on one page, and lists exactly the pages that refer to it.
 - A box is marked as on a route exactly when a finding, or the one that you trace, travels through
   it to the top fault. `--trace` refuses a label only if no finding has it.
-- Treating a branch as one part doesn't change when any event occurs, and never makes two causes of
-  one. A part is refused for a shared cause only if it has one.
-- Chances change no finding, label or route. An event has the same chance in all its boxes.
-  "Likeliest first" has each finding once, and both rankings are in order.
+- A part counts as one failure, and never makes two causes of one. If it's taken to fail just when
+  its branch occurs, it changes no event's outcome. It's refused for a shared cause only if it has one.
+- Unless the tree is refused as too tangled, chances change no finding, label or route. An event has
+  the same chance in all its boxes, and "Likeliest first" has each finding once. Both rankings go by
+  their rounded values, largest first.
 - Once names have been split into words, the search for slips finds exactly the names that are close
   to an earlier one.
 
@@ -77,8 +78,9 @@ These things are only tested, mostly on random trees, and many against slow mode
 - Each chance and share is the true one, rounded, for a part too, and "What to fix first" leaves no
   failure out. The program works to 64 bits, and is compared with exact answers.
 - Any tree of 20 failures and 100 gates is within the limit on tangled trees.
-- The report, the warnings and the SVG say what they should, and everything fits on its page. About
-  700 random trees are drawn, and read back by following the lines and triangles.
+- The report, the warnings and the SVG say what they should, and everything fits on its page, going
+  by a table of letter widths. About 700 random trees are drawn, and read back by following the lines
+  and triangles.
 - Wide characters stay in their boxes, Hebrew and Arabic names read in order, and pages print whole.
   These tests use Chromium and the installed fonts, are skipped without it, and try no other viewer.
 - Saving keeps your own files, and a power cut leaves only whole pages of one tree.
@@ -222,14 +224,14 @@ in its `<title>` and in its "Page 1 of 6". If you've made those disagree, or rem
 
 Every pair is tried on all of the tree that's shown. That takes about 2 seconds for 1,000 failures,
 and 20 or more for 3,000. Time grows with the gates too: 1,000 failures in 5,000 gates took 9
-seconds. The program is meant for up to about 1,000 failures. Larger trees aren't refused, but twice
-as many can take eight times as long.
+seconds. The program is meant for up to about 1,000 failures. Larger trees aren't refused for their
+size, but twice as many can take eight times as long.
 
 ### When a tree is too tangled
 
-No chance is estimated. Each shared event is tried both ways, so each can double the work. **The limit
-is 20 billion steps,** of which one is about a look at one cause of a gate. A tree that needs more is
-refused, usually after 5 to 20 seconds, and still runs without chances.
+No chance is estimated. Each shared event is tried both ways, so each can double the work. **The
+limit is 20 billion steps,** of which one is about a look at one cause of a gate. A tree that needs
+more is refused, usually after 5 to 20 seconds, and still runs without chances.
 - Any tree of up to 20 failures and 100 gates is within the limit. The worst take about 7 seconds.
 - So is a tree of 1,000 failures with ten shared events. Its chances usually add under a second, and
   about 4 if it has a gate such as `500 of` 1,000.
